@@ -1,0 +1,68 @@
+// What's left of a ridge once some walks are taken away from it.
+import ./span { Position, Span, total_length }
+
+pub spec fn is_covered(spans: [Span], meter: Int) -> Bool {
+  any span in spans { span.covers(meter) }
+}
+
+// The spans are in order, and there's some ridge between each and the next.
+pub spec fn are_apart(spans: [Span]) -> Bool {
+  every later in 0..spans.size {
+    every earlier in 0..later { spans[earlier].end < spans[later].start }
+  }
+}
+
+// Returns each unbroken run of `whole` that no walk covers. The walks may overlap, repeat, and come
+// in any order.
+pub fn gaps_in(whole: Span, walks: [Span]) -> List<Span> {
+  claim every meter: Int {
+    is_covered(result, meter) == (whole.covers(meter) and not is_covered(walks, meter))
+  }
+
+  claim are_apart(result)
+  claim every gap in result { whole.contains(gap) }
+
+  in_order = walks.sorted_by(walk => walk.start)
+  var gaps = List<Span>()
+  var reached: Position = whole.start
+  for at, walk in in_order {
+    invariant whole.start <= reached <= whole.end
+    invariant every meter: Int {
+      is_covered(gaps, meter) == (whole.start <= meter < reached and not is_covered(walks, meter))
+    }
+
+    invariant every done in 0..at { min(in_order[done].end, whole.end) <= reached }
+    invariant are_apart(gaps)
+    invariant every gap in gaps {
+      whole.contains(gap) and (gap.end < reached or reached == whole.end)
+    }
+
+    gap_end = min(walk.start, whole.end)
+    if reached < gap_end { gaps.push(Span { start: reached, end: gap_end }) }
+    reached = max(reached, min(walk.end, whole.end))
+  }
+
+  if reached < whole.end { gaps.push(Span { start: reached, end: whole.end }) }
+  gaps
+}
+
+// Adding up spans that are apart counts each of their meters once.
+pub proof fn length_counts_meters(spans: [Span], start: Int, end: Int) {
+  require are_apart(spans) and start <= end
+  require every span in spans { start <= span.start and span.end <= end }
+  claim spans.sum(span => span.length())
+    == range_list(start, end).count(meter => is_covered(spans, meter))
+
+  last = spans.last() else return
+  earlier = spans[..spans.size - 1]
+  length_counts_meters(earlier, start, last.start)
+  range_list_join(start, last.start, end)
+  range_list_join(last.start, last.end, end)
+  count_same(
+    range_list(start, last.start),
+    meter => is_covered(spans, meter),
+    meter => is_covered(earlier, meter),
+  )
+  prove range_list(last.start, last.end).count(meter => is_covered(spans, meter)) == last.length()
+  prove range_list(last.end, end).count(meter => is_covered(spans, meter)) == 0
+}
