@@ -1,0 +1,124 @@
+// The ridge's waypoints, and the side trails that lead up to them.
+import ./refusal { Refusal }
+import ./span { Position, Span, longest_ridge }
+
+pub const lowest_height = -500
+pub const highest_height = 9000
+
+pub type WaypointId = distinct Int
+pub type TrailId = distinct Int
+
+// Heights, distances and climbs are all in meters.
+pub type Height = Int where lowest_height <= it <= highest_height
+pub type Distance = Int where 0 <= it <= longest_ridge
+
+pub data Waypoint { name: Text, position: Position, height: Height }
+
+// `climb` is from the road up to the junction. Where a road crosses the ridge, that and the length
+// are both 0.
+pub data Trail {
+  name: Text,
+  junction: WaypointId,
+  length: Distance,
+  climb: Distance,
+  is_closed: Bool = false,
+}
+
+pub type Ridge {
+  pub readonly waypoints: Map<WaypointId, Waypoint> = Map(),
+  pub readonly trails: Map<TrailId, Trail> = Map(),
+  next_id: Int = 1,
+}
+  claim every a, first in @waypoints {
+    every b, second in @waypoints { a == b or first.position != second.position }
+  }
+  claim every _, trail in @trails { @waypoints.has(trail.junction) }
+  claim every id, _ in @waypoints { Int(id) < @next_id }
+  claim every id, _ in @trails { Int(id) < @next_id }
+
+pub fn Ridge.new() -> Ridge { Ridge {} }
+
+pub fn Ridge.position_of(self, id: WaypointId) -> Position? { @waypoints.get(id)?.position }
+
+// A meter is part of the ridge if there's a waypoint on each side of it.
+pub spec fn Ridge.includes(self, meter: Int) -> Bool {
+  (any _, waypoint in @waypoints { waypoint.position <= meter })
+    and (any _, waypoint in @waypoints { meter < waypoint.position })
+}
+
+// From the first waypoint to the last. It takes two waypoints to make a ridge.
+pub fn Ridge.extent(self) -> Span? {
+  claim every meter: Int {
+    (result is some(whole) and whole.covers(meter)) == @includes(meter)
+  }
+
+  positions = @waypoints.values().map(waypoint => waypoint.position)
+  Span.between(try positions.min(), try positions.max())
+}
+
+pub fn Ridge.in_order(self) -> List<(WaypointId, Waypoint)> {
+  @waypoints.map((id, waypoint) => (id, waypoint)).sorted_by(((_, waypoint)) => waypoint.position)
+}
+
+// The waypoints on a span, in order, including any at its ends.
+pub fn Ridge.along(self, span: Span) -> List<Waypoint> {
+  @waypoints.values()
+    .filter(waypoint => span.start <= waypoint.position <= span.end)
+    .sorted_by(waypoint => waypoint.position)
+}
+
+pub fn Ridge.add_waypoint(edit self, waypoint: Waypoint) -> ignorable WaypointId {
+  claim fails == any _, other in old @waypoints { other.position == waypoint.position }
+  claim if fails { identical(self, old self) } else { @waypoints.get(result) == waypoint }
+  claim every id, other in old @waypoints { @waypoints.get(id) == other }
+
+  if @waypoints.any((_, other) => other.position == waypoint.position) {
+    fail Refusal.position_taken
+  }
+
+  id = WaypointId(@next_id)
+  @waypoints[id] = waypoint
+  @next_id += 1
+  id
+}
+
+// Mends a waypoint's name, height or distance. The waypoints keep their order, since a new order
+// would change which stretches past outings covered.
+pub fn Ridge.correct_waypoint(edit self, id: WaypointId, corrected: Waypoint) {
+  claim if fails { identical(self, old self) } else { @waypoints.get(id) == corrected }
+  claim every a, first in old @waypoints {
+    every b, second in old @waypoints {
+      (first.position < second.position) == (@waypoints[a].position < @waypoints[b].position)
+    }
+  }
+
+  was_at = @position_of(id) else fail Refusal.gone
+  (low, high) = (min(was_at, corrected.position), max(was_at, corrected.position))
+  if @waypoints.any((other_id, other) => other_id != id and low <= other.position <= high) {
+    fail Refusal.passes_a_neighbor
+  }
+
+  @waypoints[id] = corrected
+}
+
+pub fn Ridge.remove_waypoint(edit self, id: WaypointId) {
+  if @trails.any((_, trail) => trail.junction == id) { fail Refusal.has_trails }
+  _ = @waypoints.swap_remove(id) else fail Refusal.gone
+}
+
+pub fn Ridge.add_trail(edit self, trail: Trail) -> ignorable TrailId {
+  if not @waypoints.has(trail.junction) { fail Refusal.gone }
+  id = TrailId(@next_id)
+  @trails[id] = trail
+  @next_id += 1
+  id
+}
+
+pub fn Ridge.correct_trail(edit self, id: TrailId, corrected: Trail) {
+  if not @trails.has(id) or not @waypoints.has(corrected.junction) { fail Refusal.gone }
+  @trails[id] = corrected
+}
+
+pub fn Ridge.remove_trail(edit self, id: TrailId) {
+  _ = @trails.swap_remove(id) else fail Refusal.gone
+}
