@@ -4,4 +4,8 @@ pub table Refusal   | message: Str {
   position_taken    | "There's already a waypoint at that distance."
   passes_a_neighbor | "A waypoint has to stay between its neighbors. To put it elsewhere, remove it and add it again."
   has_trails        | "A side trail joins the ridge there. Move or remove the trail first."
+  goes_nowhere      | "An outing has to start and finish at different waypoints."
+  wrong_trail       | "That side trail doesn't join the ridge at that waypoint."
+  nobody_came       | "Tick at least one member who came."
+  off_the_route     | "Each member has to join and go down on the day's route, and in that order."
 }
