@@ -8,4 +8,8 @@ pub table Refusal   | message: Str {
   wrong_trail       | "That side trail doesn't join the ridge at that waypoint."
   nobody_came       | "Tick at least one member who came."
   off_the_route     | "Each member has to join and go down on the day's route, and in that order."
+  not_yet_walked    | "That day hasn't come yet. Record an outing once it has been walked."
+  named_by_outing   | "An outing in the book depends on that. Change the outing first."
+  name_taken        | "Another member has that name. Add something that tells them apart."
+  has_outings       | "They've been on outings, so they stay in the book. Mark them as resting instead."
 }

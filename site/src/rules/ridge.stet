@@ -1,4 +1,5 @@
 // The ridge's waypoints, and the side trails that lead up to them.
+import json { Json }
 import ./refusal { Refusal }
 import ./span { Position, Span, longest_ridge }
 
@@ -29,12 +30,15 @@ pub type Ridge {
   pub readonly trails: Map<TrailId, Trail> = Map(),
   next_id: Int = 1,
 }
+  // allow(slow-guard): Even a ridge of 700 km has only a few hundred waypoints.
   claim every a, first in @waypoints {
     every b, second in @waypoints { a == b or first.position != second.position }
   }
   claim every _, trail in @trails { @waypoints.has(trail.junction) }
   claim every id, _ in @waypoints { Int(id) < @next_id }
   claim every id, _ in @trails { Int(id) < @next_id }
+
+pub Ridge is Json
 
 pub fn Ridge.new() -> Ridge { Ridge {} }
 

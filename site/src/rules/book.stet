@@ -1,0 +1,127 @@
+// All that the secretary keeps. Progress isn't stored, and is always worked out from the outings.
+import json { Json }
+import time
+import unicode
+import ./member { Member, MemberId }
+import ./outing { Outing, OutingId }
+import ./refusal { Refusal }
+import ./ridge { Ridge, Waypoint }
+
+pub type Book {
+  pub readonly title: Text,
+  pub readonly ridge: Ridge,
+  pub readonly members: Map<MemberId, Member>,
+  pub readonly outings: Map<OutingId, Outing>,
+  next_id: Int,
+}
+  claim every _, outing in @outings { outing.problem(@ridge) is none }
+  claim every _, outing in @outings {
+    every member, _ in outing.party { @members.has(member) }
+  }
+  claim every id, _ in @members { Int(id) < @next_id }
+  claim every id, _ in @outings { Int(id) < @next_id }
+
+pub Book is Json
+
+pub fn Book.new(title: Str) -> Book {
+  Book { title, ridge: Ridge(), members: Map(), outings: Map(), next_id: 1 }
+}
+
+// Whether some outing took the member over this meter of the ridge, in either direction. Side
+// trails play no part in it.
+pub spec fn Book.has_walked(self, member: MemberId, meter: Int) -> Bool {
+  any _, outing in @outings {
+    outing.party.get(member) is some(attendance)
+      and @ridge.position_of(attendance.joined_at else outing.from) is some(joined)
+      and @ridge.position_of(attendance.left_at else outing.to) is some(left)
+      and (joined <= meter < left or left <= meter < joined)
+  }
+}
+
+pub fn Book.rename(edit self, title: Str) { @title = title }
+
+pub fn Book.add_waypoint(edit self, waypoint: Waypoint) {
+  // A new waypoint changes nothing that anyone has walked.
+  claim every member: MemberId {
+    every meter: Int {
+      @has_walked(member, meter) == (old self).has_walked(member, meter)
+    }
+  }
+
+  // If it's in the middle, it doesn't change what there is to walk either.
+  claim if (old self).ridge.includes(waypoint.position) {
+    every meter: Int { @ridge.includes(meter) == (old self).ridge.includes(meter) }
+  }
+
+  @ridge.add_waypoint(waypoint)
+}
+
+// Makes any other change to the waypoints or the trails, if every outing still makes sense.
+pub fn Book.change_ridge(edit self, change: fn(edit Ridge) fails Refusal) {
+  var changed = copy @ridge
+  change(edit changed)
+  if @outings.any((_, outing) => outing.problem(changed) is not none) {
+    fail Refusal.named_by_outing
+  }
+
+  @ridge = changed
+}
+
+pub fn Book.add_member(edit self, member: Member) -> ignorable MemberId {
+  if @member_named(member.name) is not none { fail Refusal.name_taken }
+  id = MemberId(@next_id)
+  @members[id] = member
+  @next_id += 1
+  id
+}
+
+pub fn Book.correct_member(edit self, id: MemberId, corrected: Member) {
+  if not @members.has(id) { fail Refusal.gone }
+  if @member_named(corrected.name) is some(other) and other != id { fail Refusal.name_taken }
+  @members[id] = corrected
+}
+
+pub fn Book.remove_member(edit self, id: MemberId) {
+  if @outings.any((_, outing) => outing.party.has(id)) { fail Refusal.has_outings }
+  _ = @members.swap_remove(id) else fail Refusal.gone
+}
+
+fn Book.member_named(self, name: Str) -> MemberId? {
+  wanted = unicode.name_key(name)
+  for id, member in @members {
+    if unicode.name_key(member.name) == wanted { return id }
+  }
+
+  none
+}
+
+pub fn Book.add_outing(edit self, outing: Outing, today: time.Date) -> ignorable OutingId {
+  claim if fails { identical(self, old self) } else { identical(@outings[result], outing) }
+  claim every id, other in old @outings { identical(@outings[id], other) }
+  claim if succeeds { not today < outing.date }
+
+  @check_outing(outing, today)
+  id = OutingId(@next_id)
+  @outings[id] = outing
+  @next_id += 1
+  id
+}
+
+pub fn Book.correct_outing(edit self, id: OutingId, corrected: Outing, today: time.Date) {
+  claim if fails { identical(self, old self) } else { identical(@outings[id], corrected) }
+  claim if succeeds { not today < corrected.date }
+
+  if not @outings.has(id) { fail Refusal.gone }
+  @check_outing(corrected, today)
+  @outings[id] = corrected
+}
+
+pub fn Book.remove_outing(edit self, id: OutingId) {
+  _ = @outings.swap_remove(id) else fail Refusal.gone
+}
+
+fn Book.check_outing(self, outing: Outing, today: time.Date) {
+  if outing.problem(@ridge) is some(problem) { fail problem }
+  if not outing.party.all((member, _) => @members.has(member)) { fail Refusal.gone }
+  if today < outing.date { fail Refusal.not_yet_walked }
+}

@@ -1,0 +1,46 @@
+import ./small_club {
+  ann, bo, gate, pine, pine_path, rock, saddle, small_club, summit, today, walk,
+}
+import ./ridge { Trail }
+
+test "an outing can be recorded on its day, and no sooner" {
+  var book = small_club()
+  outing = Outing { ..walk(gate, pine, [ann]), date: today }
+  tomorrows = Outing { ..outing, date: time.Date { ..today, day: 2 } }
+  expect book.add_outing(tomorrows, today) fails :not_yet_walked
+  id = book.add_outing(outing, today)
+  expect book.correct_outing(id, tomorrows, today) fails :not_yet_walked
+  book.remove_outing(id)
+  expect book.correct_outing(id, outing, today) fails :gone
+}
+
+test "what an outing names can't be taken from under it" {
+  var book = small_club()
+  book.add_outing(Outing { ..walk(pine, summit, [ann]), way_up: pine_path }, today)
+  moved = Trail { ..book.ridge.trails[pine_path], junction: saddle }
+  expect book.change_ridge(ridge => ridge.remove_waypoint(summit)) fails :named_by_outing
+  expect book.change_ridge(ridge => ridge.remove_trail(pine_path)) fails :named_by_outing
+  expect book.change_ridge(ridge => ridge.correct_trail(pine_path, moved)) fails :named_by_outing
+  expect book.remove_member(ann) fails :has_outings
+
+  book.change_ridge(ridge => ridge.remove_waypoint(rock))
+  book.remove_member(bo)
+  expect book.add_outing(walk(gate, pine, [bo]), today) fails :gone
+}
+
+test "two members can't share a name" {
+  var book = small_club()
+  namesake = Member { ..book.members[bo], name: "ANN" }
+  expect book.add_member(namesake) fails :name_taken
+  expect book.correct_member(bo, namesake) fails :name_taken
+  book.correct_member(ann, namesake)
+}
+
+test "a saved book reads back, unless it has been edited to break a rule" {
+  var book = small_club()
+  book.add_outing(walk(gate, pine, [ann]), today)
+  saved = json.encode(book)
+  expect json.try_decode<Book>(saved) == book
+  expect json.try_decode<Book>(saved.replace(`"to":2`, `"to":99`)) is none
+  expect json.try_decode<Book>(saved.replace(`"position":4000`, `"position":7000`)) is none
+}
