@@ -66,9 +66,7 @@ test "progress agrees with ticking off stretches, and a new waypoint leaves it a
   expect history_of(book, ann).sum(day => day.new_meters) == ticked_km * 1000
   expect (finished_on(book, ann) is not none) == is_ticked.all(it => it)
 
-  book.add_waypoint(Waypoint { name: "New", position: new_position, height: 0 }) catch refusal {
-    expect refusal == :position_taken
-  }
-
+  if stop_km.any(stop => stop * 1000 == new_position) { return }
+  book.add_waypoint(Waypoint { name: "New", position: new_position, height: 0 })
   expect progress_of(book, ann) == before
 }

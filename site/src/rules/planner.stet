@@ -1,0 +1,148 @@
+// Ranks day trips by what they'd do for the members who can manage them.
+import ./book { Book }
+import ./member { Member, MemberId }
+import ./progress { progress_of }
+import ./span { Span, total_length }
+import ./trip { Effort, Trip, trips_on }
+
+// Someone to plan for.
+pub data Walker { id: MemberId, member: Member, gaps: List<Span> }
+
+// What a trip would give one member. A gap is closed only if all of it is walked.
+pub data Gain { member: MemberId, gaps_closed: Int, new_ridge: List<Span> }
+
+// `gains` are for those who are comfortable with the trip, and the totals count only them.
+// `too_hard_for` has the others who need some of its ridge.
+pub data Proposal {
+  trip: Trip,
+  gains: List<Gain>,
+  gaps_closed: Int,
+  new_meters: Int,
+  too_hard_for: List<MemberId>,
+}
+
+pub type Aim = most_gaps | most_new_ridge
+
+// The trips that would help any of these members, best first.
+pub fn propose(book: Book, members: [MemberId], aim: Aim = :most_gaps) -> List<Proposal> {
+  walkers = members.filter_map(id => {
+    Walker { id, member: try book.members.get(id), gaps: progress_of(book, id).gaps }
+  })
+
+  longest = walkers.map(walker => walker.member.longest_day).max() else return []
+  rank(trips_on(book.ridge, longest), walkers, aim)
+}
+
+spec fn is_within_limits(trip: Trip, walker: Walker) -> Bool {
+  trip.effort.distance <= walker.member.longest_day
+    and trip.effort.climb <= walker.member.hardest_climb
+}
+
+spec fn gaps_closed_by(trip: Trip, walkers: [Walker]) -> Int {
+  walkers.sum(walker => if is_within_limits(trip, walker) {
+    walker.gaps.count(gap => trip.route.start <= gap.start and gap.end <= trip.route.end)
+  } else {
+    0
+  })
+}
+
+spec fn has_most_gaps_first(proposals: [Proposal]) -> Bool {
+  every later in 0..proposals.size {
+    every earlier in 0..later {
+      proposals[earlier].gaps_closed >= proposals[later].gaps_closed
+    }
+  }
+}
+
+fn rank(trips: [Trip], walkers: [Walker], aim: Aim) -> List<Proposal> {
+  claim every proposal in result {
+    proposal.gaps_closed == gaps_closed_by(proposal.trip, walkers)
+  }
+
+  claim if aim == :most_gaps { has_most_gaps_first(result) }
+
+  // No trip closes more gaps than the first one that's proposed.
+  claim if aim == :most_gaps {
+    every trip in trips {
+      gaps_closed_by(trip, walkers) <= (result.first()?.gaps_closed else 0)
+    }
+  }
+
+  // Nobody is listed for a day that's longer or steeper than they're comfortable with.
+  claim every proposal in result {
+    every gain in proposal.gains {
+      any walker in walkers {
+        walker.id == gain.member and is_within_limits(proposal.trip, walker)
+      }
+    }
+  }
+
+  var proposals = trips.map(trip => assess(trip, walkers))
+  proposals.retain(proposal => not proposal.gains.is_empty())
+  proposals.sort_by(proposal => sort_key(proposal, aim))
+  prove if aim == :most_gaps { has_most_gaps_first(proposals) }
+  prove every trip in trips {
+    gaps_closed_by(trip, walkers) == 0
+      or any proposal in proposals { proposal.gaps_closed == gaps_closed_by(trip, walkers) }
+  }
+
+  without_repeats(proposals)
+}
+
+// A tie goes to the shorter day, and then to the flatter one.
+fn sort_key(proposal: Proposal, aim: Aim) -> (Int, Int, Int, Int) {
+  Effort { distance, climb } = proposal.trip.effort
+  match aim {
+    :most_gaps => (-proposal.gaps_closed, -proposal.new_meters, distance, climb)
+    :most_new_ridge => (-proposal.new_meters, -proposal.gaps_closed, distance, climb)
+  }
+}
+
+fn assess(trip: Trip, walkers: [Walker]) -> Proposal {
+  claim result.trip == trip and result.gaps_closed == gaps_closed_by(trip, walkers)
+  claim result.gaps_closed >= 0
+  claim if result.gains.is_empty() { result.gaps_closed == 0 }
+  claim every gain in result.gains {
+    any walker in walkers { walker.id == gain.member and is_within_limits(trip, walker) }
+  }
+
+  var proposal = Proposal { trip, gains: [], gaps_closed: 0, new_meters: 0, too_hard_for: [] }
+  for walker in walkers {
+    gaps_closed = walker.gaps.count(gap => trip.route.contains(gap))
+    new_ridge = walker.gaps.filter_map(gap => gap.overlap(trip.route))
+    if new_ridge.is_empty() { continue }
+    if is_comfortable(walker.member, trip.effort) {
+      proposal.gaps_closed += gaps_closed
+      proposal.new_meters += total_length(new_ridge)
+      proposal.gains.push(Gain { member: walker.id, gaps_closed, new_ridge })
+    } else {
+      proposal.too_hard_for.push(walker.id)
+    }
+  }
+
+  proposal
+}
+
+fn is_comfortable(member: Member, effort: Effort) -> Bool {
+  effort.distance <= member.longest_day and effort.climb <= member.hardest_climb
+}
+
+// Drops each trip that gives everyone just what an earlier one does, such as the same trip in its
+// steeper direction.
+fn without_repeats(proposals: [Proposal]) -> List<Proposal> {
+  claim identical(result.first(), proposals.first())
+  claim every proposal in result { proposals.has(proposal) }
+  claim if has_most_gaps_first(proposals) { has_most_gaps_first(result) }
+
+  var seen = Set<List<Gain>>(), kept = List<Proposal>()
+  for at, proposal in proposals {
+    invariant if at == 0 { seen.is_empty() and kept.is_empty() }
+    invariant if at > 0 { identical(kept.first(), proposals.first()) }
+    invariant every other in kept { proposals[..at].has(other) }
+    invariant if has_most_gaps_first(proposals) { has_most_gaps_first(kept) }
+
+    if seen.add(proposal.gains) { kept.push(proposal) }
+  }
+
+  kept
+}
