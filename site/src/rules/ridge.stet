@@ -71,6 +71,10 @@ pub fn Ridge.along(self, span: Span) -> List<Waypoint> {
     .sorted_by(waypoint => waypoint.position)
 }
 
+pub fn Ridge.trails_at(self, junction: WaypointId) -> List<TrailId> {
+  @trails.filter((_, trail) => trail.junction == junction).keys()
+}
+
 pub fn Ridge.add_waypoint(edit self, waypoint: Waypoint) -> ignorable WaypointId {
   claim fails == any _, other in old @waypoints { other.position == waypoint.position }
   claim if fails { identical(self, old self) } else { @waypoints.get(result) == waypoint }
