@@ -1,21 +1,10 @@
 import ./ridge { Waypoint, WaypointId }
 import ./small_club {
-  ann, bo, gate, km, pine, rock, saddle, small_club, summit, temple, today, walk,
+  ann, bo, club_with_gaps, gate, km, pine, saddle, small_club, temple, today, walk,
 }
 
 fn outline(proposals: [Proposal]) -> List<(WaypointId, WaypointId, Int, Int)> {
   proposals.map(it => (it.trip.from, it.trip.to, it.gaps_closed, it.new_meters / 1000))
-}
-
-// Ann is missing km 4 to 7 and 12 to 15. Bo is missing 0 to 4 and 7 to 20.
-fn club_with_gaps() -> Book {
-  var book = small_club()
-  for (from, to) in [(gate, pine), (summit, saddle), (rock, temple)] {
-    book.add_outing(walk(from, to, [ann]), today)
-  }
-
-  book.add_outing(walk(pine, summit, [bo]), today)
-  book
 }
 
 test "trips are ranked by gaps closed, then by new ridge, and each is given in its easier form" {

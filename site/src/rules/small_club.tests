@@ -62,3 +62,14 @@ pub fn walk(from: WaypointId, to: WaypointId, party: [MemberId], day: time.Day =
 }
 
 pub fn km(start: Int, end: Int) -> Span { Span { start: start * 1000, end: end * 1000 } }
+
+// Ann is missing km 4 to 7 and 12 to 15. Bo is missing 0 to 4 and 7 to 20.
+pub fn club_with_gaps() -> Book {
+  var book = small_club()
+  for (from, to) in [(gate, pine), (summit, saddle), (rock, temple)] {
+    book.add_outing(walk(from, to, [ann]), today)
+  }
+
+  book.add_outing(walk(pine, summit, [bo]), today)
+  book
+}

@@ -1,0 +1,31 @@
+.profile { container-type: inline-size; padding-top: 2.9rem }
+.plot { position: relative; height: var(--profile-height, 9rem) }
+svg { display: block; width: 100%; height: 100%; overflow: visible }
+
+.ground { fill: var(--walked) }
+.ground.missing { fill: var(--gap-fill) }
+.skyline { fill: none; stroke: var(--walked-edge); stroke-width: 2; stroke-linejoin: round; vector-effect: non-scaling-stroke }
+.skyline.missing { stroke: var(--gap) }
+
+/* Each name stands on a short pole. It's at the top of the profile, clear of any higher ground. */
+.landmark {
+  position: absolute;
+  top: -2.9rem;
+  display: flex;
+  flex-direction: column;
+  align-items: center;
+  translate: -50% 0;
+  font-size: 0.75rem;
+  line-height: 1.25;
+  white-space: nowrap;
+}
+.landmark b { max-width: 12.8cqw; overflow: hidden; text-overflow: ellipsis; font-weight: 600 }
+.landmark small { font-size: inherit; color: var(--muted-foreground) }
+.landmark::after { content: ""; flex: 1; margin-top: 2px; border-left: 1px dotted var(--muted-foreground) }
+.landmark.first { align-items: start; translate: 0 }
+.landmark.last { align-items: end; translate: -100% 0 }
+
+@container (width < 48rem) {
+  .landmark.optional { display: none }
+  .landmark b { max-width: 29.5cqw }
+}

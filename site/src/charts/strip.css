@@ -1,0 +1,11 @@
+.strip { position: relative; min-width: 6rem; height: 1rem; border-radius: 3px; background: var(--walked) }
+
+/* The least width keeps even the shortest gap in sight. */
+.gap {
+  position: absolute;
+  inset-block: 0;
+  min-width: 3px;
+  border: 1.5px solid var(--gap);
+  border-radius: 2px;
+  background: var(--gap-fill);
+}

@@ -1,0 +1,22 @@
+// How distances and places are written, so that every screen writes them alike.
+import locale
+import ./rules/ridge { Ridge }
+import ./rules/span { Span }
+
+// It's never rounded, so a short gap can't show as 0.0 km.
+pub fn km_number(meters: Int) -> Text {
+  decimals = if meters % 100 == 0 { 1 } else if meters % 10 == 0 { 2 } else { 3 }
+  locale.number(F64(meters) / 1000.0, decimals: decimals)
+}
+
+pub fn km(meters: Int) -> Text { "{km_number(meters)} km" }
+
+pub fn height(meters: Int) -> Text { "{locale.number(meters)} m" }
+
+pub fn gaps(count: Int) -> Text { count.with_noun("gap", "gaps") }
+
+// Names a span by the waypoints at its ends.
+pub fn span_name(ridge: Ridge, span: Span) -> Text {
+  waypoints = ridge.along(span)
+  "{waypoints.first()?.name else ""} – {waypoints.last()?.name else ""}"
+}
