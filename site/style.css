@@ -17,3 +17,6 @@
 body { background: var(--paper) }
 h1 { font-size: 2rem }
 h2 { font-size: 1.35rem }
+
+/* Two fields side by side, where there's room. */
+.pair { display: grid; grid-template-columns: repeat(auto-fit, minmax(10rem, 1fr)); gap: 1rem; align-items: start }

@@ -1,5 +1,6 @@
 // A hiking club's register of who has walked which parts of a long ridge.
 import ./layout { Layout }
+import ./screens/members
 import ./screens/overview
 
 view NotFound() at else in Layout {

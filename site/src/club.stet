@@ -3,9 +3,11 @@ import json { Json }
 import locale
 import storage
 import time
+import widgets/toasts
 import ./rules/book { Book }
 import ./rules/member { Member, MemberId }
 import ./rules/progress { Progress, finished_on, progress_of }
+import ./rules/refusal { Refusal }
 import ./sample { sample_book }
 
 pub data Saved { book: Book, is_sample: Bool = false }
@@ -33,4 +35,15 @@ fn standings_in(club: Book) -> List<Standing> {
 
   locale.sort_by(edit all, standing => standing.member.name)
   all
+}
+
+pub fn standing_of(id: MemberId) -> Standing? {
+  @standings.first_where(standing => standing.id == id)
+}
+
+// Changes the book, saves it, and tells the secretary what was done. It's made to the newest saved
+// book, so it can't erase what another tab has just written.
+pub fn change(summary: Str, make_change: pure fn(edit Book) fails Refusal) {
+  @store.change(saved => make_change(edit saved.book))
+  toasts.show(summary, kind: :success)
 }

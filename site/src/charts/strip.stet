@@ -4,8 +4,8 @@ import ../rules/span { Span }
 import ../words
 import ./geometry { across, width_of }
 
-pub view Strip(whole: Span, gaps: [Span]) {
-  <div class="strip">
+pub view Strip(whole: Span, gaps: [Span], ...div) {
+  <div class="strip" ...>
     for gap in gaps key gap.start {
       <span
         class="gap"

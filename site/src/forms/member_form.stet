@@ -1,0 +1,76 @@
+import unicode
+import ../club
+import ../rules/member { Member, MemberId }
+import ../rules/refusal { Refusal }
+import ./entries { Climb, Km, in_km, in_meters }
+import ./form_dialog { FormDialog }
+
+const newcomer = Member { name: "", longest_day: 15_000, hardest_climb: 900 }
+
+// Edits the member with this id, or adds one if there's no id.
+pub view MemberForm(on.close, on.removed, id: MemberId? = none) {
+  live before = (if id is some(known) { club.book.members.get(known) } else { none }) else newcomer
+
+  var name = @before.name
+  var longest_day: Km? = Km.of(in_km(@before.longest_day))
+  var hardest_climb: Climb? = Climb.of(@before.hardest_climb)
+  var is_resting = @before.is_resting
+  var refusal: Refusal? = none
+
+  fn save() {
+    member = Member {
+      name: unicode.trim(@name),
+      longest_day: in_meters(@longest_day else return),
+      hardest_climb: @hardest_climb else return,
+      is_resting: @is_resting,
+    }
+
+    save_member(id, member) catch reason {
+      @refusal = reason
+      return
+    }
+
+    on.close()
+  }
+
+  fn remove() {
+    known = id else return
+    club.change("Removed {@before.name}.", book => book.remove_member(known)) catch reason {
+      @refusal = reason
+      return
+    }
+
+    on.removed()
+  }
+
+  <FormDialog
+    title={if id is none { "New member" } else { "Edit member" }}
+    refusal={@refusal}
+    can_remove={id is not none}
+    on.save={save()}
+    on.remove={remove()}
+    on.close={on.close()}
+  >
+    <label>"Name" <input required autocomplete="off" value={edit @name}/></label>
+    <div class="pair">
+      <label>
+        "Longest day (km)" <input required inputmode="decimal" value={edit @longest_day}/>
+      </label>
+      <label>
+        "Most climb (m)" <input required inputmode="numeric" value={edit @hardest_climb}/>
+      </label>
+    </div>
+    <small>"What they're comfortable with from road to road, including the side trails."</small>
+    <label>
+      <input type="checkbox" checked={edit @is_resting}/>"Resting, so don't plan trips for them"
+    </label>
+  </FormDialog>
+}
+
+fn save_member(id: MemberId?, member: Member) {
+  if member.name.is_empty() { fail Refusal.no_name }
+  match id {
+    some(known) => club.change("Saved {member.name}.", book => book.correct_member(known, member))
+    none => club.change("Added {member.name}.", book => book.add_member(member))
+  }
+}

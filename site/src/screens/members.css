@@ -1,0 +1,1 @@
+.roll { width: clamp(9rem, 24vw, 20rem) }
