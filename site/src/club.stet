@@ -3,6 +3,7 @@ import json { Json }
 import locale
 import storage
 import time
+import extra/undo
 import widgets/toasts
 import ./rules/book { Book }
 import ./rules/member { Member, MemberId }
@@ -16,7 +17,21 @@ pub Saved is Json
 pub data Standing { key id: MemberId, member: Member, progress: Progress, finished_on: time.Date? }
 
 // The book holds years of work, so it's kept in the area that outlasts a browser's crash.
-live store = storage.slot("book", Saved { book: sample_book(), is_sample: true }, area: :unsent)
+live store = storage.slot(
+  "book",
+  Saved { book: sample_book(), is_sample: true },
+  area: :unsent,
+  on.outside_change: @history.clear(),
+)
+
+// Each version remembers the change that made it, so that Undo can say what it took back.
+data Version { saved: Saved, summary: Text }
+
+var history = undo.History<Version>.new(max_steps: 50)
+var latest_summary = ""
+
+pub live can_undo = @history.can_undo()
+pub live can_redo = @history.can_redo()
 
 pub live book = @store.value.book
 pub live ridge = @book.ridge
@@ -41,9 +56,40 @@ pub fn standing_of(id: MemberId) -> Standing? {
   @standings.first_where(standing => standing.id == id)
 }
 
-// Changes the book, saves it, and tells the secretary what was done. It's made to the newest saved
-// book, so it can't erase what another tab has just written.
+// Changes the book as one step that can be undone, and tells the secretary what was done.
 pub fn change(summary: Str, make_change: pure fn(edit Book) fails Refusal) {
-  @store.change(saved => make_change(edit saved.book))
+  save(summary, saved => make_change(edit saved.book))
+}
+
+// The change is made to the newest saved book, so it can't erase what another tab has just written.
+fn save<E>(summary: Str, make_change: pure fn(edit Saved) fails E) fails E {
+  @store.read_again()
+  before = copy @store.value
+  @store.change(saved => make_change(edit saved))
+  @history.record(Version { saved: before, summary: @latest_summary })
+  @latest_summary = summary
   toasts.show(summary, kind: :success)
+}
+
+pub fn undo_change() {
+  var version = newest_version()
+  undone = copy version.summary
+  if @history.undo(edit version) { go_to(version, "Undone: {undone}") }
+}
+
+pub fn redo_change() {
+  var version = newest_version()
+  if @history.redo(edit version) { go_to(version, "Redone: {version.summary}") }
+}
+
+// A tab that was asleep may have missed another's work, and reading that clears the history.
+fn newest_version() -> Version {
+  @store.read_again()
+  Version { saved: @store.value, summary: @latest_summary }
+}
+
+fn go_to(version: Version, notice: Str) {
+  @store.set(version.saved)
+  @latest_summary = version.summary
+  toasts.show(notice)
 }

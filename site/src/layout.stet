@@ -3,6 +3,7 @@ import icons { Icon }
 import router
 import widgets/toasts
 import widgets/tooltips
+import ./club
 
 pub view Layout(children: view()) {
   <div class="shell">
@@ -14,6 +15,25 @@ pub view Layout(children: view()) {
           <Icon name={icons.users}/>"Members"
         </a>
       </nav>
+      <div class="row">
+        <button
+          class="ghost"
+          aria-label="Undo"
+          disabled={not club.can_undo}
+          on.click={club.undo_change()}
+        >
+          <Icon name={icons.undo_2}/><span class="wide-only">"Undo"</span>
+        </button>
+        <button
+          class="ghost icon"
+          aria-label="Redo"
+          data-tip="Redo"
+          disabled={not club.can_redo}
+          on.click={club.redo_change()}
+        >
+          <Icon name={icons.redo_2}/>
+        </button>
+      </div>
     </header>
     <main class="flow">children()</main>
     <toasts.ToastList/>

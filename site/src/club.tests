@@ -1,0 +1,49 @@
+import test_tabs { BrowserTab, css, open_tab }
+import ./page_helpers { open_with }
+import ./rules/small_club { small_club }
+
+with test_tabs
+
+fn add_member(tab: BrowserTab, name: Str) {
+  tab.click("Add a member")
+  tab.type("Name", name)
+  tab.click("Save")
+}
+
+fn names(tab: BrowserTab) -> List<Text> { tab.texts(css("tbody a")) }
+
+test "changes are undone one at a time, and can be redone" {
+  tab = open_with(small_club(), "/members")
+  expect tab.is_disabled("Undo")
+  add_member(tab, "Cy")
+  add_member(tab, "Di")
+  tab.click("Undo")
+  expect names(tab) == ["Ann", "Bo", "Cy"] and tab.is_visible("Undone: Added Di.")
+  tab.click("Undo")
+  expect tab.is_visible("Undone: Added Cy.") and tab.is_disabled("Undo")
+  tab.click("Redo")
+  tab.reload()
+  expect names(tab) == ["Ann", "Bo", "Cy"]
+}
+
+test "two tabs with forms open both get their member in, and neither can undo the other's" {
+  set_time_limit(120s)
+  first = open_with(small_club(), "/members")
+  second = open_tab("/members")
+  second.click("Add a member")
+  second.type("Name", "Di")
+  add_member(first, "Cy")
+  second.click("Save")
+  expect names(first) == ["Ann", "Bo", "Cy", "Di"] and first.is_disabled("Undo")
+  second.click("Undo")
+  expect names(first) == ["Ann", "Bo", "Cy"] and second.is_disabled("Undo")
+}
+
+test "a tab that slept through another's change doesn't undo over it" {
+  tab = open_with(small_club(), "/members")
+  add_member(tab, "Cy")
+  elsewhere = (tab.stored(:unsent, "book") else "").replace("Cy", "Cyrus")
+  tab.store(:unsent, "book", elsewhere, is_heard: false)
+  tab.click("Undo")
+  expect names(tab) == ["Ann", "Bo", "Cyrus"]
+}
