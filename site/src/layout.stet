@@ -44,3 +44,11 @@ pub view Layout(children: view()) {
 fn current_if(section: Str) -> Literal? {
   if (router.segments().first() else "") == section { "page" } else { none }
 }
+
+pub view Missing() {
+  <title>"Not in the book"</title>
+  <div class="empty">
+    <h1>"That page isn't in the book"</h1>
+    <a class="button" href="/">"Back to the club"</a>
+  </div>
+}

@@ -5,13 +5,13 @@ ul { margin: 0; padding: 0; list-style: none }
 .legend { grid-area: 1 / name; align-self: end; font-size: 0.8rem; color: var(--muted-foreground) }
 .legend li { display: flex; align-items: center; gap: 0.4rem; margin: 0 }
 .legend li::before { content: ""; width: 1.1rem; height: 0.7rem; border-radius: 2px; background: var(--walked) }
-.legend .missing::before { border: 1.5px solid var(--gap); background: var(--gap-fill) }
+.legend .missing::before { border: 1.5px solid var(--missing); background: var(--missing-fill) }
 
 .walkers, .walkers li { display: grid; grid-template-columns: subgrid; grid-column: 1 / -1 }
 .walkers { grid-row: 2; row-gap: 0 }
 .walkers li { align-items: center; margin: 0; padding-block: 0.2rem; border-radius: 4px }
 .walkers li:hover { background: var(--muted) }
-.name { overflow: hidden; text-overflow: ellipsis; white-space: nowrap }
+.name { color: inherit; text-decoration-color: var(--border); overflow: hidden; text-overflow: ellipsis; white-space: nowrap }
 .share { white-space: nowrap; font-variant-numeric: tabular-nums }
 .share small { color: var(--muted-foreground) }
 .finished { color: var(--primary-text); font-weight: 600 }

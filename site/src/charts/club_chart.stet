@@ -26,8 +26,12 @@ pub view ClubChart(whole: Span) {
     />
     <ul class="walkers" aria-label="Each member's progress" on.pointerleave={@pointed_at = none}>
       for standing in @furthest_first {
-        <li on.pointerenter={@pointed_at = standing.id}>
-          <span class="name">{standing.member.name}</span>
+        <li
+          on.pointerenter={@pointed_at = standing.id}
+          on.focusin={@pointed_at = standing.id}
+          on.focusout={@pointed_at = none}
+        >
+          <a class="name" href="/members/{Int(standing.id)}">{standing.member.name}</a>
           <Strip whole={whole} gaps={standing.progress.gaps}/>
           if standing.progress.is_finished() {
             <span class="share finished">"Finished"</span>

@@ -3,9 +3,9 @@
 svg { display: block; width: 100%; height: 100%; overflow: visible }
 
 .ground { fill: var(--walked) }
-.ground.missing { fill: var(--gap-fill) }
+.ground.missing { fill: var(--missing-fill) }
 .skyline { fill: none; stroke: var(--walked-edge); stroke-width: 2; stroke-linejoin: round; vector-effect: non-scaling-stroke }
-.skyline.missing { stroke: var(--gap) }
+.skyline.missing { stroke: var(--missing) }
 
 /* Each name stands on a short pole. It's at the top of the profile, clear of any higher ground. */
 .landmark {
@@ -19,7 +19,7 @@ svg { display: block; width: 100%; height: 100%; overflow: visible }
   line-height: 1.25;
   white-space: nowrap;
 }
-.landmark b { max-width: 12.8cqw; overflow: hidden; text-overflow: ellipsis; font-weight: 600 }
+.landmark b { max-width: 12cqw; overflow: hidden; text-overflow: ellipsis; font-weight: 600 }
 .landmark small { font-size: inherit; color: var(--muted-foreground) }
 .landmark::after { content: ""; flex: 1; margin-top: 2px; border-left: 1px dotted var(--muted-foreground) }
 .landmark.first { align-items: start; translate: 0 }

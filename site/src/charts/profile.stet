@@ -5,7 +5,7 @@ import ../words
 import ./geometry { Frame }
 
 // How far apart the names are, in percent of the width. Only some have room in a narrow profile.
-const name_spacing = 13.0
+const name_spacing = 12.0
 const narrow_name_spacing = 30.0
 
 // Draws `whole`, with any `gaps` cut out of it.

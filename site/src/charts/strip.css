@@ -5,7 +5,7 @@
   position: absolute;
   inset-block: 0;
   min-width: 3px;
-  border: 1.5px solid var(--gap);
+  border: 1.5px solid var(--missing);
   border-radius: 2px;
-  background: var(--gap-fill);
+  background: var(--missing-fill);
 }

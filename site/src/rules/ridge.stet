@@ -71,6 +71,12 @@ pub fn Ridge.along(self, span: Span) -> List<Waypoint> {
     .sorted_by(waypoint => waypoint.position)
 }
 
+// A stretch runs from one waypoint to the next.
+pub fn Ridge.stretches_in(self, span: Span) -> List<(Waypoint, Waypoint)> {
+  passed = @along(span)
+  List.filled_by(max(passed.size - 1, 0), i => (passed[i], passed[i + 1]))
+}
+
 pub fn Ridge.trails_at(self, junction: WaypointId) -> List<TrailId> {
   @trails.filter((_, trail) => trail.junction == junction).keys()
 }

@@ -33,13 +33,8 @@ view Members() at "/members" in Layout {
     column("longest_day", "Longest day", searchable: false),
     column("hardest_climb", "Most climb", searchable: false),
   ]
-  live table = data_table.table(
-    club.standings.map(row_for),
-    row => "{row.id}",
-    @columns,
-    default_sort: "name",
-    is_paged: false,
-  )
+  live table =
+    data_table.table(club.standings.map(row_for), row => "{row.id}", @columns, default_sort: "name")
 
   <title>"Members · {club.book.title}"</title>
   <header>
@@ -64,6 +59,7 @@ view Members() at "/members" in Layout {
       }
     }
   </data_table.Table>
+  if @table.page_count > 1 { <data_table.Footer table={@table}/> }
   if @is_adding { <MemberForm on.close={@is_adding = false}/> }
 }
 

@@ -1,0 +1,49 @@
+import test_tabs { css }
+import ../page_helpers { open_with }
+import ../rules/small_club { ann, club_with_gaps, gate, pine, small_club, temple, today, walk }
+
+with test_tabs
+
+test "a member's page lists each gap with its stretches" {
+  tab = open_with(club_with_gaps(), "/")
+  tab.click("Bo")
+  expect tab.texts(css(".stats dd")) == ["3.0 km", "15%", "17.0 km", "2"]
+  expect tab.texts(css(".gaps h3")) == ["Gate – Pine 4.0 km", "Summit – Temple 13.0 km"]
+  expect tab.texts(css(".stretches li")) == [
+    "Gate – Pine 4.0 km",
+    "Summit – Saddle 5.0 km",
+    "Saddle – Rock 3.0 km",
+    "Rock – Temple 5.0 km",
+  ]
+  expect tab.count(css("polygon.missing")) == 2 and tab.count(css(".certificate")) == 0
+}
+
+test "a finisher has a certificate, dated by the last gap and not by the last outing" {
+  var book = club_with_gaps()
+  book.add_outing(walk(temple, pine, [ann], day: 9), today)
+  book.add_outing(walk(gate, pine, [ann], day: 16), today)
+  tab = open_with(book, "/members/1")
+  expect tab.has_text(css(".certificate"), "closed the last gap on May 9, 2026.")
+  expect tab.texts(css("tbody tr"))[..2]
+    == ["May 16, 2026 Gate – Pine 4.0 km Walked before", "May 9, 2026 Pine – Temple 16.0 km 6.0 km"]
+}
+
+test "a member who has walked can rest, but can't be removed" {
+  tab = open_with(club_with_gaps(), "/members/2")
+  tab.click("Edit")
+  tab.click("Remove")
+  expect tab.has_text(css("form .alert"), "Mark them as resting instead.")
+  tab.click("Resting, so don't plan trips for them")
+  tab.click("Save")
+  expect tab.texts(css("hgroup p")) == ["Comfortable with 12.0 km and 800 m of climb · Resting"]
+}
+
+test "a member who was added by mistake can be removed" {
+  tab = open_with(small_club(), "/members/2")
+  tab.click("Edit")
+  tab.click("Remove")
+  expect tab.address() == "/members" and tab.texts(css("tbody a")) == ["Ann"]
+  expect tab.is_visible("Removed Bo.")
+  tab.visit("/members/2")
+  expect tab.is_visible("That page isn't in the book")
+}
