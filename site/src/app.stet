@@ -2,6 +2,7 @@
 import ./layout { Layout, Missing }
 import ./screens/member_page
 import ./screens/members
+import ./screens/outings
 import ./screens/overview
 
 view NotFound() at else in Layout { <Missing/> }

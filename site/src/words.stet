@@ -1,6 +1,6 @@
 // How distances and places are written, so that every screen writes them alike.
 import locale
-import ./rules/ridge { Ridge }
+import ./rules/ridge { Ridge, WaypointId }
 import ./rules/span { Span }
 
 // It's never rounded, so a short gap can't show as 0.0 km.
@@ -19,4 +19,11 @@ pub fn gaps(count: Int) -> Text { count.with_noun("gap", "gaps") }
 pub fn span_name(ridge: Ridge, span: Span) -> Text {
   waypoints = ridge.along(span)
   "{waypoints.first()?.name else ""} – {waypoints.last()?.name else ""}"
+}
+
+pub fn waypoint_name(ridge: Ridge, id: WaypointId) -> Text { ridge.waypoints.get(id)?.name else "" }
+
+// Names a walk in the direction that it goes.
+pub fn route_name(ridge: Ridge, from: WaypointId, to: WaypointId) -> Text {
+  "{waypoint_name(ridge, from)} → {waypoint_name(ridge, to)}"
 }

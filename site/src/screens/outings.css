@@ -1,0 +1,1 @@
+.note { font-size: 0.85em }
