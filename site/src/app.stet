@@ -2,6 +2,7 @@
 import ./layout { Layout, Missing }
 import ./screens/member_page
 import ./screens/members
+import ./screens/outing_page
 import ./screens/outings
 import ./screens/overview
 

@@ -14,7 +14,9 @@ pub view Layout(children: view()) {
         <a href="/members" aria-current={current_if("members")}>
           <Icon name={icons.users}/>"Members"
         </a>
-        <a href="/outings" aria-current={current_if("outings")}><Icon name={icons.footprints}/>"Outings"</a>
+        <a href="/outings" aria-current={current_if("outings")}>
+          <Icon name={icons.footprints}/>"Outings"
+        </a>
       </nav>
       <div class="row">
         <button

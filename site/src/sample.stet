@@ -120,7 +120,7 @@ const days = [
     from: "Seongsamjae",
     to: "Hwagaejae",
     absent: ["Oh"],
-    note: "Walked southward, to start from the car park.",
+    note: "Walked the other way, to start from the car park.",
   },
   Day {
     date: "2024-10-12",

@@ -72,6 +72,19 @@ pub fn history_of(book: Book, member: MemberId) -> List<Day> {
   days
 }
 
+// What a member was missing as they set out on an outing. One that has no id yet comes after any
+// others on its date.
+pub fn gaps_before(book: Book, member: MemberId, date: time.Date, id: OutingId?) -> List<Span> {
+  whole = book.ridge.extent() else return []
+  place = (date, id.map(known => Int(known)) else Int.max_value())
+  earlier = book.outings.filter_map((other_id, other) => {
+    is_earlier = other_id != id and (other.date, Int(other_id)) < place
+    if is_earlier { other.credit(member, book.ridge) } else { none }
+  })
+
+  gaps_in(whole, earlier)
+}
+
 // The day on which a finisher closed their last gap.
 pub fn finished_on(book: Book, member: MemberId) -> time.Date? {
   claim if result is not none {

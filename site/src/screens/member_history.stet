@@ -32,7 +32,7 @@ pub view History(member: MemberId) {
   <data_table.Table table={@table} label="Outings" empty="They haven't been on an outing yet.">
     view cell(row, field) {
       match field {
-        "date" => "{locale.date(row.date)}"
+        "date" => <a class="row-link" href="/outings/{row.outing}">{locale.date(row.date)}</a>
         "walked" => "{row.walked}"
         "ridge" => "{words.km(row.ridge)}"
         else => if row.new_ridge > 0 {

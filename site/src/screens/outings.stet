@@ -1,5 +1,6 @@
 // The log of every outing.
 import fields
+import icons { Icon }
 import locale
 import time
 import extra/data_table { column }
@@ -47,12 +48,13 @@ view Outings() at "/outings" in Layout {
   <title>"Outings · {club.book.title}"</title>
   <header>
     <h1>"Outings"</h1>
+    <a class="button primary" href="/outings/new"><Icon name={icons.plus}/>"Record an outing"</a>
   </header>
   <data_table.Search table={@table} label="Find an outing"/>
   <data_table.Table table={@table} label="Outings" empty="No outings have been recorded yet.">
     view cell(row, field) {
       match field {
-        "date" => "{locale.date(row.date)}"
+        "date" => <a class="row-link" href="/outings/{row.id}">{locale.date(row.date)}</a>
         "route" => <div>{row.route} <div class="note muted">{row.note}</div></div>
         "ridge" => "{words.km(row.ridge)}"
         else => <div>

@@ -1,0 +1,21 @@
+li {
+  display: grid;
+  grid-template-columns: minmax(9rem, 1fr) 1.3fr 1.3fr 14rem;
+  align-items: center;
+  gap: 0.4rem 0.75rem;
+  min-height: 3rem;
+  margin: 0;
+  padding-block: 0.3rem;
+  border-top: 1px solid var(--border);
+}
+.came label { font-weight: 600 }
+select { width: 100%; min-width: 0 }
+select.usual { color: var(--muted-foreground) }
+select:not(.usual) { border-color: var(--missing); background-color: var(--missing-fill) }
+.credit { text-align: end }
+
+@media (width < 56rem) {
+  li { grid-template-columns: repeat(auto-fit, minmax(14rem, 1fr)) }
+  li.came { padding-block: 0.75rem }
+  label, .credit { grid-column: 1 / -1; text-align: start }
+}

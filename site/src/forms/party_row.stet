@@ -1,0 +1,95 @@
+// One member's line in an outing's form.
+import ../club
+import ../rules/member { MemberId }
+import ../rules/outing { Outing }
+import ../rules/ridge { WaypointId }
+import ../rules/span { Span, total_length }
+import ../words
+import ./outing_draft { OutingDraft }
+
+// `gaps` is what the member was missing before this outing.
+pub view PartyRow(
+  edit draft: OutingDraft,
+  id: MemberId,
+  name: Str,
+  gaps: [Span],
+  stops: [WaypointId],
+) {
+  <li class.came={@draft.party.has(id)}>
+    <label>
+      <input
+        type="checkbox"
+        checked={@draft.party.has(id)}
+        on.change={@draft.set_came(id, checked)}
+      />
+      {name}
+    </label>
+    if @draft.party.get(id) is some(attendance) {
+      <StopChoice
+        label="Where {name} joined"
+        usual="From the start"
+        verb="Joined at"
+        stops={stops}
+        chosen={attendance.joined_at}
+        on.choose={@draft.party[id].joined_at = value}
+      />
+      <StopChoice
+        label="Where {name} went down"
+        usual="To the end"
+        verb="Went down at"
+        stops={stops}
+        chosen={attendance.left_at}
+        on.choose={@draft.party[id].left_at = value}
+      />
+      if @draft.outing() is some(outing) { <Credit outing={outing} member={id} gaps={gaps}/> }
+    }
+  </li>
+}
+
+// A choice that's no longer among the stops stays on offer, so the field shows what will be saved.
+view StopChoice(
+  label: Str,
+  usual: Str,
+  verb: Str,
+  stops: [WaypointId],
+  chosen: WaypointId?,
+  on.choose: WaypointId?,
+) {
+  live offered = if chosen is some(stop) and not stops.has(stop) {
+    stops.list() + [stop]
+  } else {
+    stops.list()
+  }
+
+  <select
+    aria-label={label}
+    class.usual={chosen is none}
+    value={chosen}
+    on.change={on.choose(value)}
+  >
+    <option value="">{usual}</option>
+    for stop in @offered {
+      <option value="{Int(stop)}">"{verb} {words.waypoint_name(club.ridge, stop)}"</option>
+    }
+  </select>
+}
+
+view Credit(outing: Outing, member: MemberId, gaps: [Span]) {
+  attendance = outing.party.get(member) else return
+
+  if outing.allows(attendance, club.ridge) and outing.credit(member, club.ridge) is some(credit) {
+    new_meters = total_length(gaps.filter_map(gap => gap.overlap(credit)))
+    <span class="credit">
+      "{words.km(credit.length())} "
+      if new_meters == 0 {
+        <span class="muted">"walked before"</span>
+      } else if new_meters == total_length(gaps) {
+        <span class="badge success">"finishes the ridge"</span>
+      } else {
+        <span class="badge">"{words.km(new_meters)} new"</span>
+      }
+    </span>
+  } else {
+    <span class="credit danger">"Doesn't fit the route"</span>
+  }
+}

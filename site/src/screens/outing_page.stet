@@ -1,0 +1,141 @@
+// Where an outing is recorded, or corrected later.
+import locale
+import router
+import time
+import widgets/toasts
+import ../club
+import ../forms/outing_draft { OutingDraft }
+import ../forms/party_row { PartyRow }
+import ../forms/route_fields { RouteFields }
+import ../layout { Layout, Missing }
+import ../rules/outing { Outing, OutingId }
+import ../rules/progress { gaps_before }
+import ../rules/refusal { Refusal }
+
+view NewOuting() at "/outings/new" in Layout {
+  var blank = OutingDraft { date: today() }
+
+  <OutingForm title="Record an outing" start={@blank}/>
+}
+
+view SavedOuting(id: Int) at "/outings/{id}" in Layout {
+  match club.book.outings.get(OutingId(id)) {
+    some(outing) => <OutingForm
+      title="Correct an outing"
+      id={OutingId(id)}
+      start={OutingDraft.of(outing)}
+    />
+    none => <Missing/>
+  }
+}
+
+view OutingForm(title: Str, start: OutingDraft, id: OutingId? = none) {
+  var draft = start
+  var refusal: Refusal? = none
+  live stops = @draft.stops(club.ridge)
+  live has_resting = club.standings.any(standing => standing.member.is_resting)
+
+  task protect_entries {
+    run while @draft != start
+
+    await router.ask_before_leaving("Leave without saving this outing?")
+  }
+
+  // If Undo or another tab changes the outing, the form starts again from what's saved.
+  task follow_saved_outing {
+    restart on start
+
+    @draft = start
+  }
+
+  fn save() {
+    save_outing(id, @draft.outing() else return) catch reason {
+      @refusal = reason
+      return
+    }
+
+    router.replace("/outings")
+  }
+
+  fn remove(known: OutingId) {
+    club.change("Removed the outing.", book => book.remove_outing(known)) catch reason {
+      @refusal = reason
+      return
+    }
+
+    router.replace("/outings")
+  }
+
+  fn tick_everyone() {
+    for standing in club.standings {
+      if not standing.member.is_resting { @draft.set_came(standing.id, true) }
+    }
+  }
+
+  <title>"{title} · {club.book.title}"</title>
+  <h1>{title}</h1>
+  <form on.submit={save()} on.change={@refusal = none}>
+    <div class="card stack">
+      <div class="pair">
+        <label>"Date" <input type="date" required value={edit @draft.date}/></label>
+        <label>
+          "Note" <input placeholder="The weather, the flowers, the lunch" value={edit @draft.note}/>
+        </label>
+      </div>
+      <RouteFields draft={edit @draft}/>
+    </div>
+    <div class="card stack">
+      <div class="row">
+        <h2>"Who came"</h2>
+        <span class="muted">"{@draft.party.size} of {club.standings.size}"</span>
+        <button type="button" class="end" on.click={tick_everyone()}>
+          if @has_resting { "Tick all who aren't resting" } else { "Tick everyone" }
+        </button>
+      </div>
+      <ul class="party">
+        for standing in club.standings {
+          <PartyRow
+            draft={edit @draft}
+            id={standing.id}
+            name={standing.member.name}
+            gaps={
+              if @draft.date is some(date) {
+                gaps_before(club.book, standing.id, date, id)
+              } else {
+                []
+              }
+            }
+            stops={@stops}
+          />
+        }
+      </ul>
+    </div>
+    if @refusal is some(reason) { <p class="alert danger" role="alert">{reason.message}</p> }
+    <footer>
+      if id is some(known) {
+        <button type="button" class="ghost danger" on.click={remove(known)}>
+          "Remove this outing"
+        </button>
+      }
+      <a class="button" href="/outings">"Cancel"</a>
+      <button class="primary">"Save the outing"</button>
+    </footer>
+  </form>
+}
+
+fn today() -> time.Date { locale.local_date(Clock.now()) else time.date(Clock.now()) }
+
+fn save_outing(id: OutingId?, outing: Outing) {
+  unfinished = club.standings.filter(it => not it.progress.is_finished()).map(it => it.id)
+  (day, summary) = (today(), "Saved the outing of {locale.date(outing.date)}.")
+  match id {
+    some(known) => club.change(summary, book => book.correct_outing(known, outing, day))
+    none => club.change(summary, book => book.add_outing(outing, day))
+  }
+
+  for standing in club.standings {
+    if standing.progress.is_finished() and unfinished.has(standing.id) {
+      toasts.show("{standing.member.name} has finished the ridge!", kind: :success, duration: 12s)
+    }
+  }
+}

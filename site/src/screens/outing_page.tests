@@ -1,0 +1,96 @@
+import test_tabs { BrowserTab, css }
+import ../page_helpers { open_with }
+import ../rules/small_club { club_with_gaps }
+
+with test_tabs
+
+// Ann is missing Pine to Summit and Saddle to Rock, and Bo has only walked Pine to Summit.
+fn start_temple_to_pine() -> BrowserTab {
+  tab = open_with(club_with_gaps(), "/outings")
+  tab.click("Record an outing")
+  tab.type("Came onto the ridge at", "Temple (km 20.0)")
+  tab.type("Left the ridge at", "Pine (km 4.0)")
+  tab
+}
+
+test "each member is credited from where they joined to where they went down" {
+  tab = start_temple_to_pine()
+  expect tab.texts(css("form [role=status]"))
+    == ["16.0 km of ridge counts. The whole day is 19.0 km, with 1,200 m of climb."]
+  tab.click("Bo")
+  tab.type("Where Bo joined", "Joined at Rock")
+  tab.type("Where Bo went down", "Went down at Summit")
+  tab.click("Tick everyone")
+  expect tab.texts(css(".credit")) == ["16.0 km finishes the ridge", "8.0 km 8.0 km new"]
+
+  tab.click("Save the outing")
+  expect tab.is_visible("Ann has finished the ridge!")
+    and not tab.is_visible("Bo has finished the ridge!")
+  expect tab.texts(css("tbody tr")).first()
+    == "Mar 1, 2027 Temple → Pine 16.0 km 2 1 part of the way"
+  tab.visit("/members/2")
+  expect tab.texts(css(".gaps h3")) == ["Gate – Pine 4.0 km", "Rock – Temple 5.0 km"]
+}
+
+test "an outing with nobody on it, or that's still to come, is refused" {
+  tab = start_temple_to_pine()
+  tab.click("Save the outing")
+  expect tab.texts(css("form .alert")) == ["Tick at least one member who came."]
+  tab.click("Ann")
+  expect tab.count(css("form .alert")) == 0
+  tab.type("Date", "2027-03-02")
+  tab.click("Save the outing")
+  expect tab.has_text(css("form .alert"), "That day hasn't come yet.")
+}
+
+test "shortening the route doesn't give the whole day to someone who went down early" {
+  tab = start_temple_to_pine()
+  tab.click("Bo")
+  tab.type("Where Bo went down", "Went down at Summit")
+  tab.type("Left the ridge at", "Saddle (km 12.0)")
+  expect tab.texts(css(".credit")) == ["Doesn't fit the route"]
+  tab.click("Save the outing")
+  expect tab.has_text(css("form .alert"), "on the day's route")
+  tab.type("Where Bo went down", "To the end")
+  tab.click("Save the outing")
+  expect tab.address() == "/outings"
+}
+
+test "correcting an outing replaces its credit, and removing it takes that away" {
+  tab = open_with(club_with_gaps(), "/outings/6")
+  expect tab.texts(css(".credit")) == ["3.0 km 3.0 km new"]
+  tab.type("Left the ridge at", "Gate (km 0.0)")
+  tab.click("Save the outing")
+  tab.visit("/members/2")
+  expect tab.texts(css(".gaps h3")) == ["Pine – Temple 16.0 km"]
+  tab.click("May 1, 2026")
+  tab.click("Remove this outing")
+  tab.visit("/members/2")
+  expect tab.texts(css(".gaps h3")) == ["Gate – Temple 20.0 km"]
+}
+
+test "an open form follows Undo, so saving it can't bring the mistake back" {
+  tab = open_with(club_with_gaps(), "/outings/6")
+  tab.type("Note", "Wrong day")
+  tab.click("Save the outing")
+  tab.click(css("a[href='/outings/6']"))
+  tab.click("Undo")
+  expect tab.value("Note") == ""
+}
+
+test "leaving a half-filled form asks first" {
+  tab = start_temple_to_pine()
+  tab.click("Members")
+  expect tab.browser_messages() == ["Leave without saving this outing?"]
+  expect tab.address() == "/outings/new"
+}
+
+test "what's new on an outing goes by its date, and not by when it's written down" {
+  tab = start_temple_to_pine()
+  tab.click("Ann")
+  tab.type("Date", "2026-04-30")
+  expect tab.texts(css(".credit")) == ["16.0 km 16.0 km new"]
+  tab.type("Date", "2026-05-01")
+  tab.type("Came onto the ridge at", "Gate (km 0.0)")
+  expect tab.texts(css(".credit")) == ["4.0 km walked before"]
+}
