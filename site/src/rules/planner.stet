@@ -86,7 +86,7 @@ fn rank(trips: [Trip], walkers: [Walker], aim: Aim) -> List<Proposal> {
       or any proposal in proposals { proposal.gaps_closed == gaps_closed_by(trip, walkers) }
   }
 
-  without_repeats(proposals)
+  without_outdone(proposals)
 }
 
 // A tie goes to the shorter day, and then to the flatter one.
@@ -127,22 +127,29 @@ fn is_comfortable(member: Member, effort: Effort) -> Bool {
   effort.distance <= member.longest_day and effort.climb <= member.hardest_climb
 }
 
-// Drops each trip that gives everyone just what an earlier one does, such as the same trip in its
-// steeper direction.
-fn without_repeats(proposals: [Proposal]) -> List<Proposal> {
+// Drops each trip that's outdone by an earlier one, such as the same trip in its steeper direction.
+fn without_outdone(proposals: [Proposal]) -> List<Proposal> {
   claim identical(result.first(), proposals.first())
   claim every proposal in result { proposals.has(proposal) }
   claim if has_most_gaps_first(proposals) { has_most_gaps_first(result) }
 
-  var seen = Set<List<Gain>>(), kept = List<Proposal>()
+  var kept = List<Proposal>()
   for at, proposal in proposals {
-    invariant if at == 0 { seen.is_empty() and kept.is_empty() }
+    invariant if at == 0 { kept.is_empty() }
     invariant if at > 0 { identical(kept.first(), proposals.first()) }
     invariant every other in kept { proposals[..at].has(other) }
     invariant if has_most_gaps_first(proposals) { has_most_gaps_first(kept) }
 
-    if seen.add(proposal.gains) { kept.push(proposal) }
+    if not kept.any(better => outdoes(better, proposal)) { kept.push(proposal) }
   }
 
   kept
+}
+
+// Whether `better` gives everyone all that `worse` does, in a day that's no longer.
+fn outdoes(better: Proposal, worse: Proposal) -> Bool {
+  better.trip.effort.distance <= worse.trip.effort.distance and worse.gains.all(gain => {
+    gain.new_ridge.all(span => better.trip.route.contains(span))
+      and better.gains.any(other => other.member == gain.member)
+  })
 }

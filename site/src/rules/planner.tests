@@ -43,3 +43,10 @@ test "nothing is proposed for nobody, or for a finisher" {
   book.add_outing(walk(gate, temple, [ann]), today)
   expect propose(book, []) == [] and propose(book, [ann]) == []
 }
+
+test "a longer day that gives nobody anything more isn't proposed" {
+  // Both are missing only Gate to Pine, and Gate to Saddle would be too much for Bo.
+  var book = small_club()
+  book.add_outing(walk(pine, temple, [ann, bo]), today)
+  expect outline(propose(book, [ann, bo])) == [(pine, gate, 2, 8)]
+}
