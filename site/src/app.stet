@@ -5,5 +5,6 @@ import ./screens/members
 import ./screens/outing_page
 import ./screens/outings
 import ./screens/overview
+import ./screens/trips
 
 view NotFound() at else in Layout { <Missing/> }

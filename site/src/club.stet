@@ -40,6 +40,8 @@ pub live extent = @ridge.extent()
 // Every member, in the order of their names.
 pub live standings = standings_in(@book)
 
+pub live active_members = @standings.filter(it => not it.member.is_resting).map(it => it.id)
+
 fn standings_in(club: Book) -> List<Standing> {
   var all = club.members.map((id, member) => Standing {
     id,

@@ -11,6 +11,7 @@ pub view Layout(children: view()) {
       <a class="brand" href="/"><Icon name={icons.mountain_snow}/>"Section Book"</a>
       <nav>
         <a href="/" aria-current={current_if("")}><Icon name={icons.chart_no_axes_gantt}/>"Club"</a>
+        <a href="/trips" aria-current={current_if("trips")}><Icon name={icons.signpost}/>"Trips"</a>
         <a href="/members" aria-current={current_if("members")}>
           <Icon name={icons.users}/>"Members"
         </a>

@@ -2,6 +2,7 @@
 import locale
 import ./rules/ridge { Ridge, WaypointId }
 import ./rules/span { Span }
+import ./rules/trip { Effort }
 
 // It's never rounded, so a short gap can't show as 0.0 km.
 pub fn km_number(meters: Int) -> Text {
@@ -27,3 +28,5 @@ pub fn waypoint_name(ridge: Ridge, id: WaypointId) -> Text { ridge.waypoints.get
 pub fn route_name(ridge: Ridge, from: WaypointId, to: WaypointId) -> Text {
   "{waypoint_name(ridge, from)} → {waypoint_name(ridge, to)}"
 }
+
+pub fn effort(day: Effort) -> Text { "{km(day.distance)}, {height(day.climb)} of climb" }

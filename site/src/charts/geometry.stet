@@ -9,17 +9,21 @@ pub fn across(position: Int, whole: Span) -> F64 {
 
 pub fn width_of(span: Span, whole: Span) -> F64 { F64(span.length()) * 100.0 / F64(whole.length()) }
 
-// The part of the ridge that a profile shows, and the heights at its bottom and top edges.
-pub data Frame { whole: Span, floor: Int, ceiling: Int } where floor < ceiling
+// The part of the ridge that a profile shows, and the heights at its bottom and top edges. A
+// reversed frame has the far end on the left.
+pub data Frame { whole: Span, floor: Int, ceiling: Int, is_reversed: Bool } where floor < ceiling
 
 // Some ground is left under the lowest pass, so that its color can be seen.
-pub fn Frame.around(whole: Span, waypoints: [Waypoint]) -> Frame {
+pub fn Frame.around(whole: Span, waypoints: [Waypoint], is_reversed: Bool = false) -> Frame {
   heights = waypoints.map(waypoint => waypoint.height)
   (lowest, highest) = (heights.min() else 0, heights.max() else 0)
-  Frame { whole, floor: lowest - max((highest - lowest) / 4, 100), ceiling: highest }
+  Frame { whole, floor: lowest - max((highest - lowest) / 4, 100), ceiling: highest, is_reversed }
 }
 
-pub fn Frame.x(self, waypoint: Waypoint) -> F64 { across(waypoint.position, @whole) }
+pub fn Frame.x(self, waypoint: Waypoint) -> F64 {
+  share = across(waypoint.position, @whole)
+  if @is_reversed { 100.0 - share } else { share }
+}
 
 pub fn Frame.y(self, waypoint: Waypoint) -> F64 {
   F64(@ceiling - waypoint.height) * 100.0 / F64(@ceiling - @floor)

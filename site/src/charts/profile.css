@@ -1,4 +1,5 @@
 .profile { container-type: inline-size; padding-top: 2.9rem }
+.day { --profile-height: 5rem }
 .plot { position: relative; height: var(--profile-height, 9rem) }
 svg { display: block; width: 100%; height: 100%; overflow: visible }
 
@@ -26,6 +27,11 @@ svg { display: block; width: 100%; height: 100%; overflow: visible }
 .landmark.last { align-items: end; translate: -100% 0 }
 
 @container (width < 48rem) {
-  .landmark.optional { display: none }
-  .landmark b { max-width: 29.5cqw }
+  .landmark.needs-wide { display: none }
+  .landmark b { max-width: 19.5cqw }
+}
+
+@container (width < 28rem) {
+  .landmark.needs-medium { display: none }
+  .landmark b { max-width: 30cqw }
 }

@@ -1,19 +1,28 @@
 // The ridge as seen from the side.
-import ../rules/ridge { Ridge }
+import ../rules/ridge { Ridge, WaypointId }
 import ../rules/span { Span }
 import ../words
 import ./geometry { Frame }
 
-// How far apart the names are, in percent of the width. Only some have room in a narrow profile.
-const name_spacing = 12.0
-const narrow_name_spacing = 30.0
+// How much of the width each name gets, in percent. The style sheet goes by the same three sizes.
+const wide_spacing = 12.0
+const medium_spacing = 20.0
+const narrow_spacing = 30.0
 
 // Draws `whole`, with any `gaps` cut out of it.
-pub view Profile(ridge: Ridge, whole: Span, label: Str, gaps: [Span] = [], ...div) {
+pub view Profile(
+  ridge: Ridge,
+  whole: Span,
+  label: Str,
+  gaps: [Span] = [],
+  is_reversed: Bool = false,
+  ...div,
+) {
   live waypoints = ridge.along(whole)
-  live frame = Frame.around(whole, @waypoints)
-  live named = @frame.landmarks(@waypoints, name_spacing)
-  live named_when_narrow = @frame.landmarks(@named, narrow_name_spacing)
+  live frame = Frame.around(whole, @waypoints, is_reversed)
+  live named = @frame.landmarks(@waypoints, wide_spacing)
+  live named_when_medium = @frame.landmarks(@named, medium_spacing)
+  live named_when_narrow = @frame.landmarks(@named_when_medium, narrow_spacing)
 
   <div class="profile" role="img" aria-label={label} ...>
     <div class="plot">
@@ -28,9 +37,10 @@ pub view Profile(ridge: Ridge, whole: Span, label: Str, gaps: [Span] = [], ...di
       for waypoint in @named key waypoint.position {
         <div
           class="landmark"
-          class.first={waypoint.position == whole.start}
-          class.last={waypoint.position == whole.end}
-          class.optional={not @named_when_narrow.has(waypoint)}
+          class.first={@frame.x(waypoint) == 0.0}
+          class.last={@frame.x(waypoint) == 100.0}
+          class.needs-wide={not @named_when_medium.has(waypoint)}
+          class.needs-medium={not @named_when_narrow.has(waypoint)}
           style.left="{@frame.x(waypoint)}%"
           style.bottom="{100.0 - @frame.y(waypoint)}%"
         >
@@ -40,4 +50,19 @@ pub view Profile(ridge: Ridge, whole: Span, label: Str, gaps: [Span] = [], ...di
       }
     </div>
   </div>
+}
+
+// A day's ridge, which reads from left to right in the direction that it's walked.
+pub view DayProfile(ridge: Ridge, from: WaypointId, to: WaypointId) {
+  start = ridge.position_of(from) else return
+  finish = ridge.position_of(to) else return
+  route = Span.between(start, finish) else return
+
+  <Profile
+    class="day"
+    ridge={ridge}
+    whole={route}
+    is_reversed={finish < start}
+    label="The day's ridge"
+  />
 }

@@ -20,6 +20,22 @@ pub fn OutingDraft.of(outing: Outing) -> OutingDraft {
   OutingDraft { date, from, to, way_up, way_down, party, note }
 }
 
+// A trail that isn't in the book leaves its end blank.
+pub fn OutingDraft.between(
+  way_up: TrailId?,
+  way_down: TrailId?,
+  date: time.Date,
+  ridge: Ridge,
+) -> OutingDraft {
+  var draft = OutingDraft { date }
+  for id, trail in ridge.trails {
+    if id == way_up { (draft.way_up, draft.from) = (id, trail.junction) }
+    if id == way_down { (draft.way_down, draft.to) = (id, trail.junction) }
+  }
+
+  draft
+}
+
 // It's none until the date and both ends have been given. The book decides whether it makes sense.
 pub fn OutingDraft.outing(self) -> Outing? {
   Outing {

@@ -1,5 +1,5 @@
 // The fields for where an outing went, with a picture of it.
-import ../charts/profile { Profile }
+import ../charts/profile { DayProfile }
 import ../club
 import ../rules/ridge { TrailId, WaypointId }
 import ../rules/trip { effort_of }
@@ -30,12 +30,7 @@ pub view RouteFields(edit draft: OutingDraft) {
   route = outing.route(club.ridge) else return
   effort = effort_of(club.ridge, outing.way_up, outing.from, outing.to, outing.way_down) else return
 
-  <Profile
-    ridge={club.ridge}
-    whole={route}
-    label="The day's ridge"
-    style.--profile-height="4.5rem"
-  />
+  <DayProfile ridge={club.ridge} from={outing.from} to={outing.to}/>
   <p role="status">
     <strong>"{words.km(route.length())} of ridge counts."</strong>
     " The whole day is {words.km(effort.distance)}, with {words.height(effort.climb)} of climb."

@@ -11,11 +11,15 @@ import ../layout { Layout, Missing }
 import ../rules/outing { Outing, OutingId }
 import ../rules/progress { gaps_before }
 import ../rules/refusal { Refusal }
+import ../rules/ridge { TrailId }
 
-view NewOuting() at "/outings/new" in Layout {
-  var blank = OutingDraft { date: today() }
+// A proposed trip fills in the route by its two trails. Who really came is left to be ticked.
+view NewOuting(up: Int? = none, down: Int? = none) at "/outings/new" in Layout {
+  var date = today()
+  live start =
+    OutingDraft.between(up.map(id => TrailId(id)), down.map(id => TrailId(id)), @date, club.ridge)
 
-  <OutingForm title="Record an outing" start={@blank}/>
+  <OutingForm title="Record an outing" start={@start}/>
 }
 
 view SavedOuting(id: Int) at "/outings/{id}" in Layout {
@@ -33,7 +37,7 @@ view OutingForm(title: Str, start: OutingDraft, id: OutingId? = none) {
   var draft = start
   var refusal: Refusal? = none
   live stops = @draft.stops(club.ridge)
-  live has_resting = club.standings.any(standing => standing.member.is_resting)
+  live has_resting = club.active_members.size < club.standings.size
 
   task protect_entries {
     run while @draft != start
@@ -67,9 +71,7 @@ view OutingForm(title: Str, start: OutingDraft, id: OutingId? = none) {
   }
 
   fn tick_everyone() {
-    for standing in club.standings {
-      if not standing.member.is_resting { @draft.set_came(standing.id, true) }
-    }
+    for member in club.active_members { @draft.set_came(member, true) }
   }
 
   <title>"{title} · {club.book.title}"</title>

@@ -1,0 +1,106 @@
+// One proposed trip, and what it would do for each member.
+import icons { Icon }
+import locale
+import widgets/toasts
+import ../charts/profile { DayProfile }
+import ../club
+import ../rules/member { MemberId }
+import ../rules/planner { Gain, Proposal }
+import ../rules/ridge { TrailId }
+import ../rules/span { total_length }
+import ../rules/trip { Trip }
+import ../words
+
+pub view TripCard(rank: Int, proposal: Proposal) {
+  trip = proposal.trip
+
+  <li class="card trip">
+    <header>
+      <span class="rank">"{rank}"</span>
+      <hgroup>
+        <h2>{words.route_name(club.ridge, trip.from, trip.to)}</h2>
+        <p>{access(trip)}</p>
+      </hgroup>
+      <div class="score">
+        <strong>"Closes {words.gaps(proposal.gaps_closed)}"</strong>
+        <small>"{words.km(proposal.new_meters)} of new ridge in all"</small>
+      </div>
+    </header>
+    <div class="day">
+      <DayProfile ridge={club.ridge} from={trip.from} to={trip.to}/>
+      <dl class="effort">
+        <div><dt>"Whole day"</dt><dd>{words.km(trip.effort.distance)}</dd></div>
+        <div><dt>"Climb"</dt><dd>{words.height(trip.effort.climb)}</dd></div>
+        <div><dt>"On the ridge"</dt><dd>{words.km(trip.route.length())}</dd></div>
+      </dl>
+    </div>
+    <div class="people">
+      <ul class="gains">
+        for gain in proposal.gains key gain.member {
+          <li>
+            <a href="/members/{Int(gain.member)}">{name_of(gain.member)}</a>
+            " " <span class.finishes={is_finishing(gain)}>{describe(gain)}</span>
+          </li>
+        }
+      </ul>
+      if not proposal.too_hard_for.is_empty() {
+        <p class="too-hard">
+          "Too long or steep for {locale.list(proposal.too_hard_for.map(name_of))}."
+        </p>
+      }
+    </div>
+    <footer class="row screen-only">
+      <button on.click={copy_notice(proposal)}>
+        <Icon name={icons.clipboard_copy}/>"Copy a notice"
+      </button>
+      <a class="button" href="/outings/new?up={Int(trip.way_up)}&down={Int(trip.way_down)}">
+        <Icon name={icons.footprints}/>"We walked this"
+      </a>
+    </footer>
+  </li>
+}
+
+fn name_of(member: MemberId) -> Text { club.book.members.get(member)?.name else "" }
+
+fn access(trip: Trip) -> Text {
+  "Start at {trail_name(trip.way_up)}, finish at {trail_name(trip.way_down)}"
+}
+
+fn trail_name(id: TrailId) -> Text {
+  trail = club.ridge.trails.get(id) else return ""
+  if trail.length == 0 { trail.name } else { "{trail.name} ({words.km(trail.length)} side trail)" }
+}
+
+fn is_finishing(gain: Gain) -> Bool {
+  club.standing_of(gain.member)?.progress.gaps.size == gain.gaps_closed
+}
+
+fn describe(gain: Gain) -> Text {
+  outcome = if is_finishing(gain) {
+    "finishes the ridge"
+  } else if gain.gaps_closed > 0 {
+    "closes {words.gaps(gain.gaps_closed)}"
+  } else {
+    "shortens a gap"
+  }
+
+  "{outcome}, {words.km(total_length(gain.new_ridge))}"
+}
+
+// The notice is for pasting into the club's group chat.
+action copy_notice(proposal: Proposal) {
+  skip if running
+
+  trip = proposal.trip
+  var lines: List<Text> = [
+    words.route_name(club.ridge, trip.from, trip.to),
+    access(trip),
+    words.effort(trip.effort),
+  ]
+  for gain in proposal.gains { lines.push("- {name_of(gain.member)} {describe(gain)}") }
+  if await Clipboard.write(lines.join("\n")) {
+    toasts.show("Copied. Paste it into the club's chat.")
+  } else {
+    toasts.show("This browser wouldn't copy it.", kind: :error)
+  }
+}

@@ -1,0 +1,71 @@
+// The day trips that are worth making, best first.
+import text_search
+import widgets/combobox
+import ../club
+import ../layout { Layout }
+import ../rules/member { MemberId }
+import ../rules/planner { Aim, propose }
+import ./trip_card { TripCard }
+
+const trips_at_a_time = 5
+
+// `who` has the chosen members' ids, with commas between them. It's empty for the whole club.
+view Trips(edit who: Text = "", edit aim: Aim = :most_gaps) at "/trips" in Layout {
+  var shown: Size = trips_at_a_time
+  live chosen = club.standings
+    .map(it => it.id)
+    .filter(id => @who.split(',').any(word => word.to_int() == Int(id)))
+  live proposals =
+    propose(club.book, if @chosen.is_empty() { club.active_members } else { @chosen }, @aim)
+
+  <title>"Day trips · {club.book.title}"</title>
+  <hgroup>
+    <h1>"Day trips"</h1>
+    <p>
+      "Each runs from one side trail to another, and counts only the members who are comfortable with its distance and climb."
+    </p>
+  </hgroup>
+  <div class="controls screen-only">
+    <MemberPicker chosen={@chosen} on.choose={@who = value}/>
+    <div class="segmented" role="group" aria-label="Rank by">
+      <button aria-pressed={@aim == :most_gaps} on.click={@aim = :most_gaps}>
+        "Most gaps closed"
+      </button>
+      <button aria-pressed={@aim == :most_new_ridge} on.click={@aim = :most_new_ridge}>
+        "Most new ridge"
+      </button>
+    </div>
+  </div>
+  if @proposals.is_empty() {
+    <p class="empty">
+      "There's no trip to propose. It takes two open side trails with some unwalked ridge between them, and a member who can manage that day."
+    </p>
+  }
+  <ol class="trips">
+    for index, proposal in @proposals.first_items(@shown)
+        key (proposal.trip.way_up, proposal.trip.way_down) {
+      <TripCard rank={index + 1} proposal={proposal}/>
+    }
+  </ol>
+  if @proposals.size > @shown {
+    <button class="more screen-only" on.click={@shown += trips_at_a_time}>"Show more trips"</button>
+  }
+}
+
+view MemberPicker(chosen: [MemberId], on.choose: Text) {
+  var search = ""
+  live everyone =
+    club.standings.map(it => combobox.Option { value: "{Int(it.id)}", label: it.member.name })
+
+  <div class="picker">
+    <label for="who">"Plan for"</label>
+    <combobox.MultiSelect
+      id="who"
+      placeholder={if chosen.is_empty() { "Everyone who isn't resting" } else { "" }}
+      chosen={@everyone.filter(option => chosen.any(id => "{Int(id)}" == option.value))}
+      options={@everyone.filter(option => text_search.contains(option.label, @search))}
+      on.search={@search = value}
+      on.change={on.choose(value.map(option => option.value).join(","))}
+    />
+  </div>
+}

@@ -1,0 +1,70 @@
+import test_tabs { css, in_row, role }
+import ../page_helpers { open_with }
+import ../rules/member { Member }
+import ../rules/small_club { bo, club_with_gaps }
+
+with test_tabs
+
+test "each trip says what it closes, for whom, and who it's too hard for" {
+  tab = open_with(club_with_gaps(), "/trips")
+  expect tab.texts(css(".trip h2"))
+    == ["Pine → Temple", "Temple → Saddle", "Pine → Gate", "Pine → Saddle"]
+  expect tab.texts(css(".score strong"))
+    == ["Closes 2 gaps", "Closes 1 gap", "Closes 1 gap", "Closes 1 gap"]
+  expect tab.texts(css(".trip:first-child :is(.gains li, .too-hard)"))
+    == ["Ann finishes the ridge, 6.0 km", "Too long or steep for Bo."]
+  expect tab.texts(css(".trip:nth-child(2) :is(.score small, .effort, .gains li)")) == [
+    "11.0 km of new ridge in all",
+    "Whole day 12.0 km Climb 600 m On the ridge 8.0 km",
+    "Ann closes 1 gap, 3.0 km",
+    "Bo shortens a gap, 8.0 km",
+  ]
+}
+
+test "the ranking and the members can be chosen, and the address keeps them" {
+  tab = open_with(club_with_gaps(), "/trips")
+  tab.click("Most new ridge")
+  expect tab.texts(css(".trip h2"))[..2] == ["Temple → Saddle", "Pine → Temple"]
+  tab.type("Plan for", "b")
+  tab.click(role(:option, "Bo"))
+  tab.reload()
+  expect tab.texts(css(".trip h2")) == ["Temple → Saddle", "Pine → Gate"]
+}
+
+test "nothing is planned for a resting member, unless they're asked for" {
+  var book = club_with_gaps()
+  book.correct_member(bo, Member { ..book.members[bo], is_resting: true })
+  tab = open_with(book, "/trips")
+  expect tab.texts(css(".gains a")) == ["Ann", "Ann", "Ann"]
+  tab.visit("/trips?who=2")
+  expect tab.texts(css(".gains a")) == ["Bo", "Bo"]
+}
+
+test "a trip can be copied as a notice" {
+  tab = open_with(club_with_gaps(), "/trips")
+  tab.click(in_row("Pine → Gate", "Copy a notice"))
+  expect tab.copied() == """
+    Pine → Gate
+    Start at Pine path (2.0 km side trail), finish at Gate road
+    6.0 km, 300 m of climb
+    - Bo closes 1 gap, 4.0 km
+    """
+}
+
+test "a trip that's been walked is recorded with its route, and is then no longer proposed" {
+  tab = open_with(club_with_gaps(), "/trips")
+  tab.click(in_row("Pine → Temple", "We walked this"))
+  expect tab.has_text(css("form [role=status]"), "The whole day is 19.0 km, with 1,100 m of climb.")
+  expect not tab.is_checked("Ann")
+  tab.click("Ann")
+  tab.click("Save the outing")
+  tab.click("Trips")
+  expect tab.texts(css(".trip h2")) == ["Pine → Gate", "Temple → Saddle"]
+}
+
+test "a trip's profile runs in the direction that it's walked" {
+  tab = open_with(club_with_gaps(), "/trips")
+  expect tab.attribute(css(".trip:nth-child(2) polyline"), "points")
+    == "100.00,48.00 62.50,0.00 0.00,80.00"
+  expect tab.texts(css(".trip:nth-child(2) .landmark.first")) == ["Temple 600 m"]
+}
