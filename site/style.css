@@ -1,6 +1,6 @@
 @import "stet/look";
 
-/* Pine green on warm paper, with a seal's vermilion for what's still to walk. */
+/* Pine green on warm paper, with a seal's vermilion for what's still to walk and gold for a plan. */
 @palette { color: #2c6049; gray: warm }
 
 :root {
@@ -10,6 +10,8 @@
   --background: light-dark(#f7f3ea, #161815);
   --walked: light-dark(#4a7f65, #4f8d6f);
   --walked-edge: light-dark(#24503c, #93c9ad);
+  --proposed: #f0b429;
+  --proposed-edge: light-dark(#946200, #f7d070);
   --missing: light-dark(#c2412b, #f08a70);
   --missing-fill: light-dark(#fdeee6, #3b221c);
 }

@@ -6,6 +6,7 @@ ul { margin: 0; padding: 0; list-style: none }
 .legend li { display: flex; align-items: center; gap: 0.4rem; margin: 0 }
 .legend li::before { content: ""; width: 1.1rem; height: 0.7rem; border-radius: 2px; background: var(--walked) }
 .legend .missing::before { border: 1.5px solid var(--missing); background: var(--missing-fill) }
+.legend .proposed::before { border: 1.5px solid var(--proposed-edge); background: var(--proposed) }
 
 .walkers, .walkers li { display: grid; grid-template-columns: subgrid; grid-column: 1 / -1 }
 .walkers { grid-row: 2; row-gap: 0 }
@@ -16,11 +17,24 @@ ul { margin: 0; padding: 0; list-style: none }
 .share small { color: var(--muted-foreground) }
 .finished { color: var(--primary-text); font-weight: 600 }
 
+.overlay { position: relative; grid-area: 1 / ridge / 3; margin-top: 2.9rem; pointer-events: none }
+.band {
+  position: absolute;
+  inset-block: 0;
+  border-inline: 1.5px dashed var(--proposed-edge);
+  background: color-mix(in srgb, var(--proposed) 20%, transparent);
+}
+
+@media (prefers-reduced-motion: no-preference) {
+  .band { transition: left 250ms, width 250ms }
+}
+
 /* On a phone each bar has the whole width, under its name. */
 @media (width < 44rem) {
   .club-chart { grid-template-columns: [name ridge] 1fr [share] auto }
   .ridge { grid-column: 1 / -1; --profile-height: 6rem }
   .legend { grid-area: 3 / 1 / auto / -1; display: flex; flex-wrap: wrap; gap: 0 1rem }
   .walkers li > :global(.strip) { grid-area: 2 / 1 / auto / -1 }
+  .overlay { grid-area: 1 / 1 / 2 / -1 }
   .share { justify-self: end }
 }

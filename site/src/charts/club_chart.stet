@@ -1,12 +1,15 @@
 // The ridge's profile, with each member's bar lined up under it.
 import ../club
 import ../rules/member { MemberId }
+import ../rules/planner { Proposal }
 import ../rules/span { Span }
 import ../words
+import ./geometry { across, width_of }
 import ./profile { Profile }
 import ./strip { Strip }
 
-pub view ClubChart(whole: Span) {
+// A proposed trip is a band across the bars, so the gaps that it covers can be seen.
+pub view ClubChart(whole: Span, proposal: Proposal?) {
   // The profile shows the gaps of whoever the pointer or the focus is on.
   var pointed_at: MemberId? = none
   live shown_gaps = club.standings.first_where(it => it.id == @pointed_at)?.progress.gaps else []
@@ -16,6 +19,7 @@ pub view ClubChart(whole: Span) {
     <ul class="legend">
       <li class="walked">"Walked"</li>
       <li class="missing">"Still to walk"</li>
+      if proposal is not none { <li class="proposed">"Gained on the trip"</li> }
     </ul>
     <Profile
       class="ridge"
@@ -32,7 +36,11 @@ pub view ClubChart(whole: Span) {
           on.focusout={@pointed_at = none}
         >
           <a class="name" href="/members/{Int(standing.id)}">{standing.member.name}</a>
-          <Strip whole={whole} gaps={standing.progress.gaps}/>
+          <Strip
+            whole={whole}
+            gaps={standing.progress.gaps}
+            marked={new_ridge_for(standing.id, proposal)}
+          />
           if standing.progress.is_finished() {
             <span class="share finished">"Finished"</span>
           } else {
@@ -44,5 +52,18 @@ pub view ClubChart(whole: Span) {
         </li>
       }
     </ul>
+    if proposal?.trip.route is some(route) {
+      <div class="overlay">
+        <div
+          class="band"
+          style.left="{across(route.start, whole)}%"
+          style.width="{width_of(route, whole)}%"
+        ></div>
+      </div>
+    }
   </div>
+}
+
+fn new_ridge_for(member: MemberId, proposal: Proposal?) -> List<Span> {
+  proposal?.gains.first_where(gain => gain.member == member)?.new_ridge else []
 }

@@ -33,6 +33,23 @@ pub fn propose(book: Book, members: [MemberId], aim: Aim = :most_gaps) -> List<P
   rank(trips_on(book.ridge, longest), walkers, aim)
 }
 
+// The first proposal, and then the best ones on other parts of the ridge.
+pub fn shortlist(proposals: [Proposal], size: Size) -> List<Proposal> {
+  var picks = List<Proposal>()
+  for proposal in proposals {
+    is_elsewhere = picks.all(pick => pick.trip.route.overlap(proposal.trip.route) is none)
+    if picks.size < size and is_elsewhere { picks.push(proposal) }
+  }
+
+  picks
+}
+
+// The proposed trip that covers the most of one gap, in the shortest day.
+pub fn best_trip_for(gap: Span, proposals: [Proposal]) -> Trip? {
+  reaching = proposals.filter_map(it => (it.trip, try it.trip.route.overlap(gap)))
+  reaching.min_by(((trip, covered)) => (-covered.length(), trip.effort.distance))?.0
+}
+
 spec fn is_within_limits(trip: Trip, walker: Walker) -> Bool {
   trip.effort.distance <= walker.member.longest_day
     and trip.effort.climb <= walker.member.hardest_climb

@@ -18,3 +18,4 @@ h3 { display: flex; justify-content: space-between; gap: 1rem; font-size: 1.1rem
 }
 .stretches span { white-space: nowrap }
 .stats > div { padding-top: 0; border-top: none }
+.advice { margin: 0; font-size: 0.92rem }

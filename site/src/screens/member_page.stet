@@ -6,7 +6,9 @@ import ../club { Standing }
 import ../forms/member_form { MemberForm }
 import ../layout { Layout, Missing }
 import ../rules/member { MemberId }
+import ../rules/planner { best_trip_for, propose }
 import ../rules/span { Span }
+import ../rules/trip { Trip }
 import ../words
 import ./certificate { Certificate }
 import ./member_history { History }
@@ -21,6 +23,7 @@ view MemberPage(id: Int) at "/members/{id}" in Layout {
 
 view Details(standing: Standing) {
   var is_editing = false
+  live proposals = propose(club.book, [standing.id])
 
   member = standing.member
 
@@ -42,9 +45,14 @@ view Details(standing: Standing) {
   if club.extent is some(whole) { <Summary standing={standing} whole={whole}/> }
   if not standing.progress.gaps.is_empty() {
     <section>
-      <h2>"Still to walk"</h2>
+      <header>
+        <h2>"Still to walk"</h2>
+        <a class="screen-only" href="/trips?who={Int(standing.id)}">"See all their day trips"</a>
+      </header>
       <ol class="gaps">
-        for gap in standing.progress.gaps key gap.start { <Gap gap={gap}/> }
+        for gap in standing.progress.gaps key gap.start {
+          <Gap gap={gap} trip={best_trip_for(gap, @proposals)}/>
+        }
       </ol>
     </section>
   }
@@ -80,7 +88,7 @@ view Summary(standing: Standing, whole: Span) {
   </div>
 }
 
-view Gap(gap: Span) {
+view Gap(gap: Span, trip: Trip?) {
   <li class="card">
     <h3>
       {words.span_name(club.ridge, gap)} " " <span class="length">{words.km(gap.length())}</span>
@@ -93,5 +101,14 @@ view Gap(gap: Span) {
         </li>
       }
     </ul>
+    <p class="advice muted">
+      match trip {
+        some(best) => {
+          if best.route.contains(gap) { "One day closes it: " } else { "One day shortens it: " }
+          "{words.route_name(club.ridge, best.from, best.to)}, {words.effort(best.effort)}."
+        }
+        none => "No day trip within their limits reaches it."
+      }
+    </p>
   </li>
 }

@@ -47,3 +47,15 @@ test "a member who was added by mistake can be removed" {
   tab.visit("/members/2")
   expect tab.is_visible("That page isn't in the book")
 }
+
+test "each gap has the day that does most for it, if they can manage one" {
+  tab = open_with(club_with_gaps(), "/members/2")
+  expect tab.texts(css(".advice")) == [
+    "One day closes it: Pine → Gate, 6.0 km, 300 m of climb.",
+    "One day shortens it: Temple → Saddle, 12.0 km, 600 m of climb.",
+  ]
+  tab.click("Edit")
+  tab.type("Longest day (km)", "11.9")
+  tab.click("Save")
+  expect tab.texts(css(".advice")).last() == "No day trip within their limits reaches it."
+}

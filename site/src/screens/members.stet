@@ -50,7 +50,7 @@ view Members() at "/members" in Layout {
       match field {
         "name" => <Name standing={standing}/>
         "ridge" => if club.extent is some(whole) {
-          <Strip class="roll" whole={whole} gaps={standing.progress.gaps}/>
+          <Strip whole={whole} gaps={standing.progress.gaps}/>
         }
         "walked" => "{words.km(row.walked)}"
         "gaps" => "{row.gaps}"

@@ -1,6 +1,6 @@
 import test_tabs { css }
 import ../page_helpers { open_with }
-import ../rules/small_club { club_with_gaps }
+import ../rules/small_club { ann, bo, club_with_gaps, gate, temple, today, walk }
 
 with test_tabs
 
@@ -20,4 +20,27 @@ test "the profile shows the gaps of the member under the pointer" {
   expect tab.count(css("polyline.missing")) == 0
   tab.hover(css(".walkers li:first-child"))
   expect tab.attribute(css("polyline.missing:last-child"), "points") == "60.00,53.33 75.00,26.67"
+}
+
+test "the best trips that don't overlap are offered, and the chosen one is marked on the chart" {
+  tab = open_with(club_with_gaps(), "/")
+  expect tab.texts(css(".pick")) == [
+    "Closes 2 gaps Pine → Temple 19.0 km, 1,100 m of climb",
+    "Closes 1 gap Pine → Gate 6.0 km, 300 m of climb",
+  ]
+  expect tab.attribute(css(".band"), "style") == "left: 20%; width: 80%;"
+
+  // It's too hard for Bo, so only Ann's gaps are filled in.
+  expect tab.count(css(".walkers li:first-child .marked")) == 2 and tab.count(css(".marked")) == 2
+  tab.click(css(".pick:last-child"))
+  expect tab.attribute(css(".band"), "style") == "left: 0%; width: 20%;"
+  expect tab.attribute(css(".walkers li:last-child .marked"), "style") == "left: 0%; width: 20%;"
+}
+
+test "finishers are named in the order that they finished, and nobody else is" {
+  var book = club_with_gaps()
+  book.add_outing(walk(gate, temple, [bo], day: 5), today)
+  expect open_with(book, "/").texts(css(".finishers li")) == ["Bo May 5, 2026"]
+  book.add_outing(walk(gate, temple, [ann], day: 8), today)
+  expect open_with(book, "/").texts(css(".finishers li")) == ["Bo May 5, 2026", "Ann May 8, 2026"]
 }

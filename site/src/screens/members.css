@@ -1,1 +1,0 @@
-.roll { width: clamp(9rem, 24vw, 20rem) }
