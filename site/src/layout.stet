@@ -18,6 +18,7 @@ pub view Layout(children: view()) {
         <a href="/outings" aria-current={current_if("outings")}>
           <Icon name={icons.footprints}/>"Outings"
         </a>
+        <a href="/ridge" aria-current={current_if("ridge")}><Icon name={icons.mountain}/>"Ridge"</a>
       </nav>
       <div class="row">
         <button

@@ -1,4 +1,4 @@
-.club-chart { display: grid; grid-template-columns: [name] 9.5rem [ridge] 1fr [share] 6rem; gap: 0.5rem 0.75rem }
+.club-chart { display: grid; grid-template-columns: [name] 9.5rem [ridge] 1fr [share] 6rem; gap: 0.5rem 0.75rem; isolation: isolate }
 .ridge { grid-area: 1 / ridge }
 ul { margin: 0; padding: 0; list-style: none }
 
@@ -17,7 +17,8 @@ ul { margin: 0; padding: 0; list-style: none }
 .share small { color: var(--muted-foreground) }
 .finished { color: var(--primary-text); font-weight: 600 }
 
-.overlay { position: relative; grid-area: 1 / ridge / 3; margin-top: 2.9rem; pointer-events: none }
+/* The band is behind the bars, so that it doesn't tint them. */
+.overlay { position: relative; z-index: -1; grid-area: 1 / ridge / 3; margin-top: 2.9rem; pointer-events: none }
 .band {
   position: absolute;
   inset-block: 0;

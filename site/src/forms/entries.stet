@@ -1,7 +1,12 @@
 // Numbers as the secretary types them. A field shows its type's message when it's out of range.
-import ../rules/ridge { Distance }
+import ../rules/ridge { Distance, highest_height, lowest_height }
 
 pub type Km = F64 where 0.0 <= it <= 1000.0, "Give a distance from 0 to 1,000 km."
+pub type RidgeKm = F64 where -10_000.0 <= it <= 10_000.0, "Give a distance of at most 10,000 km."
+
+pub type Altitude = Int
+  where lowest_height <= it <= highest_height, "Give a height from -500 to 9,000 m."
+
 pub type Climb = Int where 0 <= it <= 10_000, "Give a climb from 0 to 10,000 m."
 
 pub fn in_meters(km: F64) -> Int {

@@ -1,6 +1,6 @@
 .picks, .finishers { display: grid; grid-template-columns: repeat(auto-fill, minmax(min(17rem, 100%), 1fr)); gap: 0.6rem }
 
-.pick { display: grid; justify-items: start; padding: 0.55rem 0.9rem; border: 1.5px solid var(--border); border-radius: var(--radius); text-align: start }
+.pick { display: grid; justify-content: start; gap: 0.1rem; padding: 0.55rem 0.9rem; border: 1.5px solid var(--border); border-radius: var(--radius); text-align: start }
 .pick[aria-pressed="true"] { border-color: var(--proposed-edge); background: color-mix(in srgb, var(--proposed) 20%, transparent) }
 .pick strong { font-family: var(--font-heading); font-size: 1.2rem }
 small { display: block; color: var(--muted-foreground) }

@@ -1,0 +1,86 @@
+import unicode
+import ../club
+import ../rules/refusal { Refusal }
+import ../rules/ridge { Ridge, Waypoint, WaypointId }
+import ./entries { Altitude, RidgeKm, in_km, in_meters }
+import ./form_dialog { FormDialog }
+
+// Edits the waypoint with this id, or adds one if there's no id.
+pub view WaypointForm(on.close, id: WaypointId? = none) {
+  live before = if id is some(known) { club.ridge.waypoints.get(known) } else { none }
+
+  var name = @before?.name else ""
+  var km: RidgeKm? = if @before is some(it) { RidgeKm.of(in_km(it.position)) } else { none }
+  var height: Altitude? = @before?.height
+  var refusal: Refusal? = none
+
+  fn save() {
+    waypoint = Waypoint {
+      name: unicode.trim(@name),
+      position: in_meters(@km else return),
+      height: @height else return,
+    }
+
+    save_waypoint(id, waypoint) catch reason {
+      @refusal = reason
+      return
+    }
+
+    on.close()
+  }
+
+  fn remove() {
+    known = id else return
+    club.change_ridge(
+      "Removed {@before?.name else @name}.",
+      ridge => ridge.remove_waypoint(known),
+    ) catch reason {
+      @refusal = reason
+      return
+    }
+
+    on.close()
+  }
+
+  <FormDialog
+    title={if id is none { "New waypoint" } else { "Edit waypoint" }}
+    refusal={@refusal}
+    can_remove={id is not none}
+    on.save={save()}
+    on.remove={remove()}
+    on.close={on.close()}
+  >
+    <label>"Name" <input required autocomplete="off" value={edit @name}/></label>
+    <div class="pair">
+      <label>"Along the ridge (km)" <input required value={edit @km}/></label>
+      <label>"Height (m)" <input required inputmode="numeric" value={edit @height}/></label>
+    </div>
+    if id is none {
+      <small role="status">
+        if @km is some(typed) {
+          {effect_of_adding(in_meters(typed), club.ridge)}
+        } else {
+          "Measure from the start of the ridge."
+        }
+      </small>
+    }
+  </FormDialog>
+}
+
+fn effect_of_adding(position: Int, ridge: Ridge) -> Text {
+  whole = ridge.extent() else return "A ridge needs a waypoint at each end."
+  (from, to) = ridge.stretches_in(whole)
+      .first_where(((start, end)) => start.position <= position <= end.position)
+    else return "This makes the ridge longer, so everyone will have more to walk."
+  if position == from.position or position == to.position { return Refusal.position_taken.message }
+  "This splits {from.name} – {to.name}. Nobody's progress changes."
+}
+
+fn save_waypoint(id: WaypointId?, waypoint: Waypoint) {
+  if waypoint.name.is_empty() { fail Refusal.no_name }
+  match id {
+    some(known) =>
+      club.change_ridge("Saved {waypoint.name}.", ridge => ridge.correct_waypoint(known, waypoint))
+    none => club.change("Added {waypoint.name}.", book => book.add_waypoint(waypoint))
+  }
+}
