@@ -5,6 +5,7 @@ import ../rules/ridge { TrailId, WaypointId }
 import ../rules/trip { effort_of }
 import ../words
 import ./outing_draft { OutingDraft }
+import ./waypoint_options { WaypointOptions }
 
 pub view RouteFields(edit draft: OutingDraft) {
   <div class="pair">
@@ -35,13 +36,6 @@ pub view RouteFields(edit draft: OutingDraft) {
     <strong>"{words.km(route.length())} of ridge counts."</strong>
     " The whole day is {words.km(effort.distance)}, with {words.height(effort.climb)} of climb."
   </p>
-}
-
-pub view WaypointOptions() {
-  <option value="">"Choose a waypoint"</option>
-  for (id, waypoint) in club.ridge.in_order() key id {
-    <option value="{Int(id)}">"{waypoint.name} (km {words.km_number(waypoint.position)})"</option>
-  }
 }
 
 view TrailChoice(label: Str, junction: WaypointId?, edit trail: TrailId?) {

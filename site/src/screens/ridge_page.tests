@@ -1,4 +1,4 @@
-import test_tabs { BrowserTab, css }
+import test_tabs { BrowserTab, css, role }
 import ../page_helpers { open_with }
 import ../rules/small_club { ann, club_with_gaps, gate, temple, today, walk }
 
@@ -63,4 +63,34 @@ test "a distance that isn't a number, or that's taken, isn't saved" {
   expect tab.texts(css("form .alert")) == ["There's already a waypoint at that distance."]
   tab.click("Cancel")
   expect tab.texts(css("tbody tr")).size == 6
+}
+
+test "a new side trail opens up new trips, and earns nobody anything" {
+  tab = open_with(club_with_gaps(), "/ridge")
+  tab.click(role(:tab, "Side trails"))
+  tab.click("Add a side trail")
+  tab.type("Name", "Cable car")
+  tab.type("Joins the ridge at", "Summit (km 7.0)")
+  tab.type("Length (km)", "0.5")
+  tab.type("Climb (m)", "50")
+  tab.click("Save")
+  expect tab.texts(css("tbody tr"))[2] == "Cable car Summit 0.5 km 50 m"
+  tab.click("Trips")
+  expect tab.texts(css(".trip h2")).first() == "Summit → Gate"
+  tab.click("Show more trips")
+  expect tab.texts(css(".trip h2")).has("Summit → Saddle")
+  tab.click("Club")
+  expect tab.texts(css(".walkers .share")) == ["70% 2 gaps", "15% 2 gaps"]
+}
+
+test "no trip uses a trail that's closed or removed" {
+  tab = open_with(club_with_gaps(), "/ridge?show=trails")
+  tab.click("Edit Pine path")
+  tab.click("Closed, so don't plan trips on it")
+  tab.click("Save")
+  tab.click("Edit Gate road")
+  tab.click("Remove")
+  expect tab.texts(css("tbody tr")).first() == "Pine path Closed Pine 2.0 km 300 m"
+  tab.click("Trips")
+  expect tab.texts(css(".trip h2")) == ["Temple → Saddle"]
 }

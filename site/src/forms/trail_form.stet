@@ -1,0 +1,86 @@
+import unicode
+import ../club
+import ../rules/refusal { Refusal }
+import ../rules/ridge { Trail, TrailId, WaypointId }
+import ./entries { Climb, Km, in_km, in_meters }
+import ./form_dialog { FormDialog }
+import ./waypoint_options { WaypointOptions }
+
+// Edits the trail with this id, or adds one if there's no id.
+pub view TrailForm(on.close, id: TrailId? = none) {
+  live before = if id is some(known) { club.ridge.trails.get(known) } else { none }
+
+  var name = @before?.name else ""
+  var junction: WaypointId? = @before?.junction
+  var length: Km? = if @before is some(it) { Km.of(in_km(it.length)) } else { none }
+  var climb: Climb? = if @before is some(it) { Climb.of(it.climb) } else { none }
+  var is_closed = @before?.is_closed else false
+  var refusal: Refusal? = none
+
+  fn save() {
+    trail = Trail {
+      name: unicode.trim(@name),
+      junction: @junction else return,
+      length: in_meters(@length else return),
+      climb: @climb else return,
+      is_closed: @is_closed,
+    }
+
+    save_trail(id, trail) catch reason {
+      @refusal = reason
+      return
+    }
+
+    on.close()
+  }
+
+  fn remove() {
+    known = id else return
+    summary = "Removed {@before?.name else @name}."
+    club.change_ridge(summary, ridge => ridge.remove_trail(known)) catch reason {
+      @refusal = reason
+      return
+    }
+
+    on.close()
+  }
+
+  <FormDialog
+    title={if id is none { "New side trail" } else { "Edit side trail" }}
+    refusal={@refusal}
+    can_remove={id is not none}
+    on.save={save()}
+    on.remove={remove()}
+    on.close={on.close()}
+  >
+    <label>
+      "Name"
+      <input
+        required
+        autocomplete="off"
+        placeholder="The village or temple at its foot"
+        value={edit @name}
+      />
+    </label>
+    <label>
+      "Joins the ridge at" <select required value={edit @junction}><WaypointOptions/></select>
+    </label>
+    <div class="pair">
+      <label>"Length (km)" <input required inputmode="decimal" value={edit @length}/></label>
+      <label>"Climb (m)" <input required inputmode="numeric" value={edit @climb}/></label>
+    </div>
+    <small>"From the road up to the ridge. Where a road crosses the ridge, both are 0."</small>
+    <label>
+      <input type="checkbox" checked={edit @is_closed}/>"Closed, so don't plan trips on it"
+    </label>
+  </FormDialog>
+}
+
+fn save_trail(id: TrailId?, trail: Trail) {
+  if trail.name.is_empty() { fail Refusal.no_name }
+  match id {
+    some(known) =>
+      club.change_ridge("Saved {trail.name}.", ridge => ridge.correct_trail(known, trail))
+    none => club.change_ridge("Added {trail.name}.", ridge => ridge.add_trail(trail))
+  }
+}
