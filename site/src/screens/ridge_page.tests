@@ -94,3 +94,19 @@ test "no trip uses a trail that's closed or removed" {
   tab.click("Trips")
   expect tab.texts(css(".trip h2")) == ["Temple → Saddle"]
 }
+
+test "a pasted list goes in whole or not at all" {
+  field = "Name, km and height, one waypoint to a line"
+  tab = open_with(club_with_gaps(), "/ridge")
+  tab.click("Paste a list")
+  tab.type(field, "Spring, 5, 1000\nCairn, 9")
+  tab.click("Save")
+  expect tab.texts(css("form .alert"))
+    == ["Line 2 isn't a name, a distance and a height: “Cairn, 9”"]
+  tab.type(field, "Spring, 5, 1000\nCairn, 7, 1200")
+  tab.click("Save")
+  expect tab.texts(css("form .alert")) == ["There's already a waypoint at that distance."]
+  tab.type(field, "Spring, 5, 1000\nCairn, 9, 1200")
+  tab.click("Save")
+  expect tab.is_visible("Added 2 waypoints.") and tab.texts(css("tbody tr")).size == 8
+}

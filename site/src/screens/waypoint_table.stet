@@ -2,6 +2,7 @@ import fields
 import icons { Icon }
 import extra/data_table { actions_column, column }
 import ../club
+import ../forms/paste_form { PasteForm }
 import ../forms/waypoint_form { WaypointForm }
 import ../rules/ridge { Waypoint, WaypointId }
 import ../words
@@ -17,6 +18,7 @@ fn row_for(id: WaypointId, waypoint: Waypoint) -> Row {
 
 pub view WaypointTable() {
   var is_adding = false
+  var is_pasting = false
   var editing: WaypointId? = none
   live columns = [
     column("name", "Waypoint"),
@@ -34,7 +36,8 @@ pub view WaypointTable() {
 
   <div class="row">
     <data_table.Search table={@table} label="Find a waypoint"/>
-    <button class="primary end" on.click={@is_adding = true}>
+    <button class="end" on.click={@is_pasting = true}>"Paste a list"</button>
+    <button class="primary" on.click={@is_adding = true}>
       <Icon name={icons.plus}/>"Add a waypoint"
     </button>
   </div>
@@ -61,5 +64,6 @@ pub view WaypointTable() {
   </data_table.Table>
   if @table.page_count > 1 { <data_table.Footer table={@table}/> }
   if @is_adding { <WaypointForm on.close={@is_adding = false}/> }
+  if @is_pasting { <PasteForm on.close={@is_pasting = false}/> }
   if @editing is some(id) { <WaypointForm id={id} on.close={@editing = none}/> }
 }

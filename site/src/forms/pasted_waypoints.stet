@@ -1,0 +1,45 @@
+// Reads a list of waypoints that was copied from a spreadsheet, or typed with commas.
+import unicode
+import ../rules/ridge { Waypoint }
+import ./entries { Altitude, RidgeKm, in_meters }
+
+pub data BadLine { number: Int, text: Text }
+
+// Each line has a name, a distance in km and a height in meters. Blank lines are skipped.
+pub fn read_waypoints(text: Str) -> List<Waypoint> {
+  var waypoints = List<Waypoint>()
+  for index, line in text.lines() {
+    if unicode.trim(line).is_empty() { continue }
+    waypoints.push(read_line(line)
+      else fail BadLine { number: index + 1, text: unicode.trim(line) })
+  }
+
+  waypoints
+}
+
+fn read_line(line: Str) -> Waypoint? {
+  separator = if line.has('\t') { "\t" } else { "," }
+  cells = line.trim().split_text(separator).list().map(cell => unicode.trim(cell))
+  [name, km, height] = cells else return none
+  if name.is_empty() { return none }
+
+  // A spreadsheet may write a height as 1,915. In a distance, a comma could be a decimal mark.
+  Waypoint {
+    name,
+    position: in_meters(try RidgeKm.of(try km.to_float())),
+    height: try Altitude.of(try height.replace(",", "").to_int()),
+  }
+}
+
+test "cells may be separated by tabs or by commas" {
+  expect read_waypoints("천왕봉\t0\t1,915\r\n\n Jangteomok , 1.7, 1653\n") == [
+    Waypoint { name: "천왕봉", position: 0, height: 1915 },
+    Waypoint { name: "Jangteomok", position: 1700, height: 1653 },
+  ]
+}
+
+test "a line that could be misread is refused" {
+  for line in ["A, 1", "A, 1, 1,915", "A\t1,5\t900", ", 1, 900", "A, nan, 900", "A, 1, 90000"] {
+    expect read_waypoints("Gate, 0, 500\n{line}") fails BadLine { number: 2, .. }
+  }
+}
