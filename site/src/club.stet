@@ -17,9 +17,11 @@ pub Saved is Json
 
 pub data Standing { key id: MemberId, member: Member, progress: Progress, finished_on: time.Date? }
 
+const storage_key = "book"
+
 // The book holds years of work, so it's kept in the area that outlasts a browser's crash.
 live store = storage.slot(
-  "book",
+  storage_key,
   Saved { book: sample_book(), is_sample: true },
   area: :unsent,
   on.outside_change: @history.clear(),
@@ -35,6 +37,8 @@ pub live can_undo = @history.can_undo()
 pub live can_redo = @history.can_redo()
 
 pub live book = @store.value.book
+pub live is_sample = @store.value.is_sample
+pub live is_unreadable = @store.is_unreadable
 pub live ridge = @book.ridge
 pub live extent = @ridge.extent()
 
@@ -68,6 +72,15 @@ pub fn change_ridge(summary: Str, make_change: pure fn(edit Ridge) fails Refusal
   change(summary, changed => changed.change_ridge(make_change))
 }
 
+pub fn replace_book(summary: Str, replacement: Book) {
+  save(summary, saved => saved = Saved { book: replacement })
+}
+
+// What the browser holds, even if it can't be read as a book.
+pub fn stored_text() -> Text { Storage.get(:unsent, storage_key) else "" }
+
+pub fn today() -> time.Date { locale.local_date(Clock.now()) else time.date(Clock.now()) }
+
 // The change is made to the newest saved book, so it can't erase what another tab has just written.
 fn save<E>(summary: Str, make_change: pure fn(edit Saved) fails E) fails E {
   @store.read_again()
@@ -75,7 +88,9 @@ fn save<E>(summary: Str, make_change: pure fn(edit Saved) fails E) fails E {
   @store.change(saved => make_change(edit saved))
   @history.record(Version { saved: before, summary: @latest_summary })
   @latest_summary = summary
-  toasts.show(summary, kind: :success)
+
+  // The slot has its own notice for a save that failed.
+  if not @store.has_failed { toasts.show(summary, kind: :success) }
 }
 
 pub fn undo_change() {

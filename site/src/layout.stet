@@ -1,8 +1,10 @@
 // The frame around every screen.
 import icons { Icon }
 import router
+import widgets/dialog
 import widgets/toasts
 import widgets/tooltips
+import ./book_menu { BookMenu, BookNotices }
 import ./club
 
 pub view Layout(children: view()) {
@@ -38,9 +40,14 @@ pub view Layout(children: view()) {
         >
           <Icon name={icons.redo_2}/>
         </button>
+        <BookMenu/>
       </div>
     </header>
-    <main class="flow">children()</main>
+    <main class="flow">
+      <BookNotices/>
+      children()
+    </main>
+    <dialog.ConfirmDialog/>
     <toasts.ToastList/>
     <tooltips.Tooltips/>
   </div>

@@ -21,7 +21,8 @@ pub type Book {
   claim every id, _ in @members { Int(id) < @next_id }
   claim every id, _ in @outings { Int(id) < @next_id }
 
-pub Book is Json
+// A backup is a Book, and has to stay readable for years.
+pub Book is Json { is_saved = true }
 
 pub fn Book.new(title: Str) -> Book {
   Book { title, ridge: Ridge(), members: Map(), outings: Map(), next_id: 1 }

@@ -1,7 +1,6 @@
 // Where an outing is recorded, or corrected later.
 import locale
 import router
-import time
 import widgets/toasts
 import ../club
 import ../forms/outing_draft { OutingDraft }
@@ -15,7 +14,7 @@ import ../rules/ridge { TrailId }
 
 // A proposed trip fills in the route by its two trails. Who really came is left to be ticked.
 view NewOuting(up: Int? = none, down: Int? = none) at "/outings/new" in Layout {
-  var date = today()
+  var date = club.today()
   live start =
     OutingDraft.between(up.map(id => TrailId(id)), down.map(id => TrailId(id)), @date, club.ridge)
 
@@ -125,11 +124,9 @@ view OutingForm(title: Str, start: OutingDraft, id: OutingId? = none) {
   </form>
 }
 
-fn today() -> time.Date { locale.local_date(Clock.now()) else time.date(Clock.now()) }
-
 fn save_outing(id: OutingId?, outing: Outing) {
   unfinished = club.standings.filter(it => not it.progress.is_finished()).map(it => it.id)
-  (day, summary) = (today(), "Saved the outing of {locale.date(outing.date)}.")
+  (day, summary) = (club.today(), "Saved the outing of {locale.date(outing.date)}.")
   match id {
     some(known) => club.change(summary, book => book.correct_outing(known, outing, day))
     none => club.change(summary, book => book.add_outing(outing, day))

@@ -1,0 +1,71 @@
+// What's done to the book as a whole, and the notices about it.
+import browser
+import icons { Icon }
+import router
+import widgets/menus
+import ./club
+import ./forms/backup_dialog { BackupDialog }
+import ./forms/title_form { TitleForm }
+import ./rules/book { Book }
+
+type Sheet = backup | rename | start
+
+var open_sheet: Sheet? = none
+
+pub view BookMenu() {
+  <menus.Menu class="ghost" aria-label="Book">
+    view label() {
+      <Icon name={icons.book_open}/> <span class="wide-only">"Book"</span>
+    }
+    <menus.MenuItem on.click={@open_sheet = :backup}>"Back up or restore"</menus.MenuItem>
+    <menus.MenuItem on.click={@open_sheet = :rename}>"Rename the club"</menus.MenuItem>
+    <menus.MenuItem on.click={@open_sheet = :start}>"Start a new book"</menus.MenuItem>
+  </menus.Menu>
+}
+
+pub view BookNotices() {
+  if club.is_unreadable {
+    <div class="alert danger notice" role="alert">
+      <span>
+        "The book in this browser can't be read, so this is the sample. Save a copy of it before you change anything."
+      </span>
+      <button on.click={Files.download(File([club.stored_text()], "unreadable-book.json"))}>
+        "Save a copy"
+      </button>
+    </div>
+  } else if club.is_sample {
+    <div class="notice sample screen-only">
+      <span>"This is a sample club, with rough figures. Try anything you like."</span>
+      <button class="link" on.click={@open_sheet = :start}>"Start your own book"</button>
+    </div>
+  }
+  match @open_sheet {
+    some(:backup) => <BackupDialog on.close={@open_sheet = none}/>
+    some(:rename) => <TitleForm
+      heading="Rename the club"
+      title={club.book.title}
+      on.save={rename(value)}
+      on.close={@open_sheet = none}
+    />
+    some(:start) => <TitleForm
+      heading="Start a new book"
+      title=""
+      on.save={start_book(value)}
+      on.close={@open_sheet = none}
+    >
+      if not club.is_sample {
+        <p class="alert warning">
+          "This replaces “{club.book.title}”. Back that up first if you want to keep it."
+        </p>
+      }
+    </TitleForm>
+    none => {}
+  }
+}
+
+fn rename(title: Str) { club.change("Renamed the club.", book => book.rename(title)) }
+
+fn start_book(title: Str) {
+  club.replace_book("Started a new book.", Book(title))
+  router.push("/")
+}

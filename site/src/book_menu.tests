@@ -1,0 +1,81 @@
+import test_tabs { BrowserTab, css, open_tab }
+import ./page_helpers { open_with }
+import ./rules/small_club { club_with_gaps }
+
+with test_tabs
+
+fn choose(tab: BrowserTab, item: Str) {
+  tab.click("Book")
+  tab.click(item)
+}
+
+fn restore(tab: BrowserTab, contents: [u8]) {
+  tab.add_file("backup.json", "application/json", contents)
+  tab.type(css("input[type=file]"), "backup.json")
+}
+
+test "a backup takes the book to another browser, once that's been agreed to" {
+  tab = open_with(club_with_gaps(), "/")
+  choose(tab, "Back up or restore")
+  tab.click("Download a backup")
+  backup = tab.downloads()[0]
+  expect backup.name == "section-book-2027-03-01.json"
+
+  other = open_tab("/", browser: "laptop")
+  choose(other, "Back up or restore")
+  restore(other, backup.body)
+  expect other.has_text(
+    css("dialog.confirm"),
+    "The backup is “Small Club”, with 2 members and 4 outings.",
+  )
+  other.click("Cancel")
+  expect other.title() == "Saturday Ridge Walkers"
+  restore(other, backup.body)
+  other.click("Replace")
+  expect other.texts(css(".walkers .share")) == ["70% 2 gaps", "15% 2 gaps"]
+  expect other.count(css(".sample")) == 0 and other.count(css("dialog")) == 0
+}
+
+test "a file that isn't a book changes nothing" {
+  tab = open_with(club_with_gaps(), "/")
+  choose(tab, "Back up or restore")
+  restore(tab, `{"title": "Shopping"}`.bytes)
+  expect tab.has_text(css("dialog .alert"), "Nothing was changed.") and tab.title() == "Small Club"
+}
+
+test "starting over warns first, and can be undone" {
+  tab = open_with(club_with_gaps(), "/members")
+  choose(tab, "Start a new book")
+  expect tab.has_text(css("dialog .alert"), "This replaces “Small Club”.")
+  tab.type("The club's name", "Night Owls")
+  tab.click("Save")
+  expect tab.texts(css("h1")) == ["Night Owls"]
+  tab.click("Undo")
+  expect tab.texts(css("h1")) == ["Small Club"]
+}
+
+test "the sample is still called a sample after it's been changed" {
+  tab = open_tab("/")
+  choose(tab, "Rename the club")
+  tab.type("The club's name", "Night Owls")
+  tab.click("Save")
+  expect tab.texts(css("h1")) == ["Night Owls"] and tab.count(css(".sample")) == 1
+  expect tab.is_visible("Renamed the club.")
+}
+
+test "a damaged book is reported, and can be rescued" {
+  tab = open_tab("/")
+  tab.store(:unsent, "book", `{"book": {"title": "Cut off`)
+  tab.click("Save a copy")
+  expect tab.downloads()[0].text() == `{"book": {"title": "Cut off`
+}
+
+test "a change that the browser has no room for isn't reported as done" {
+  tab = open_with(club_with_gaps(), "/")
+  tab.set_storage_full(true)
+  choose(tab, "Rename the club")
+  tab.type("The club's name", "The Night Owls of the Long Ridge")
+  tab.click("Save")
+  expect tab.has_text(css("body"), "Your changes couldn't be saved on this device.")
+  expect not tab.is_visible("Renamed the club.")
+}

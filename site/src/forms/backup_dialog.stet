@@ -1,0 +1,66 @@
+import browser
+import icons { Icon }
+import json
+import router
+import uploads
+import widgets/dialog
+import ../club
+import ../rules/book { Book }
+
+pub view BackupDialog(on.close) {
+  var is_bad_file = false
+
+  action restore(file: File) {
+    skip if running
+
+    backup = json.try_decode<Book>((await Files.read_text(file)) else "")
+    @is_bad_file = backup is none
+    book = backup else return
+    if await dialog.confirm(
+      "Replace this book with the backup?",
+      detail: "This book is {contents(club.book)}. The backup is {contents(book)}.",
+      accept: "Replace",
+      is_destructive: true,
+    ) {
+      club.replace_book("Restored the backup.", book)
+      router.push("/")
+      await on.close()
+    }
+  }
+
+  <dialog.Dialog aria-label="Back up or restore" on.close={on.close()}>
+    <h2>"Back up or restore"</h2>
+    <div class="stack">
+      <p>
+        "The book is kept only in this browser. A backup keeps it safe, and takes it to another computer or the next secretary."
+      </p>
+      <div class="row">
+        <button class="primary" on.click={download_backup()}>
+          <Icon name={icons.download}/>"Download a backup"
+        </button>
+        <uploads.FileButton
+          accept=".json,application/json"
+          multiple={false}
+          on.files={for file in value { restore(file) }}
+        >
+          <Icon name={icons.upload}/>"Restore one"
+        </uploads.FileButton>
+      </div>
+      if @is_bad_file {
+        <p class="alert danger" role="alert">
+          "That file isn't a backup of a section book, or it's damaged. Nothing was changed."
+        </p>
+      }
+    </div>
+    <footer><button on.click={on.close()}>"Close"</button></footer>
+  </dialog.Dialog>
+}
+
+fn download_backup() {
+  Files.download(File([json.encode(club.book)], "section-book-{club.today()}.json"))
+}
+
+fn contents(book: Book) -> Text {
+  members = book.members.size.with_noun("member", "members")
+  "“{book.title}”, with {members} and {book.outings.size.with_noun("outing", "outings")}"
+}
