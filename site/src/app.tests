@@ -1,4 +1,4 @@
-import test_tabs { open_tab }
+import test_tabs { BrowserTab, css, open_tab }
 
 with test_tabs
 
@@ -6,4 +6,76 @@ test "an unknown address leads back to the club" {
   tab = open_tab("/nowhere")
   tab.click("Back to the club")
   expect tab.is_visible("Saturday Ridge Walkers")
+}
+
+const addresses: List<Text> = [
+  "/", "/trips", "/members", "/members/2", "/members/6", "/outings", "/outings/new", "/outings/17",
+  "/ridge", "/ridge?show=trails",
+]
+
+fn start_a_book(tab: BrowserTab) {
+  tab.click("Start your own book")
+  tab.type("The club's name", "Night Owls")
+  tab.click("Save")
+}
+
+fn add_road(tab: BrowserTab, junction: Str) {
+  tab.click("Add a side trail")
+  tab.type("Name", "Road")
+  tab.type("Joins the ridge at", junction)
+  tab.type("Length (km)", "0")
+  tab.type("Climb (m)", "0")
+  tab.click("Save")
+}
+
+test "a club goes from an empty book to its first finisher" {
+  set_time_limit(120s)
+  tab = open_tab("/")
+  start_a_book(tab)
+  tab.click("Add the waypoints")
+  tab.click("Paste a list")
+  tab.type("Name, km and height, one waypoint to a line", "West, 0, 100\nTop, 3, 600\nEast, 8, 200")
+  tab.click("Save")
+  tab.click("Club")
+  expect tab.texts(css(".step.done a")) == ["Add the waypoints"]
+  tab.click("Add the side trails")
+  add_road(tab, "West (km 0.0)")
+  add_road(tab, "East (km 8.0)")
+  tab.click("Members")
+  tab.click("Add a member")
+  tab.type("Name", "김영수")
+  tab.click("Save")
+  tab.click("Trips")
+  expect tab.texts(css(".trip h2")) == ["East → West"]
+  tab.click("We walked this")
+  tab.click("Tick everyone")
+  tab.click("Save the outing")
+  tab.click("Club")
+  expect tab.texts(css(".finishers li")) == ["김영수 March 1, 2027"]
+    and tab.count(css(".step")) == 0
+}
+
+test "every screen has something to say about an empty book" {
+  set_time_limit(120s)
+  tab = open_tab("/")
+  start_a_book(tab)
+  for address in addresses {
+    tab.visit(address)
+    expect tab.texts(css("main :is(h1, h2)")).size > 0
+  }
+}
+
+test "every screen fits a phone" {
+  set_time_limit(120s)
+  tab = open_tab("/")
+  tab.resize(360, 740)
+  for address in addresses {
+    tab.visit(address)
+    expect not tab.overflows_horizontally(css("html"))
+  }
+}
+
+test "random use breaks nothing" {
+  set_time_limit(120s)
+  open_tab("/").run_random_steps(60)
 }

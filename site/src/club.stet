@@ -42,6 +42,8 @@ pub live is_unreadable = @store.is_unreadable
 pub live ridge = @book.ridge
 pub live extent = @ridge.extent()
 
+pub live can_record = @extent is not none and not @book.members.is_empty()
+
 // Every member, in the order of their names.
 pub live standings = standings_in(@book)
 

@@ -11,6 +11,7 @@ import ../rules/outing { Outing, OutingId }
 import ../rules/progress { gaps_before }
 import ../rules/refusal { Refusal }
 import ../rules/ridge { TrailId }
+import ./first_steps { FirstSteps }
 
 // A proposed trip fills in the route by its two trails. Who really came is left to be ticked.
 view NewOuting(up: Int? = none, down: Int? = none) at "/outings/new" in Layout {
@@ -18,7 +19,7 @@ view NewOuting(up: Int? = none, down: Int? = none) at "/outings/new" in Layout {
   live start =
     OutingDraft.between(up.map(id => TrailId(id)), down.map(id => TrailId(id)), @date, club.ridge)
 
-  <OutingForm title="Record an outing" start={@start}/>
+  if club.can_record { <OutingForm title="Record an outing" start={@start}/> } else { <FirstSteps/> }
 }
 
 view SavedOuting(id: Int) at "/outings/{id}" in Layout {

@@ -8,6 +8,7 @@ import ../rules/planner { Proposal, propose, shortlist }
 import ../rules/span { Span }
 import ../words
 import ./certificate { Seal }
+import ./first_steps { FirstSteps }
 
 view Overview() at "/" in Layout {
   <title>{club.book.title}</title>
@@ -21,10 +22,11 @@ view Overview() at "/" in Layout {
         </p>
       }
     </hgroup>
-    <a class="button primary screen-only" href="/outings/new">
-      <Icon name={icons.plus}/>"Record an outing"
-    </a>
+    if club.can_record {
+      <a class="button primary screen-only" href="/outings/new"><Icon name={icons.plus}/>"Record an outing"</a>
+    }
   </header>
+  <FirstSteps/>
   if club.extent is some(whole) { <WhereNext whole={whole}/> }
   <Finishers/>
 }
