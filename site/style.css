@@ -23,9 +23,17 @@ main > section { border-top-color: var(--border) }
 /* Two fields side by side, where there's room. */
 .pair { display: grid; grid-template-columns: repeat(auto-fit, minmax(10rem, 1fr)); gap: 1rem; align-items: start }
 
+/* A form's Remove button stays well away from its Save. */
+form > footer > .ghost.danger { margin-inline-end: auto }
+
+/* In a table's card on a phone, a route's long names get a line to themselves. */
+@media (width < 40rem) {
+  td.wrap { flex-basis: 100%; grid-column: 1 / -1 }
+}
+
 @media print {
-  body { background: none }
-  .screen-only { display: none }
+  :root { --background: white }
+  .screen-only, .shell > header, main > header:has(+ .certificate) { display: none !important }
 
   /* The charts say what's walked by color alone. */
   main { print-color-adjust: exact }

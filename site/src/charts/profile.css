@@ -33,5 +33,5 @@ svg { display: block; width: 100%; height: 100%; overflow: visible }
 
 @container (width < 28rem) {
   .landmark.needs-medium { display: none }
-  .landmark b { max-width: 30cqw }
+  .landmark b { max-width: 33cqw }
 }

@@ -7,7 +7,7 @@ import ./geometry { Frame }
 // How much of the width each name gets, in percent. The style sheet goes by the same three sizes.
 const wide_spacing = 12.0
 const medium_spacing = 20.0
-const narrow_spacing = 30.0
+const narrow_spacing = 33.0
 
 // Draws `whole`, with any `gaps` cut out of it.
 pub view Profile(

@@ -17,11 +17,11 @@ pub view FormDialog(
       children()
       if refusal is some(reason) { <p class="alert danger" role="alert">{reason.message}</p> }
       <footer>
-        <button class="primary">"Save"</button>
-        <button type="button" on.click={on.close()}>"Cancel"</button>
         if can_remove {
-          <button type="button" class="ghost danger end" on.click={on.remove()}>"Remove"</button>
+          <button type="button" class="ghost danger" on.click={on.remove()}>"Remove"</button>
         }
+        <button type="button" on.click={on.close()}>"Cancel"</button>
+        <button class="primary">"Save"</button>
       </footer>
     </form>
   </dialog.AlertDialog>

@@ -11,7 +11,7 @@ li {
 .came label { font-weight: 600 }
 select { width: 100%; min-width: 0 }
 select.usual { color: var(--muted-foreground) }
-select:not(.usual) { border-color: var(--missing); background-color: var(--missing-fill) }
+select:not(.usual) { border-color: var(--primary); font-weight: 600 }
 .credit { text-align: end }
 
 @media (width < 56rem) {

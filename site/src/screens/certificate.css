@@ -27,3 +27,8 @@ footer { display: flex; align-items: center; gap: 1rem; margin-top: 1rem; font-w
   stroke-linecap: round;
   stroke-linejoin: round;
 }
+
+/* A printed certificate has its sheet to itself. */
+@media print {
+  .certificate { align-content: center; min-height: 75vh; break-after: page }
+}

@@ -11,9 +11,15 @@ pub view FirstSteps() {
   <div class="card stack">
     <h2>"Set up your book"</h2>
     <ol>
-      <Step to="/ridge" title="Add the waypoints" is_done={@has_ridge}>"The ridge's two ends, and the peaks and passes between them."</Step>
-      <Step to="/ridge?show=trails" title="Add the side trails" is_done={@has_trails}>"Day trips are planned from one to another."</Step>
-      <Step to="/members" title="Add the members" is_done={@has_members}>"Each with the distance and climb that they're comfortable with."</Step>
+      <Step to="/ridge" title="Add the waypoints" is_done={@has_ridge}>
+        "The ridge's two ends, and the peaks and passes between them."
+      </Step>
+      <Step to="/ridge?show=trails" title="Add the side trails" is_done={@has_trails}>
+        "Day trips are planned from one to another."
+      </Step>
+      <Step to="/members" title="Add the members" is_done={@has_members}>
+        "Each with the distance and climb that they're comfortable with."
+      </Step>
     </ol>
   </div>
 }

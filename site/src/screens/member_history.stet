@@ -24,7 +24,9 @@ fn row_for(day: Day) -> Row {
 pub view History(member: MemberId) {
   live rows = history_of(club.book, member).map(row_for)
   live columns = [
-    column("date", "Date"), column("walked", "Walked"), column("ridge", "On the ridge"),
+    column("date", "Date"),
+    column("walked", "Walked", cell_class: "wrap"),
+    column("ridge", "On the ridge"),
     column("new_ridge", "New to them"),
   ]
   live table = data_table.table(@rows, row => "{row.outing}", @columns, default_sort: "-date")

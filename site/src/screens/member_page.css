@@ -19,3 +19,4 @@ h3 { display: flex; justify-content: space-between; gap: 1rem; font-size: 1.1rem
 .stretches span { white-space: nowrap }
 .stats > div { padding-top: 0; border-top: none }
 .advice { margin: 0; font-size: 0.92rem }
+.stats { grid-template-columns: repeat(auto-fit, minmax(8rem, 1fr)) }

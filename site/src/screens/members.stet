@@ -30,8 +30,8 @@ view Members() at "/members" in Layout {
     column("ridge", "Ridge", has_data: false),
     column("walked", "Walked", searchable: false),
     column("gaps", "Gaps", searchable: false),
-    column("longest_day", "Longest day", searchable: false),
-    column("hardest_climb", "Most climb", searchable: false),
+    column("longest_day", "Longest day", cell_class: "wide-only", searchable: false),
+    column("hardest_climb", "Most climb", cell_class: "wide-only", searchable: false),
   ]
   live table =
     data_table.table(club.standings.map(row_for), row => "{row.id}", @columns, default_sort: "name")

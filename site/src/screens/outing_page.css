@@ -1,3 +1,2 @@
 form { max-width: none }
 .party { margin: 0; padding: 0; list-style: none }
-footer .danger { margin-inline-end: auto }

@@ -19,7 +19,11 @@ view NewOuting(up: Int? = none, down: Int? = none) at "/outings/new" in Layout {
   live start =
     OutingDraft.between(up.map(id => TrailId(id)), down.map(id => TrailId(id)), @date, club.ridge)
 
-  if club.can_record { <OutingForm title="Record an outing" start={@start}/> } else { <FirstSteps/> }
+  if club.can_record {
+    <OutingForm title="Record an outing" start={@start}/>
+  } else {
+    <FirstSteps/>
+  }
 }
 
 view SavedOuting(id: Int) at "/outings/{id}" in Layout {
@@ -75,7 +79,7 @@ view OutingForm(title: Str, start: OutingDraft, id: OutingId? = none) {
   }
 
   <title>"{title} · {club.book.title}"</title>
-  <h1>{title}</h1>
+  <header><h1>{title}</h1></header>
   <form on.submit={save()} on.change={@refusal = none}>
     <div class="card stack">
       <div class="pair">

@@ -23,7 +23,9 @@ view Overview() at "/" in Layout {
       }
     </hgroup>
     if club.can_record {
-      <a class="button primary screen-only" href="/outings/new"><Icon name={icons.plus}/>"Record an outing"</a>
+      <a class="button primary screen-only" href="/outings/new">
+        <Icon name={icons.plus}/>"Record an outing"
+      </a>
     }
   </header>
   <FirstSteps/>

@@ -13,7 +13,7 @@ table Part  | label: Str {
 
 view RidgePage(edit show: Part = :waypoints) at "/ridge" in Layout {
   <title>"The ridge · {club.book.title}"</title>
-  <h1>"The ridge"</h1>
+  <header><h1>"The ridge"</h1></header>
   if club.extent is some(whole) {
     <div class="card"><Profile ridge={club.ridge} whole={whole} label="The ridge's profile"/></div>
   }
