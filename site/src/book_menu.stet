@@ -53,7 +53,7 @@ pub view BookNotices() {
       on.save={start_book(value)}
       on.close={@open_sheet = none}
     >
-      if not club.is_sample {
+      if club.has_entries {
         <p class="alert warning">
           "This replaces “{club.book.title}”. Back that up first if you want to keep it."
         </p>

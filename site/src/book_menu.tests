@@ -54,13 +54,18 @@ test "starting over warns first, and can be undone" {
   expect tab.texts(css("h1")) == ["Small Club"]
 }
 
-test "the sample is still called a sample after it's been changed" {
+test "the sample is still called one after it's been changed, but replacing it then warns" {
   tab = open_tab("/")
+  tab.click("Start your own book")
+  expect tab.count(css("dialog .alert")) == 0
+  tab.click("Cancel")
   choose(tab, "Rename the club")
   tab.type("The club's name", "Night Owls")
   tab.click("Save")
   expect tab.texts(css("h1")) == ["Night Owls"] and tab.count(css(".sample")) == 1
   expect tab.is_visible("Renamed the club.")
+  tab.click("Start your own book")
+  expect tab.has_text(css("dialog .alert"), "This replaces “Night Owls”.")
 }
 
 test "a damaged book is reported, and can be rescued" {

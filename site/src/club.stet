@@ -38,6 +38,7 @@ pub live can_redo = @history.can_redo()
 
 pub live book = @store.value.book
 pub live is_sample = @store.value.is_sample
+pub live has_entries = @store.found is not none
 pub live is_unreadable = @store.is_unreadable
 pub live ridge = @book.ridge
 pub live extent = @ridge.extent()
