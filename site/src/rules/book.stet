@@ -42,6 +42,11 @@ pub spec fn Book.has_walked(self, member: MemberId, meter: Int) -> Bool {
 pub fn Book.rename(edit self, title: Str) { @title = title }
 
 pub fn Book.add_waypoint(edit self, waypoint: Waypoint) {
+  claim fails == any _, other in (old self).ridge.waypoints { other.position == waypoint.position }
+  claim if succeeds {
+    any _, added in @ridge.waypoints { added == waypoint }
+  }
+
   // A new waypoint changes nothing that anyone has walked.
   claim every member: MemberId {
     every meter: Int {

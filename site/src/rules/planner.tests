@@ -50,3 +50,60 @@ test "a longer day that gives nobody anything more isn't proposed" {
   book.add_outing(walk(pine, temple, [ann, bo]), today)
   expect outline(propose(book, [ann, bo])) == [(pine, gate, 2, 8)]
 }
+
+// The model knows the small club as plain numbers. Each trail has its waypoint's place in the
+// list, its length and its climb.
+const model_km = [0, 4, 7, 12, 15, 20]
+const model_heights = [500, 900, 1400, 800, 1100, 600]
+const model_trails = [(0, 0, 0), (1, 2, 300), (3, 3, 400), (5, 1, 100)]
+
+type DayKm = Int where 5 <= it <= 22
+type Hundreds = Int where 2 <= it <= 16
+data ModelMember { has_walked: [Bool; 5], km: DayKm, climb: Hundreds }
+
+fn model_gaps_closed(members: [ModelMember], up: (Int, Int, Int), down: (Int, Int, Int)) -> Int {
+  (low, high) = (min(up.0, down.0), max(up.0, down.0))
+  distance = up.1 + model_km[high] - model_km[low] + down.1
+  var climb = up.2, closed = 0
+  for i in low..high {
+    rise = model_heights[i + 1] - model_heights[i]
+    climb += max(0, if up.0 < down.0 { rise } else { -rise })
+  }
+
+  for member in members {
+    if distance > member.km or climb > member.climb * 100 { continue }
+    var gap_start = 0
+    for i in 0..=5 {
+      if i < 5 and not member.has_walked[i] { continue }
+      if low <= gap_start < i <= high { closed += 1 }
+      gap_start = i + 1
+    }
+  }
+
+  closed
+}
+
+test "the first proposal closes as many gaps as the best of all the pairs of trails" (
+  members: [ModelMember; 3],
+) {
+  var book = small_club(), ids = List<MemberId>()
+  for number, model in members {
+    id = book.add_member(Member {
+      name: "{number}",
+      longest_day: model.km * 1000,
+      hardest_climb: model.climb * 100,
+    })
+
+    ids.push(id)
+    for i in 0..5 {
+      if model.has_walked[i] {
+        book.add_outing(walk(WaypointId(i + 1), WaypointId(i + 2), [id]), today)
+      }
+    }
+  }
+
+  best = model_trails
+    .flat_map(up => model_trails.map(down => model_gaps_closed(members, up, down)))
+    .max()
+  expect (propose(book, ids).first()?.gaps_closed else 0) == best
+}

@@ -1,0 +1,71 @@
+// The page at the size of a club that has walked the whole Baekdu-daegan several times.
+import test_tabs { css }
+import time
+import ./page_helpers { open_with }
+import ./rules/book { Book }
+import ./rules/member { Member, MemberId }
+import ./rules/outing { Attendance, Outing }
+import ./rules/ridge { Trail, Waypoint, WaypointId }
+
+// It's 700 km long, with 351 waypoints, 117 side trails, 60 members and 350 outings.
+pub fn large_club() -> Book {
+  var book = Book("Large Club")
+  for i in 0..=350 {
+    book.add_waypoint(Waypoint {
+      name: "Peak {i}",
+      position: i * 2000,
+      height: 600 + i * 97 % 400 + i * 7 % 500,
+    })
+  }
+
+  book.change_ridge(ridge => {
+    for i in 0..=350 by 3 {
+      ridge.add_trail(Trail {
+        name: "Trail {i}",
+        junction: WaypointId(i + 1),
+        length: 1500,
+        climb: 200,
+      })
+    }
+  })
+
+  for i in 1..=60 {
+    book.add_member(Member {
+      name: "Member {i}",
+      longest_day: 12_000 + i * 250,
+      hardest_climb: 900 + i * 15,
+    })
+  }
+
+  // The club walks 14 km a day. Member 1 always comes, and each of the others one day in four.
+  date = time.Date { year: 2026, month: 1, day: 1 }
+  for day in 0..350 {
+    start = day % 50 * 7 + 1
+    var party = Map<MemberId, Attendance>()
+    for i in 1..=60 {
+      if i == 1 or (day * i * 31 + day * day + i * i) % 101 < 25 {
+        party[MemberId(i)] = Attendance {}
+      }
+    }
+
+    book.add_outing(
+      Outing { date, from: WaypointId(start), to: WaypointId(start + 7), party },
+      date,
+    )
+  }
+
+  book
+}
+
+test "a large club's screens all draw" with test_tabs {
+  set_time_limit(120s)
+  tab = open_with(large_club(), "/")
+  expect tab.count(css(".walkers li")) == 60 and tab.texts(css(".finishers a")).has("Member 1")
+  tab.click("Trips")
+  expect tab.count(css(".trip")) == 5
+  tab.click(css(".trip:first-child footer a"))
+  tab.click("Tick everyone")
+  tab.click("Save the outing")
+  tab.click("Club")
+  expect tab.texts(css("hgroup p")) == ["Peak 0 – Peak 350 · 700.0 km · 351 outings"]
+}
