@@ -1,2 +1,1 @@
 form { max-width: none }
-.party { margin: 0; padding: 0; list-style: none }

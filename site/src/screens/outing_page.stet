@@ -4,11 +4,10 @@ import router
 import widgets/toasts
 import ../club
 import ../forms/outing_draft { OutingDraft }
-import ../forms/party_row { PartyRow }
+import ../forms/party_fields { PartyFields }
 import ../forms/route_fields { RouteFields }
 import ../layout { Layout, Missing }
 import ../rules/outing { Outing, OutingId }
-import ../rules/progress { gaps_before }
 import ../rules/refusal { Refusal }
 import ../rules/ridge { TrailId }
 import ./first_steps { FirstSteps }
@@ -40,8 +39,6 @@ view SavedOuting(id: Int) at "/outings/{id}" in Layout {
 view OutingForm(title: Str, start: OutingDraft, id: OutingId? = none) {
   var draft = start
   var refusal: Refusal? = none
-  live stops = @draft.stops(club.ridge)
-  live has_resting = club.active_members.size < club.standings.size
 
   task protect_entries {
     run while @draft != start
@@ -74,10 +71,6 @@ view OutingForm(title: Str, start: OutingDraft, id: OutingId? = none) {
     router.replace("/outings")
   }
 
-  fn tick_everyone() {
-    for member in club.active_members { @draft.set_came(member, true) }
-  }
-
   <title>"{title} · {club.book.title}"</title>
   <header><h1>{title}</h1></header>
   <form on.submit={save()} on.change={@refusal = none}>
@@ -90,32 +83,7 @@ view OutingForm(title: Str, start: OutingDraft, id: OutingId? = none) {
       </div>
       <RouteFields draft={edit @draft}/>
     </div>
-    <div class="card stack">
-      <div class="row">
-        <h2>"Who came"</h2>
-        <span class="muted">"{@draft.party.size} of {club.standings.size}"</span>
-        <button type="button" class="end" on.click={tick_everyone()}>
-          if @has_resting { "Tick all who aren't resting" } else { "Tick everyone" }
-        </button>
-      </div>
-      <ul class="party">
-        for standing in club.standings {
-          <PartyRow
-            draft={edit @draft}
-            id={standing.id}
-            name={standing.member.name}
-            gaps={
-              if @draft.date is some(date) {
-                gaps_before(club.book, standing.id, date, id)
-              } else {
-                []
-              }
-            }
-            stops={@stops}
-          />
-        }
-      </ul>
-    </div>
+    <div class="card stack"><PartyFields draft={edit @draft} outing={id}/></div>
     if @refusal is some(reason) { <p class="alert danger" role="alert">{reason.message}</p> }
     <footer>
       if id is some(known) {

@@ -1,4 +1,4 @@
-import test_tabs { BrowserTab, css }
+import test_tabs { BrowserTab, css, open_tab }
 import ../page_helpers { open_with }
 import ../rules/small_club { club_with_gaps }
 
@@ -93,4 +93,19 @@ test "what's new on an outing goes by its date, and not by when it's written dow
   tab.type("Date", "2026-05-01")
   tab.type("Came onto the ridge at", "Gate (km 0.0)")
   expect tab.texts(css(".credit")) == ["4.0 km walked before"]
+}
+
+test "a guest can be added in another tab while the form waits, and removed again" {
+  set_time_limit(120s)
+  tab = start_temple_to_pine()
+  tab.click("Ann")
+  other = open_tab("/members")
+  other.click("Add a member")
+  other.type("Name", "Cy")
+  other.click("Save")
+  tab.click("Cy")
+  expect tab.texts(css(".credit")) == ["16.0 km finishes the ridge", "16.0 km 16.0 km new"]
+  other.click("Undo")
+  tab.click("Save the outing")
+  expect tab.texts(css("tbody tr")).first() == "Mar 1, 2027 Temple → Pine 16.0 km 1"
 }

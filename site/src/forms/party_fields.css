@@ -1,3 +1,4 @@
+ul { margin: 0; padding: 0; list-style: none }
 li {
   display: grid;
   grid-template-columns: minmax(9rem, 1fr) 1.3fr 1.3fr 14rem;

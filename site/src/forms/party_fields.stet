@@ -1,14 +1,46 @@
-// One member's line in an outing's form.
+// The fields for who came on an outing, and which part of it each of them walked.
 import ../club
 import ../rules/member { MemberId }
-import ../rules/outing { Outing }
+import ../rules/outing { Outing, OutingId }
+import ../rules/progress { gaps_before }
 import ../rules/ridge { WaypointId }
 import ../rules/span { Span, total_length }
 import ../words
 import ./outing_draft { OutingDraft }
 
+// `outing` is none for one that hasn't been saved yet.
+pub view PartyFields(edit draft: OutingDraft, outing: OutingId?) {
+  live stops = @draft.stops(club.ridge)
+  live has_resting = club.active_members.size < club.standings.size
+
+  // Undo or another tab may remove a member who's ticked, and then there's no box to untick.
+  task drop_removed_members {
+    restart on club.book.members
+
+    @draft.party.retain((member, _) => club.book.members.has(member))
+  }
+
+  fn tick_everyone() {
+    for member in club.active_members { @draft.set_came(member, true) }
+  }
+
+  <div class="row">
+    <h2>"Who came"</h2>
+    <span class="muted">"{@draft.party.size} of {club.standings.size}"</span>
+    <button type="button" class="end" on.click={tick_everyone()}>
+      if @has_resting { "Tick all who aren't resting" } else { "Tick everyone" }
+    </button>
+  </div>
+  <ul>
+    for standing in club.standings {
+      gaps = @draft.date.map(date => gaps_before(club.book, standing.id, date, outing)) else []
+      <PartyRow draft={edit @draft} id={standing.id} name={standing.member.name} gaps={gaps} stops={@stops}/>
+    }
+  </ul>
+}
+
 // `gaps` is what the member was missing before this outing.
-pub view PartyRow(
+view PartyRow(
   edit draft: OutingDraft,
   id: MemberId,
   name: Str,
