@@ -1,5 +1,6 @@
 // How distances and places are written, so that every screen writes them alike.
 import locale
+import ./rules/planner { Proposal }
 import ./rules/ridge { Ridge, WaypointId }
 import ./rules/span { Span }
 import ./rules/trip { Effort }
@@ -30,3 +31,9 @@ pub fn route_name(ridge: Ridge, from: WaypointId, to: WaypointId) -> Text {
 }
 
 pub fn effort(day: Effort) -> Text { "{km(day.distance)}, {height(day.climb)} of climb" }
+
+// A club that's still breaking new ground closes no gaps, and "0 gaps" would sound like no use.
+pub fn payoff(proposal: Proposal) -> Text {
+  if proposal.gaps_closed > 0 { return "Closes {gaps(proposal.gaps_closed)}" }
+  "Shortens {gaps(proposal.gains.sum(gain => gain.new_ridge.size))}"
+}

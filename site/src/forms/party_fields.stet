@@ -34,19 +34,19 @@ pub view PartyFields(edit draft: OutingDraft, outing: OutingId?) {
   <ul>
     for standing in club.standings {
       gaps = @draft.date.map(date => gaps_before(club.book, standing.id, date, outing)) else []
-      <PartyRow draft={edit @draft} id={standing.id} name={standing.member.name} gaps={gaps} stops={@stops}/>
+      <PartyRow
+        draft={edit @draft}
+        id={standing.id}
+        name={standing.member.name}
+        gaps={gaps}
+        stops={@stops}
+      />
     }
   </ul>
 }
 
 // `gaps` is what the member was missing before this outing.
-view PartyRow(
-  edit draft: OutingDraft,
-  id: MemberId,
-  name: Str,
-  gaps: [Span],
-  stops: [WaypointId],
-) {
+view PartyRow(edit draft: OutingDraft, id: MemberId, name: Str, gaps: [Span], stops: [WaypointId]) {
   <li class.came={@draft.party.has(id)}>
     <label>
       <input

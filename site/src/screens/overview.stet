@@ -58,13 +58,7 @@ view Pick(proposal: Proposal, is_chosen: Bool, on.choose) {
   trip = proposal.trip
 
   <button class="plain pick" aria-pressed={is_chosen} on.click={on.choose()}>
-    <strong>
-      if proposal.gaps_closed > 0 {
-        "Closes {words.gaps(proposal.gaps_closed)}"
-      } else {
-        "Adds {words.km(proposal.new_meters)} in all"
-      }
-    </strong>
+    <strong>{words.payoff(proposal)}</strong>
     <span>{words.route_name(club.ridge, trip.from, trip.to)}</span>
     <small>{words.effort(trip.effort)}</small>
   </button>

@@ -22,7 +22,7 @@ pub view TripCard(rank: Int, proposal: Proposal) {
         <p>{access(trip)}</p>
       </hgroup>
       <div class="score">
-        <strong>"Closes {words.gaps(proposal.gaps_closed)}"</strong>
+        <strong>{words.payoff(proposal)}</strong>
         <small>"{words.km(proposal.new_meters)} of new ridge in all"</small>
       </div>
     </header>
@@ -81,7 +81,7 @@ fn describe(gain: Gain) -> Text {
   } else if gain.gaps_closed > 0 {
     "closes {words.gaps(gain.gaps_closed)}"
   } else {
-    "shortens a gap"
+    "shortens {words.gaps(gain.new_ridge.size)}"
   }
 
   "{outcome}, {words.km(total_length(gain.new_ridge))}"

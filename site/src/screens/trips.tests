@@ -17,7 +17,7 @@ test "each trip says what it closes, for whom, and who it's too hard for" {
     "11.0 km of new ridge in all",
     "Whole day 12.0 km Climb 600 m On the ridge 8.0 km",
     "Ann closes 1 gap, 3.0 km",
-    "Bo shortens a gap, 8.0 km",
+    "Bo shortens 1 gap, 8.0 km",
   ]
 }
 
@@ -67,4 +67,9 @@ test "a trip's profile runs in the direction that it's walked" {
   expect tab.attribute(css(".trip:nth-child(2) polyline"), "points")
     == "100.00,48.00 62.50,0.00 0.00,80.00"
   expect tab.texts(css(".trip:nth-child(2) .landmark.first")) == ["Temple 600 m"]
+}
+
+test "a trip that closes no gap says how many it shortens" {
+  tab = open_with(club_with_gaps(), "/trips?who=2")
+  expect tab.texts(css(".score strong")) == ["Closes 1 gap", "Shortens 1 gap"]
 }
