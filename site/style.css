@@ -16,6 +16,7 @@
   --missing-fill: light-dark(#fdeee6, #3b221c);
 }
 
+h1, h2, h3 { overflow-wrap: anywhere }
 h1 { font-size: 2rem }
 h2 { font-family: var(--font-heading); font-size: 1.45rem }
 main > section { border-top-color: var(--border) }
