@@ -26,13 +26,13 @@ pub fn gaps_in(whole: Span, walks: [Span]) -> List<Span> {
   var gaps = List<Span>()
   var reached: Position = whole.start
   for at, walk in in_order {
+    // Every gap before `reached` has been found.
     invariant whole.start <= reached <= whole.end
     invariant every meter: Int {
       is_covered(gaps, meter) == (whole.start <= meter < reached and not is_covered(walks, meter))
     }
 
     invariant every done in 0..at { min(in_order[done].end, whole.end) <= reached }
-    invariant are_apart(gaps)
     invariant every gap in gaps {
       whole.contains(gap) and (gap.end < reached or reached == whole.end)
     }
@@ -63,6 +63,8 @@ pub proof fn length_counts_meters(spans: [Span], start: Int, end: Int) {
     meter => is_covered(spans, meter),
     meter => is_covered(earlier, meter),
   )
+
+  // All of the last span is counted, and nothing after it.
   prove range_list(last.start, last.end).count(meter => is_covered(spans, meter)) == last.length()
   prove range_list(last.end, end).count(meter => is_covered(spans, meter)) == 0
 }

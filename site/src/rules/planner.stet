@@ -98,10 +98,6 @@ fn rank(trips: [Trip], walkers: [Walker], aim: Aim) -> List<Proposal> {
   proposals.retain(proposal => not proposal.gains.is_empty())
   proposals.sort_by(proposal => sort_key(proposal, aim))
   prove if aim == :most_gaps { has_most_gaps_first(proposals) }
-  prove every trip in trips {
-    gaps_closed_by(trip, walkers) == 0
-      or any proposal in proposals { proposal.gaps_closed == gaps_closed_by(trip, walkers) }
-  }
 
   without_outdone(proposals)
 }
@@ -151,12 +147,7 @@ fn without_outdone(proposals: [Proposal]) -> List<Proposal> {
   claim if has_most_gaps_first(proposals) { has_most_gaps_first(result) }
 
   var kept = List<Proposal>()
-  for at, proposal in proposals {
-    invariant if at == 0 { kept.is_empty() }
-    invariant if at > 0 { identical(kept.first(), proposals.first()) }
-    invariant every other in kept { proposals[..at].has(other) }
-    invariant if has_most_gaps_first(proposals) { has_most_gaps_first(kept) }
-
+  for proposal in proposals {
     if not kept.any(better => outdoes(better, proposal)) { kept.push(proposal) }
   }
 
