@@ -59,3 +59,11 @@ test "each gap has the day that does most for it, if they can manage one" {
   tab.click("Save")
   expect tab.texts(css(".advice")).last() == "No day trip within their limits reaches it."
 }
+
+test "the profile is cut away over each gap" {
+  tab = open_with(club_with_gaps(), "/members/1")
+  expect tab.attribute(css("polygon:nth-of-type(2)"), "points")
+    == "20.00,100 20.00,44.44 35.00,0.00 35.00,100"
+  expect tab.attribute(css("polygon:nth-of-type(3)"), "points")
+    == "60.00,100 60.00,53.33 75.00,26.67 75.00,100"
+}

@@ -1,6 +1,6 @@
-import test_tabs { css, role }
+import test_tabs { css }
 import ../page_helpers { open_with }
-import ../rules/small_club { club_with_gaps }
+import ../rules/small_club { ann, bo, club_with_gaps, pine, temple, today, walk }
 
 with test_tabs
 
@@ -33,4 +33,12 @@ test "a blank name or a namesake is refused, and the form keeps what was typed" 
   expect tab.value("Most climb (m)") == "650"
   tab.click("Cancel")
   expect tab.texts(css("tbody tr")).size == 2
+}
+
+test "only a member with no gaps is called a finisher" {
+  var book = club_with_gaps()
+  book.add_outing(walk(pine, temple, [ann, bo]), today)
+  tab = open_with(book, "/members")
+  expect tab.texts(css("tbody tr"))
+    == ["Ann Finisher 20.0 km 0 20.0 km 1,500 m", "Bo 16.0 km 1 12.0 km 800 m"]
 }

@@ -1,6 +1,8 @@
 import test_tabs { BrowserTab, css, open_tab }
 import ../page_helpers { open_with }
-import ../rules/small_club { club_with_gaps }
+import ../rules/member { Member }
+import ../rules/ridge { Trail }
+import ../rules/small_club { bo, club_with_gaps, pine_path }
 
 with test_tabs
 
@@ -108,4 +110,32 @@ test "a guest can be added in another tab while the form waits, and removed agai
   other.click("Undo")
   tab.click("Save the outing")
   expect tab.texts(css("tbody tr")).first() == "Mar 1, 2027 Temple → Pine 16.0 km 1"
+}
+
+test "the places to join are in the order that the party reached them" {
+  tab = start_temple_to_pine()
+  tab.click("Ann")
+  expect tab.texts(css("select[aria-label='Where Ann joined'] option"))
+    == ["From the start", "Joined at Rock", "Joined at Saddle", "Joined at Summit"]
+}
+
+test "an outing opens again as it was saved" {
+  tab = start_temple_to_pine()
+  tab.click("Bo")
+  tab.type("Where Bo joined", "Joined at Rock")
+  tab.click("Save the outing")
+  tab.click("Mar 1, 2027")
+  expect tab.has_text(css("form [role=status]"), "The whole day is 19.0 km, with 1,200 m of climb.")
+  expect tab.texts(css(".credit")) == ["11.0 km 8.0 km new"] and not tab.is_checked("Ann")
+}
+
+test "the form doesn't assume a resting member, or a closed trail" {
+  var book = club_with_gaps()
+  book.correct_member(bo, Member { ..book.members[bo], is_resting: true })
+  closed = Trail { ..book.ridge.trails[pine_path], is_closed: true }
+  book.change_ridge(ridge => ridge.correct_trail(pine_path, closed))
+  tab = open_with(book, "/outings/new")
+  tab.click("Tick all who aren't resting")
+  tab.type("Came onto the ridge at", "Pine (km 4.0)")
+  expect tab.is_checked("Ann") and not tab.is_checked("Bo") and tab.value("Way up") == ""
 }

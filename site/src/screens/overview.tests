@@ -1,6 +1,7 @@
 import test_tabs { css }
 import ../page_helpers { open_with }
-import ../rules/small_club { ann, bo, club_with_gaps, gate, temple, today, walk }
+import ../rules/member { Member }
+import ../rules/small_club { ann, bo, club_with_gaps, gate, summit, temple, today, walk }
 
 with test_tabs
 
@@ -43,4 +44,14 @@ test "finishers are named in the order that they finished, and nobody else is" {
   expect open_with(book, "/").texts(css(".finishers li")) == ["Bo May 5, 2026"]
   book.add_outing(walk(gate, temple, [ann], day: 8), today)
   expect open_with(book, "/").texts(css(".finishers li")) == ["Bo May 5, 2026", "Ann May 8, 2026"]
+}
+
+test "the member with the least left to walk is at the top, and a resting one isn't planned for" {
+  var book = club_with_gaps()
+  book.add_outing(walk(summit, temple, [bo]), today)
+  book.add_member(Member { name: "Al", longest_day: 30_000, hardest_climb: 2000, is_resting: true })
+  tab = open_with(book, "/")
+  expect tab.texts(css(".walkers .name")) == ["Bo", "Ann", "Al"]
+  expect tab.count(css(".walkers li:last-child .marked")) == 0
+  expect tab.texts(css(".pick span")) == ["Pine → Temple", "Pine → Gate"]
 }
