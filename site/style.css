@@ -27,6 +27,11 @@ main > section { border-top-color: var(--border) }
 /* A form's Remove button stays well away from its Save. */
 form > footer > .ghost.danger { margin-inline-end: auto }
 
+/* In their usual corner, toasts would cover the outing form's Save button. */
+@media (width >= 56rem) {
+  .toasts { --toasts-inset: auto 0 1rem 0; margin-inline: auto }
+}
+
 /* In a table's card on a phone, a route's long names get a line to themselves. */
 @media (width < 40rem) {
   td.wrap { flex-basis: 100%; grid-column: 1 / -1 }

@@ -49,6 +49,10 @@ test "a club goes from an empty book to its first finisher" {
   expect tab.texts(css(".trip h2")) == ["East → West"]
   tab.click("We walked this")
   tab.click("Tick everyone")
+
+  // The toasts from setting up are still showing, and mustn't be in the way.
+  save_button = tab.bounding_box("Save the outing")
+  expect tab.bounding_boxes(css(".toast")).all(toast => not toast.overlaps(save_button))
   tab.click("Save the outing")
   tab.click("Club")
   expect tab.texts(css(".finishers li")) == ["김영수 March 1, 2027"]
