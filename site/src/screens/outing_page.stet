@@ -105,9 +105,10 @@ fn save_outing(id: OutingId?, outing: Outing) {
     none => club.change(summary, book => book.add_outing(outing, day))
   }
 
-  for standing in club.standings {
-    if standing.progress.is_finished() and unfinished.has(standing.id) {
-      toasts.show("{standing.member.name} has finished the ridge!", kind: :success, duration: 12s)
-    }
+  finishers = club.standings.filter(it => it.progress.is_finished() and unfinished.has(it.id))
+  if not finishers.is_empty() {
+    names = locale.list(finishers.map(standing => standing.member.name))
+    verb = if finishers.size == 1 { "has" } else { "have" }
+    toasts.show("{names} {verb} finished the ridge!", kind: :success, duration: 12s)
   }
 }

@@ -27,7 +27,7 @@ test "each member is credited from where they joined to where they went down" {
 
   tab.click("Save the outing")
   expect tab.is_visible("Ann has finished the ridge!")
-    and not tab.is_visible("Bo has finished the ridge!")
+  expect not tab.has_text(css(".toasts"), "Bo")
   expect tab.texts(css("tbody tr")).first()
     == "Mar 1, 2027 Temple → Pine 16.0 km 2 1 part of the way"
   tab.visit("/members/2")
@@ -138,4 +138,12 @@ test "the form doesn't assume a resting member, or a closed trail" {
   tab.click("Tick all who aren't resting")
   tab.type("Came onto the ridge at", "Pine (km 4.0)")
   expect tab.is_checked("Ann") and not tab.is_checked("Bo") and tab.value("Way up") == ""
+}
+
+test "those who finish together are announced together" {
+  tab = start_temple_to_pine()
+  tab.type("Left the ridge at", "Gate (km 0.0)")
+  tab.click("Tick everyone")
+  tab.click("Save the outing")
+  expect tab.is_visible("Ann and Bo have finished the ridge!")
 }
