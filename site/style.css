@@ -32,6 +32,14 @@ form > footer > .ghost.danger { margin-inline-end: auto }
   .toasts { --toasts-inset: auto 0 1rem 0; margin-inline: auto }
 }
 
+/* A narrow screen has no room beside a form's buttons, so toasts go under the bar that has Undo. */
+@media (width < 56rem) {
+  :root:has(form) .toasts { --toasts-inset: 4rem 1rem auto auto }
+}
+
+/* A dialog's buttons are at its foot, and the bar behind it can't be used. */
+:root:has(dialog[open]) .toasts { --toasts-inset: 0.5rem 1rem auto auto; margin-inline: 0 }
+
 /* In a table's card on a phone, a route's long names get a line to themselves. */
 @media (width < 40rem) {
   td.wrap { flex-basis: 100%; grid-column: 1 / -1 }

@@ -1,0 +1,39 @@
+import test_tabs { BrowserTab, css }
+import ./page_helpers { open_with }
+import ./rules/small_club { club_with_gaps }
+
+with test_tabs
+
+// Three toasts are the most that show at once.
+fn open_with_three_toasts(width: Int, height: Int) -> BrowserTab {
+  tab = open_with(club_with_gaps(), "/members")
+  tab.resize(width, height)
+  tab.click("Add a member")
+  tab.type("Name", "Cy")
+  tab.click("Save")
+  tab.click("Undo")
+  tab.click("Redo")
+  tab
+}
+
+// The focus scrolls the button into view, where a toast could be in its way.
+fn is_clear_of_toasts(tab: BrowserTab, button: Str) -> Bool {
+  tab.focus(button)
+  toasts = tab.bounding_boxes(css(".toast"))
+  toasts.size == 3 and toasts.all(toast => not toast.overlaps(tab.bounding_box(button)))
+}
+
+test "toasts keep off the forms' buttons and Undo, from a small phone to a wide screen" {
+  set_time_limit(120s)
+  (width, height) = each((360, 640), (390, 800), (844, 390), (768, 1024), (1280, 720))
+  tab = open_with_three_toasts(width, height)
+  tab.click("Add a member")
+  expect is_clear_of_toasts(tab, "Save") and is_clear_of_toasts(tab, "Cancel")
+  tab.click("Cancel")
+
+  tab.click("Outings")
+  tab.click("Record an outing")
+  tab.scroll_by(css("h1"), 0.0, 5000.0)
+  expect is_clear_of_toasts(tab, "Save the outing")
+  expect is_clear_of_toasts(tab, "Cancel") and is_clear_of_toasts(tab, "Undo")
+}
