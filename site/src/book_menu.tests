@@ -1,3 +1,4 @@
+import json
 import test_tabs { BrowserTab, css, open_tab }
 import ./page_helpers { open_with }
 import ./rules/small_club { club_with_gaps }
@@ -41,6 +42,26 @@ test "a file that isn't a book changes nothing" {
   choose(tab, "Back up or restore")
   restore(tab, `{"title": "Shopping"}`.bytes)
   expect tab.has_text(css("dialog .alert"), "Nothing was changed.") and tab.title() == "Small Club"
+}
+
+test "a backup in which two members share a name changes nothing" {
+  tab = open_with(club_with_gaps(), "/members")
+  choose(tab, "Back up or restore")
+  restore(tab, json.encode(club_with_gaps()).replace(`"Bo"`, `"ann"`).bytes)
+  expect tab.has_text(css("dialog .alert"), "Nothing was changed.")
+  tab.click("Close")
+  expect tab.texts(css("tbody a")) == ["Ann", "Bo"]
+}
+
+test "a book that was stored with namesakes can be rescued, mended and restored" {
+  tab = open_with(club_with_gaps(), "/")
+  tab.store(:unsent, "book", (tab.stored(:unsent, "book") else "").replace(`"Bo"`, `"ann"`))
+  tab.click("Save a copy")
+  choose(tab, "Back up or restore")
+  restore(tab, tab.downloads()[0].text().replace(`"ann"`, `"Ann Lee"`).bytes)
+  tab.click("Replace")
+  expect tab.texts(css(".walkers .name")) == ["Ann", "Ann Lee"]
+  expect tab.texts(css(".walkers .share")) == ["70% 2 gaps", "15% 2 gaps"]
 }
 
 test "starting over warns first, and can be undone" {

@@ -4,7 +4,7 @@ import json
 import router
 import uploads
 import widgets/dialog
-import ../club
+import ../club { Saved }
 import ../rules/book { Book }
 
 pub view BackupDialog(on.close) {
@@ -13,7 +13,7 @@ pub view BackupDialog(on.close) {
   action restore(file: File) {
     skip if running
 
-    backup = json.try_decode<Book>((await Files.read_text(file)) else "")
+    backup = read_backup((await Files.read_text(file)) else "")
     @is_bad_file = backup is none
     book = backup else return
     if await dialog.confirm(
@@ -54,6 +54,11 @@ pub view BackupDialog(on.close) {
     </div>
     <footer><button on.click={on.close()}>"Close"</button></footer>
   </dialog.Dialog>
+}
+
+// The copy that's rescued from an unreadable book can be restored too, once it has been mended.
+fn read_backup(text: Str) -> Book? {
+  json.try_decode<Book>(text) else json.try_decode<Saved>(text)?.book
 }
 
 fn download_backup() {

@@ -18,6 +18,12 @@ pub type Book {
   claim every _, outing in @outings {
     every member, _ in outing.party { @members.has(member) }
   }
+  // No two members share a name. Every read tests this, so it looks at each pair just once.
+  // allow(slow-guard): Even a large club has only a hundred members or so.
+  claim every a, first in @members {
+    name = unicode.name_key(first.name)
+    every b, second in @members { Int(b) <= Int(a) or unicode.name_key(second.name) != name }
+  }
   claim every id, _ in @members { Int(id) < @next_id }
   claim every id, _ in @outings { Int(id) < @next_id }
 
@@ -74,6 +80,8 @@ pub fn Book.change_ridge(edit self, change: fn(edit Ridge) fails Refusal) {
 }
 
 pub fn Book.add_member(edit self, member: Member) -> ignorable MemberId {
+  claim fails == any _, other in old @members { is_same_name(other.name, member.name) }
+
   if @member_named(member.name) is not none { fail Refusal.name_taken }
   id = MemberId(@next_id)
   @members[id] = member
@@ -82,6 +90,11 @@ pub fn Book.add_member(edit self, member: Member) -> ignorable MemberId {
 }
 
 pub fn Book.correct_member(edit self, id: MemberId, corrected: Member) {
+  claim succeeds
+    == ((old @members).has(id) and every other_id, other in old @members {
+      other_id == id or not is_same_name(other.name, corrected.name)
+    })
+
   if not @members.has(id) { fail Refusal.gone }
   if @member_named(corrected.name) is some(other) and other != id { fail Refusal.name_taken }
   @members[id] = corrected
@@ -91,6 +104,9 @@ pub fn Book.remove_member(edit self, id: MemberId) {
   if @outings.any((_, outing) => outing.party.has(id)) { fail Refusal.has_outings }
   _ = @members.swap_remove(id) else fail Refusal.gone
 }
+
+// Names that differ only in case, or in the spaces around them, can't be told apart on a roll.
+spec fn is_same_name(a: Str, b: Str) -> Bool { unicode.name_key(a) == unicode.name_key(b) }
 
 fn Book.member_named(self, name: Str) -> MemberId? {
   wanted = unicode.name_key(name)

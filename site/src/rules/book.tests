@@ -44,3 +44,12 @@ test "a saved book reads back, unless it has been edited to break a rule" {
   expect json.try_decode<Book>(saved.replace(`"to":2`, `"to":99`)) is none
   expect json.try_decode<Book>(saved.replace(`"position":4000`, `"position":7000`)) is none
 }
+
+test "a saved book in which two members share a name doesn't read back" {
+  saved = json.encode(small_club())
+  expect json.try_decode<Book>(saved.replace(`"Bo"`, `"Anne"`)) is not none
+  for (first, second) in [("Ann", "Ann"), ("Ann", " aNN "), ("김", "\u{1100}\u{1175}\u{11b7}")] {
+    edited = saved.replace(`"Ann"`, "\"{first}\"").replace(`"Bo"`, "\"{second}\"")
+    expect json.try_decode<Book>(edited) is none
+  }
+}
