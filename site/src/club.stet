@@ -9,7 +9,6 @@ import ./rules/book { Book }
 import ./rules/member { Member, MemberId }
 import ./rules/progress { Progress, finished_on, progress_of }
 import ./rules/refusal { Refusal }
-import ./rules/ridge { Ridge }
 import ./sample { sample_book }
 
 pub data Saved { book: Book, is_sample: Bool = false }
@@ -69,10 +68,6 @@ pub fn standing_of(id: MemberId) -> Standing? {
 // Changes the book as one step that can be undone, and tells the secretary what was done.
 pub fn change(summary: Str, make_change: pure fn(edit Book) fails Refusal) {
   save(summary, saved => make_change(edit saved.book))
-}
-
-pub fn change_ridge(summary: Str, make_change: pure fn(edit Ridge) fails Refusal) {
-  change(summary, changed => changed.change_ridge(make_change))
 }
 
 pub fn replace_book(summary: Str, replacement: Book) {

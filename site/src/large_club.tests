@@ -18,16 +18,14 @@ pub fn large_club() -> Book {
     })
   }
 
-  book.change_ridge(ridge => {
-    for i in 0..=350 by 3 {
-      ridge.add_trail(Trail {
-        name: "Trail {i}",
-        junction: WaypointId(i + 1),
-        length: 1500,
-        climb: 200,
-      })
-    }
-  })
+  for i in 0..=350 by 3 {
+    book.add_trail(Trail {
+      name: "Trail {i}",
+      junction: WaypointId(i + 1),
+      length: 1500,
+      climb: 200,
+    })
+  }
 
   for i in 1..=60 {
     book.add_member(Member {

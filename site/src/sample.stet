@@ -200,7 +200,7 @@ fn fill(edit book: Book) {
   for waypoint in waypoints { book.add_waypoint(waypoint) }
   for (name, junction, length, climb) in trails {
     trail = Trail { name, junction: waypoint_named(book, junction), length, climb }
-    book.change_ridge(ridge => ridge.add_trail(trail))
+    book.add_trail(trail)
   }
 
   for member in members { book.add_member(member) }

@@ -37,7 +37,7 @@ pub view TrailForm(on.close, id: TrailId? = none) {
   fn remove() {
     known = id else return
     summary = "Removed {@before?.name else @name}."
-    club.change_ridge(summary, ridge => ridge.remove_trail(known)) catch reason {
+    club.change(summary, book => book.remove_trail(known)) catch reason {
       @refusal = reason
       return
     }
@@ -79,8 +79,7 @@ pub view TrailForm(on.close, id: TrailId? = none) {
 fn save_trail(id: TrailId?, trail: Trail) {
   if trail.name.is_empty() { fail Refusal.no_name }
   match id {
-    some(known) =>
-      club.change_ridge("Saved {trail.name}.", ridge => ridge.correct_trail(known, trail))
-    none => club.change_ridge("Added {trail.name}.", ridge => ridge.add_trail(trail))
+    some(known) => club.change("Saved {trail.name}.", book => book.correct_trail(known, trail))
+    none => club.change("Added {trail.name}.", book => book.add_trail(trail))
   }
 }

@@ -31,9 +31,9 @@ pub view WaypointForm(on.close, id: WaypointId? = none) {
 
   fn remove() {
     known = id else return
-    club.change_ridge(
+    club.change(
       "Removed {@before?.name else @name}.",
-      ridge => ridge.remove_waypoint(known),
+      book => book.remove_waypoint(known),
     ) catch reason {
       @refusal = reason
       return
@@ -80,7 +80,7 @@ fn save_waypoint(id: WaypointId?, waypoint: Waypoint) {
   if waypoint.name.is_empty() { fail Refusal.no_name }
   match id {
     some(known) =>
-      club.change_ridge("Saved {waypoint.name}.", ridge => ridge.correct_waypoint(known, waypoint))
+      club.change("Saved {waypoint.name}.", book => book.correct_waypoint(known, waypoint))
     none => club.change("Added {waypoint.name}.", book => book.add_waypoint(waypoint))
   }
 }

@@ -5,7 +5,7 @@ import unicode
 import ./member { Member, MemberId }
 import ./outing { Outing, OutingId }
 import ./refusal { Refusal }
-import ./ridge { Ridge, Waypoint }
+import ./ridge { Ridge, Trail, TrailId, Waypoint, WaypointId }
 
 pub type Book {
   pub readonly title: Text,
@@ -26,6 +26,20 @@ pub type Book {
   }
   claim every id, _ in @members { Int(id) < @next_id }
   claim every id, _ in @outings { Int(id) < @next_id }
+  // Side trails and members' details have no say in progress, and nor has any method that's added
+  // later, unless it's listed here.
+  claim every method except [add_outing, correct_outing, remove_outing, correct_waypoint] {
+    has_same_walks(self, old self)
+  }
+  claim every method except [add_waypoint, correct_waypoint, remove_waypoint] {
+    has_same_ridge(self, old self) and identical(@ridge.waypoints, (old self).ridge.waypoints)
+  }
+  claim every method except [add_outing, correct_outing, remove_outing] {
+    identical(@outings, old @outings)
+  }
+  claim every method {
+    if fails { identical(self, old self) }
+  }
 
 // A backup is a Book, and has to stay readable for years.
 pub Book is Json { is_saved = true }
@@ -45,6 +59,18 @@ pub spec fn Book.has_walked(self, member: MemberId, meter: Int) -> Bool {
   }
 }
 
+// Everyone has walked just the same meters in both books.
+pub spec fn has_same_walks(a: Book, b: Book) -> Bool {
+  every member: MemberId {
+    every meter: Int { a.has_walked(member, meter) == b.has_walked(member, meter) }
+  }
+}
+
+// Both books have just the same meters to walk.
+pub spec fn has_same_ridge(a: Book, b: Book) -> Bool {
+  every meter: Int { a.ridge.includes(meter) == b.ridge.includes(meter) }
+}
+
 pub fn Book.rename(edit self, title: Str) { @title = title }
 
 pub fn Book.add_waypoint(edit self, waypoint: Waypoint) {
@@ -54,33 +80,94 @@ pub fn Book.add_waypoint(edit self, waypoint: Waypoint) {
   }
 
   // A new waypoint changes nothing that anyone has walked.
-  claim every member: MemberId {
-    every meter: Int {
-      @has_walked(member, meter) == (old self).has_walked(member, meter)
-    }
-  }
+  claim has_same_walks(self, old self)
 
   // If it's in the middle, it doesn't change what there is to walk either.
-  claim if (old self).ridge.includes(waypoint.position) {
-    every meter: Int { @ridge.includes(meter) == (old self).ridge.includes(meter) }
-  }
+  claim if (old self).ridge.includes(waypoint.position) { has_same_ridge(self, old self) }
 
   @ridge.add_waypoint(waypoint)
 }
 
-// Makes any other change to the waypoints or the trails, if every outing still makes sense.
-pub fn Book.change_ridge(edit self, change: fn(edit Ridge) fails Refusal) {
+pub fn Book.correct_waypoint(edit self, id: WaypointId, corrected: Waypoint) {
+  claim succeeds == (old self).ridge.can_move(id, corrected.position)
+  claim if succeeds { @ridge.waypoints.get(id) == corrected }
+
+  // The kilometers may change, but not who has walked the stretch that starts at each waypoint.
+  claim every member: MemberId {
+    every start, was in (old self).ridge.waypoints {
+      @has_walked(member, @ridge.waypoints[start].position)
+        == (old self).has_walked(member, was.position)
+    }
+  }
+
+  @ridge = @ridge_after(ridge => ridge.correct_waypoint(id, corrected))
+}
+
+pub fn Book.remove_waypoint(edit self, id: WaypointId) {
+  spec was = (old self).ridge
+  claim succeeds
+    == (was.waypoints.has(id)
+      and (every _, trail in was.trails { trail.junction != id })
+      and every _, outing in old @outings { not outing.names_waypoint(id) })
+  claim if succeeds { not @ridge.waypoints.has(id) }
+
+  // If there's ridge on both sides of it, there's as much to walk as before.
+  claim if was.position_of(id) is some(at) and was.includes(at - 1) and was.includes(at) {
+    has_same_ridge(self, old self)
+  }
+
+  @ridge = @ridge_after(ridge => ridge.remove_waypoint(id))
+}
+
+pub fn Book.add_trail(edit self, trail: Trail) -> ignorable TrailId {
+  claim succeeds == (old self).ridge.waypoints.has(trail.junction)
+  claim if succeeds { @ridge.trails.get(result) == trail }
+
+  @ridge.add_trail(trail)
+}
+
+pub fn Book.correct_trail(edit self, id: TrailId, corrected: Trail) {
+  // A trail can always be closed or measured again. It can be moved only if no outing took it.
+  claim succeeds
+    == ((old self).ridge.trails.get(id) is some(was)
+      and (old self).ridge.waypoints.has(corrected.junction)
+      and (was.junction == corrected.junction or not (old self).has_outing_by(id)))
+  claim if succeeds { @ridge.trails.get(id) == corrected }
+
+  @ridge = @ridge_after(ridge => ridge.correct_trail(id, corrected))
+}
+
+pub fn Book.remove_trail(edit self, id: TrailId) {
+  claim succeeds == ((old self).ridge.trails.has(id) and not (old self).has_outing_by(id))
+  claim if succeeds { not @ridge.trails.has(id) }
+
+  @ridge = @ridge_after(ridge => ridge.remove_trail(id))
+}
+
+spec fn Book.has_outing_by(self, trail: TrailId) -> Bool {
+  any _, outing in @outings { outing.way_up == trail or outing.way_down == trail }
+}
+
+// The ridge as a change would leave it, if every outing would still make sense there.
+fn Book.ridge_after(self, change: fn(edit Ridge) fails Refusal) -> Ridge {
   var changed = copy @ridge
   change(edit changed)
   if @outings.any((_, outing) => outing.problem(changed) is not none) {
     fail Refusal.named_by_outing
   }
 
-  @ridge = changed
+  changed
 }
 
 pub fn Book.add_member(edit self, member: Member) -> ignorable MemberId {
   claim fails == any _, other in old @members { is_same_name(other.name, member.name) }
+  claim if succeeds { @members.get(result) == member }
+  claim every id, other in old @members { @members.get(id) == other }
+
+  // A new member doesn't inherit what anyone else has walked.
+  claim if succeeds {
+    every meter: Int { not @has_walked(result, meter) }
+  }
 
   if @member_named(member.name) is not none { fail Refusal.name_taken }
   id = MemberId(@next_id)
@@ -95,12 +182,24 @@ pub fn Book.correct_member(edit self, id: MemberId, corrected: Member) {
       other_id == id or not is_same_name(other.name, corrected.name)
     })
 
+  claim if succeeds { @members.get(id) == corrected }
+  claim every other: MemberId {
+    other == id or @members.get(other) == (old @members).get(other)
+  }
+
   if not @members.has(id) { fail Refusal.gone }
   if @member_named(corrected.name) is some(other) and other != id { fail Refusal.name_taken }
   @members[id] = corrected
 }
 
 pub fn Book.remove_member(edit self, id: MemberId) {
+  claim succeeds
+    == ((old @members).has(id) and every _, outing in old @outings { not outing.party.has(id) })
+  claim if succeeds { not @members.has(id) }
+  claim every other: MemberId {
+    other == id or @members.get(other) == (old @members).get(other)
+  }
+
   if @outings.any((_, outing) => outing.party.has(id)) { fail Refusal.has_outings }
   _ = @members.swap_remove(id) else fail Refusal.gone
 }

@@ -18,12 +18,12 @@ test "what an outing names can't be taken from under it" {
   var book = small_club()
   book.add_outing(Outing { ..walk(pine, summit, [ann]), way_up: pine_path }, today)
   moved = Trail { ..book.ridge.trails[pine_path], junction: saddle }
-  expect book.change_ridge(ridge => ridge.remove_waypoint(summit)) fails :named_by_outing
-  expect book.change_ridge(ridge => ridge.remove_trail(pine_path)) fails :named_by_outing
-  expect book.change_ridge(ridge => ridge.correct_trail(pine_path, moved)) fails :named_by_outing
+  expect book.remove_waypoint(summit) fails :named_by_outing
+  expect book.remove_trail(pine_path) fails :named_by_outing
+  expect book.correct_trail(pine_path, moved) fails :named_by_outing
   expect book.remove_member(ann) fails :has_outings
 
-  book.change_ridge(ridge => ridge.remove_waypoint(rock))
+  book.remove_waypoint(rock)
   book.remove_member(bo)
   expect book.add_outing(walk(gate, pine, [bo]), today) fails :gone
 }

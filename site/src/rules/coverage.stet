@@ -68,3 +68,35 @@ pub proof fn length_counts_meters(spans: [Span], start: Int, end: Int) {
   prove range_list(last.start, last.end).count(meter => is_covered(spans, meter)) == last.length()
   prove range_list(last.end, end).count(meter => is_covered(spans, meter)) == 0
 }
+
+// There's only one way to list some meters as spans that are apart.
+pub proof fn same_meters_make_same_spans(a: [Span], b: [Span]) {
+  require are_apart(a) and are_apart(b)
+  require every meter: Int { is_covered(a, meter) == is_covered(b, meter) }
+  claim a == b
+
+  if a.last() is some(last) {
+    prove is_covered(a, last.end - 1) and is_covered(a, last.start)
+  }
+
+  if b.last() is some(last) {
+    prove is_covered(b, last.end - 1) and is_covered(b, last.start)
+  }
+
+  a_last = a.last() else return
+  b_last = b.last() else return
+  prove a_last.end == b_last.end
+  prove not is_covered(a, a_last.start - 1) and not is_covered(b, b_last.start - 1)
+  prove if a_last.start < b_last.start { is_covered(a, b_last.start - 1) }
+  prove if b_last.start < a_last.start { is_covered(b, a_last.start - 1) }
+  prove a_last == b_last
+  prove every meter: Int {
+    is_covered(a[..a.size - 1], meter) == (is_covered(a, meter) and meter < a_last.start)
+  }
+
+  prove every meter: Int {
+    is_covered(b[..b.size - 1], meter) == (is_covered(b, meter) and meter < b_last.start)
+  }
+
+  same_meters_make_same_spans(a[..a.size - 1], b[..b.size - 1])
+}

@@ -63,6 +63,12 @@ pub fn Outing.problem(self, ridge: Ridge) -> Refusal? {
   none
 }
 
+pub spec fn Outing.names_waypoint(self, id: WaypointId) -> Bool {
+  @from == id
+    or @to == id
+    or any _, attendance in @party { attendance.joined_at == id or attendance.left_at == id }
+}
+
 fn joins_at(trail: TrailId?, waypoint: WaypointId, ridge: Ridge) -> Bool {
   id = trail else return true
   ridge.trails.get(id)?.junction == waypoint

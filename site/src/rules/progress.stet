@@ -1,6 +1,6 @@
 // How far each member has got, worked out from the book's outings.
 import time
-import ./book { Book }
+import ./book { Book, has_same_ridge, has_same_walks }
 import ./coverage { are_apart, gaps_in, is_covered }
 import ./member { MemberId }
 import ./outing { OutingId }
@@ -17,6 +17,7 @@ pub fn progress_of(book: Book, member: MemberId) -> Progress {
   }
 
   claim are_apart(result.gaps)
+  claim result.missing == total_length(result.gaps)
 
   // Each meter counts once, however often it was walked.
   claim match book.ridge.extent() {
@@ -37,6 +38,27 @@ pub fn progress_of(book: Book, member: MemberId) -> Progress {
   missing = total_length(gaps)
   proof coverage.length_counts_meters(gaps, whole.start, whole.end)
   Progress { gaps, walked: whole.length() - missing, missing }
+}
+
+// The book's changes claim to leave the walks and the ridge as they were. Then so is all that a
+// member is told: each gap, the distances and the finish.
+pub proof fn same_walks_give_same_progress(before: Book, after: Book, member: MemberId) {
+  require has_same_walks(before, after) and has_same_ridge(before, after)
+  claim progress_of(before, member) == progress_of(after, member)
+
+  if before.ridge.extent() is some(whole) {
+    prove after.ridge.includes(whole.start) and after.ridge.includes(whole.end - 1)
+  }
+
+  if after.ridge.extent() is some(whole) {
+    prove before.ridge.includes(whole.start) and before.ridge.includes(whole.end - 1)
+  }
+
+  prove before.ridge.extent() == after.ridge.extent()
+  coverage.same_meters_make_same_spans(
+    progress_of(before, member).gaps,
+    progress_of(after, member).gaps,
+  )
 }
 
 fn credits_of(book: Book, member: MemberId) -> List<Span> {

@@ -96,6 +96,15 @@ pub fn Ridge.add_waypoint(edit self, waypoint: Waypoint) -> ignorable WaypointId
   id
 }
 
+// Whether a waypoint would still have the same others on each side of it, if it were at `position`.
+pub spec fn Ridge.can_move(self, id: WaypointId, position: Position) -> Bool {
+  @position_of(id) is some(was_at) and every other_id, other in @waypoints {
+    other_id == id
+      or other.position < min(was_at, position)
+      or other.position > max(was_at, position)
+  }
+}
+
 // Mends a waypoint's name, height or distance. The waypoints keep their order, since a new order
 // would change which stretches past outings covered.
 pub fn Ridge.correct_waypoint(edit self, id: WaypointId, corrected: Waypoint) {

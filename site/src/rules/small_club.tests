@@ -39,12 +39,10 @@ pub fn small_club() -> Book {
     book.add_waypoint(Waypoint { name, position: km * 1000, height })
   }
 
-  book.change_ridge(ridge => {
-    ridge.add_trail(Trail { name: "Gate road", junction: gate, length: 0, climb: 0 })
-    ridge.add_trail(Trail { name: "Pine path", junction: pine, length: 2000, climb: 300 })
-    ridge.add_trail(Trail { name: "Saddle path", junction: saddle, length: 3000, climb: 400 })
-    ridge.add_trail(Trail { name: "Temple steps", junction: temple, length: 1000, climb: 100 })
-  })
+  book.add_trail(Trail { name: "Gate road", junction: gate, length: 0, climb: 0 })
+  book.add_trail(Trail { name: "Pine path", junction: pine, length: 2000, climb: 300 })
+  book.add_trail(Trail { name: "Saddle path", junction: saddle, length: 3000, climb: 400 })
+  book.add_trail(Trail { name: "Temple steps", junction: temple, length: 1000, climb: 100 })
 
   book.add_member(Member { name: "Ann", longest_day: 20_000, hardest_climb: 1500 })
   book.add_member(Member { name: "Bo", longest_day: 12_000, hardest_climb: 800 })

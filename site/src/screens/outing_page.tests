@@ -133,7 +133,7 @@ test "the form doesn't assume a resting member, or a closed trail" {
   var book = club_with_gaps()
   book.correct_member(bo, Member { ..book.members[bo], is_resting: true })
   closed = Trail { ..book.ridge.trails[pine_path], is_closed: true }
-  book.change_ridge(ridge => ridge.correct_trail(pine_path, closed))
+  book.correct_trail(pine_path, closed)
   tab = open_with(book, "/outings/new")
   tab.click("Tick all who aren't resting")
   tab.type("Came onto the ridge at", "Pine (km 4.0)")

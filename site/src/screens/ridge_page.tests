@@ -1,5 +1,6 @@
 import test_tabs { BrowserTab, css, role }
 import ../page_helpers { open_with }
+import ../rules/ridge { Waypoint }
 import ../rules/small_club { ann, club_with_gaps, gate, temple, today, walk }
 
 with test_tabs
@@ -109,4 +110,15 @@ test "a pasted list goes in whole or not at all" {
   tab.type(field, "Spring, 5, 1000\nCairn, 9, 1200")
   tab.click("Save")
   expect tab.is_visible("Added 2 waypoints.") and tab.texts(css("tbody tr")).size == 8
+}
+
+test "removing a waypoint that no outing names changes nobody's progress" {
+  var book = club_with_gaps()
+  book.add_waypoint(Waypoint { name: "Spring", position: 5000, height: 1000 })
+  tab = open_with(book, "/ridge")
+  tab.click("Edit Spring")
+  tab.click("Remove")
+  expect tab.is_visible("Removed Spring.") and tab.texts(css("tbody tr")).size == 6
+  tab.click("Club")
+  expect tab.texts(css(".walkers .share")) == ["70% 2 gaps", "15% 2 gaps"]
 }
