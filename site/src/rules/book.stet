@@ -37,6 +37,9 @@ pub type Book {
   claim every method except [add_outing, correct_outing, remove_outing] {
     identical(@outings, old @outings)
   }
+  claim every method except [add_member, correct_member, remove_member] {
+    identical(@members, old @members)
+  }
   claim every method {
     if fails { identical(self, old self) }
   }
@@ -216,10 +219,38 @@ fn Book.member_named(self, name: Str) -> MemberId? {
   none
 }
 
+// The outing fits the ridge, all of its party are members, and its day has come.
+spec fn Book.can_record(self, outing: Outing, today: time.Date) -> Bool {
+  outing.problem(@ridge) is none
+    and (every member, _ in outing.party { @members.has(member) })
+    and not today < outing.date
+}
+
+// Apart from this one, both books have the same outings.
+spec fn has_same_outings_but(id: OutingId, a: Book, b: Book) -> Bool {
+  every other: OutingId {
+    other == id or identical(a.outings.get(other), b.outings.get(other))
+  }
+}
+
 pub fn Book.add_outing(edit self, outing: Outing, today: time.Date) -> ignorable OutingId {
-  claim if fails { identical(self, old self) } else { identical(@outings[result], outing) }
-  claim every id, other in old @outings { identical(@outings[id], other) }
-  claim if succeeds { not today < outing.date }
+  claim succeeds == (old self).can_record(outing, today)
+  claim if succeeds {
+    identical(@outings[result], outing) and not (old @outings).has(result)
+  }
+
+  claim if succeeds { has_same_outings_but(result, self, old self) }
+
+  // Those who came gain just their own part of it, and nobody loses anything.
+  claim if succeeds {
+    every member: MemberId {
+      every meter: Int {
+        @has_walked(member, meter)
+          == ((old self).has_walked(member, meter)
+            or (outing.credit(member, @ridge) is some(credit) and credit.covers(meter)))
+      }
+    }
+  }
 
   @check_outing(outing, today)
   id = OutingId(@next_id)
@@ -229,8 +260,18 @@ pub fn Book.add_outing(edit self, outing: Outing, today: time.Date) -> ignorable
 }
 
 pub fn Book.correct_outing(edit self, id: OutingId, corrected: Outing, today: time.Date) {
-  claim if fails { identical(self, old self) } else { identical(@outings[id], corrected) }
-  claim if succeeds { not today < corrected.date }
+  claim succeeds == ((old @outings).has(id) and (old self).can_record(corrected, today))
+  claim if succeeds { identical(@outings[id], corrected) }
+  claim has_same_outings_but(id, self, old self)
+
+  // It can't affect someone who isn't in either version.
+  claim every member: MemberId {
+    if succeeds and not (old @outings)[id].party.has(member) and not corrected.party.has(member) {
+      every meter: Int {
+        @has_walked(member, meter) == (old self).has_walked(member, meter)
+      }
+    }
+  }
 
   if not @outings.has(id) { fail Refusal.gone }
   @check_outing(corrected, today)
@@ -238,6 +279,18 @@ pub fn Book.correct_outing(edit self, id: OutingId, corrected: Outing, today: ti
 }
 
 pub fn Book.remove_outing(edit self, id: OutingId) {
+  claim succeeds == (old @outings).has(id)
+  claim not @outings.has(id) and has_same_outings_but(id, self, old self)
+
+  // It can't affect someone who didn't come.
+  claim every member: MemberId {
+    if succeeds and not (old @outings)[id].party.has(member) {
+      every meter: Int {
+        @has_walked(member, meter) == (old self).has_walked(member, meter)
+      }
+    }
+  }
+
   _ = @outings.swap_remove(id) else fail Refusal.gone
 }
 

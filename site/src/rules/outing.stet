@@ -52,6 +52,21 @@ pub fn Outing.allows(self, attendance: Attendance, ridge: Ridge) -> Bool {
 
 // Why this couldn't have happened on the ridge. It's none if it could.
 pub fn Outing.problem(self, ridge: Ridge) -> Refusal? {
+  // Someone came, any side trail joins at its own end, and each member walked some of the route in
+  // the party's direction. Nothing more is asked.
+  claim (result is none)
+    == (@route(ridge) is some(route)
+      and (if @way_up is some(id) { ridge.trails.get(id)?.junction == @from })
+      and (if @way_down is some(id) { ridge.trails.get(id)?.junction == @to })
+      and @party.size > 0
+      and every _, attendance in @party {
+        ridge.position_of(attendance.joined_at else @from) is some(joined)
+          and ridge.position_of(attendance.left_at else @to) is some(left)
+          and Span.between(joined, left) is some(part)
+          and route.contains(part)
+          and (joined < left) == (ridge.position_of(@from) == route.start)
+      })
+
   if not ridge.waypoints.has(@from) or not ridge.waypoints.has(@to) { return :gone }
   if @from == @to { return :goes_nowhere }
   if not joins_at(@way_up, @from, ridge) or not joins_at(@way_down, @to, ridge) {
