@@ -66,6 +66,18 @@ pub fn Ridge.in_order(self) -> List<(WaypointId, Waypoint)> {
 
 // The waypoints on a span, in order, including any at its ends.
 pub fn Ridge.along(self, span: Span) -> List<Waypoint> {
+  claim every waypoint in result {
+    @waypoints.values().has(waypoint) and span.start <= waypoint.position <= span.end
+  }
+
+  claim every _, waypoint in @waypoints {
+    if span.start <= waypoint.position <= span.end { result.has(waypoint) }
+  }
+
+  claim every later in 0..result.size {
+    every earlier in 0..later { result[earlier].position < result[later].position }
+  }
+
   @waypoints.values()
     .filter(waypoint => span.start <= waypoint.position <= span.end)
     .sorted_by(waypoint => waypoint.position)
