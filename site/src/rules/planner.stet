@@ -1,6 +1,10 @@
 // Ranks day trips by what they'd do for the members who can manage them.
 import ./book { Book }
 import ./member { Member, MemberId }
+import ./planner_spec {
+  gaps_closed_by, helps, is_gain_of, is_true_account, is_within_limits, meters_inside,
+  needs_some_of,
+}
 import ./progress { progress_of }
 import ./span { Span, total_length }
 import ./trip { Effort, Trip, trips_on }
@@ -50,19 +54,6 @@ pub fn best_trip_for(gap: Span, proposals: [Proposal]) -> Trip? {
   reaching.min_by(((trip, covered)) => (-covered.length(), trip.effort.distance))?.0
 }
 
-spec fn is_within_limits(trip: Trip, walker: Walker) -> Bool {
-  trip.effort.distance <= walker.member.longest_day
-    and trip.effort.climb <= walker.member.hardest_climb
-}
-
-spec fn gaps_closed_by(trip: Trip, walkers: [Walker]) -> Int {
-  walkers.sum(walker => if is_within_limits(trip, walker) {
-    walker.gaps.count(gap => trip.route.start <= gap.start and gap.end <= trip.route.end)
-  } else {
-    0
-  })
-}
-
 spec fn has_most_gaps_first(proposals: [Proposal]) -> Bool {
   every later in 0..proposals.size {
     every earlier in 0..later {
@@ -72,9 +63,7 @@ spec fn has_most_gaps_first(proposals: [Proposal]) -> Bool {
 }
 
 fn rank(trips: [Trip], walkers: [Walker], aim: Aim) -> List<Proposal> {
-  claim every proposal in result {
-    proposal.gaps_closed == gaps_closed_by(proposal.trip, walkers)
-  }
+  claim every proposal in result { is_true_account(proposal, walkers) }
 
   claim if aim == :most_gaps { has_most_gaps_first(result) }
 
@@ -89,7 +78,7 @@ fn rank(trips: [Trip], walkers: [Walker], aim: Aim) -> List<Proposal> {
   claim every proposal in result {
     every gain in proposal.gains {
       any walker in walkers {
-        walker.id == gain.member and is_within_limits(proposal.trip, walker)
+        walker.id == gain.member and is_within_limits(proposal.trip, walker.member)
       }
     }
   }
@@ -112,28 +101,41 @@ fn sort_key(proposal: Proposal, aim: Aim) -> (Int, Int, Int, Int) {
 }
 
 fn assess(trip: Trip, walkers: [Walker]) -> Proposal {
-  claim result.trip == trip and result.gaps_closed == gaps_closed_by(trip, walkers)
+  claim result.trip == trip and is_true_account(result, walkers)
   claim result.gaps_closed >= 0
   claim if result.gains.is_empty() { result.gaps_closed == 0 }
   claim every gain in result.gains {
-    any walker in walkers { walker.id == gain.member and is_within_limits(trip, walker) }
+    any walker in walkers {
+      walker.id == gain.member and is_within_limits(trip, walker.member)
+    }
   }
 
   var proposal = Proposal { trip, gains: [], gaps_closed: 0, new_meters: 0, too_hard_for: [] }
   for walker in walkers {
-    gaps_closed = walker.gaps.count(gap => trip.route.contains(gap))
-    new_ridge = walker.gaps.filter_map(gap => gap.overlap(trip.route))
-    if new_ridge.is_empty() { continue }
+    gain = gain_of(walker, trip.route)
+    if gain.new_ridge.is_empty() { continue }
     if is_comfortable(walker.member, trip.effort) {
-      proposal.gaps_closed += gaps_closed
-      proposal.new_meters += total_length(new_ridge)
-      proposal.gains.push(Gain { member: walker.id, gaps_closed, new_ridge })
+      proposal.gaps_closed += gain.gaps_closed
+      proposal.new_meters += total_length(gain.new_ridge)
+      proposal.gains.push(gain)
     } else {
       proposal.too_hard_for.push(walker.id)
     }
   }
 
   proposal
+}
+
+fn gain_of(walker: Walker, route: Span) -> Gain {
+  claim is_gain_of(result, walker, route)
+  claim result.new_ridge.is_empty() == not needs_some_of(route, walker)
+  claim if result.new_ridge.is_empty() { result.gaps_closed == 0 }
+
+  Gain {
+    member: walker.id,
+    gaps_closed: walker.gaps.count(gap => route.contains(gap)),
+    new_ridge: walker.gaps.filter_map(gap => gap.overlap(route)),
+  }
 }
 
 fn is_comfortable(member: Member, effort: Effort) -> Bool {
