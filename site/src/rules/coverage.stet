@@ -100,3 +100,13 @@ pub proof fn same_meters_make_same_spans(a: [Span], b: [Span]) {
 
   same_meters_make_same_spans(a[..a.size - 1], b[..b.size - 1])
 }
+
+pub proof fn contains_each_meter(whole: Span, spans: [Span]) {
+  claim spans.all(span => whole.contains(span)) == every meter: Int {
+    if is_covered(spans, meter) { whole.covers(meter) }
+  }
+
+  prove every span in spans {
+    is_covered(spans, span.start) and is_covered(spans, span.end - 1)
+  }
+}

@@ -1,13 +1,18 @@
 // Ranks day trips by what they'd do for the members who can manage them.
 import ./book { Book }
+import ./coverage { is_covered }
 import ./member { Member, MemberId }
 import ./planner_spec {
-  gaps_closed_by, helps, is_gain_of, is_true_account, is_within_limits, meters_inside,
-  needs_some_of,
+  gaps_closed_by, new_meters_on, gives_as_much, has_none_outdone, have_own_ids, helps,
+  helps_someone, is_as_in_book, is_best_first, is_gain_of, is_offered, is_true_account,
+  is_true_of_book, gaps_inside, meters_inside, is_within_limits, needs_some_of, ranks_as_high,
+  serves_as_well,
 }
 import ./progress { progress_of }
 import ./span { Span, total_length }
-import ./trip { Effort, Trip, trips_on }
+import ./trip { Effort, Trip, is_day_trip, trips_on }
+
+part proofs/planner
 
 // Someone to plan for.
 pub data Walker { id: MemberId, member: Member, gaps: List<Span> }
@@ -29,12 +34,61 @@ pub type Aim = most_gaps | most_new_ridge
 
 // The trips that would help any of these members, best first.
 pub fn propose(book: Book, members: [MemberId], aim: Aim = :most_gaps) -> List<Proposal> {
-  walkers = members.filter_map(id => {
-    Walker { id, member: try book.members.get(id), gaps: progress_of(book, id).gaps }
-  })
+  spec planned_for = walkers_in(book, members)
+  claim every proposal in result {
+    is_day_trip(proposal.trip, book.ridge)
+      and helps_someone(proposal.trip, planned_for)
+      and is_true_account(proposal, planned_for)
+  }
 
+  claim is_best_first(result, planned_for, aim) and has_none_outdone(result, planned_for)
+
+  // No trip that would help someone is missed, even if it only shortens a gap.
+  claim every trip: Trip {
+    if is_day_trip(trip, book.ridge) and helps_someone(trip, planned_for) {
+      is_offered(trip, result, planned_for, aim)
+    }
+  }
+
+  // No trip on the ridge does more for the aim than the first one that's proposed.
+  claim every trip: Trip {
+    if is_day_trip(trip, book.ridge) {
+      match aim {
+        :most_gaps => gaps_closed_by(trip, planned_for) <= (result.first()?.gaps_closed else 0)
+        :most_new_ridge => new_meters_on(trip, planned_for) <= (result.first()?.new_meters else 0)
+      }
+    }
+  } by {
+    first_does_most(trip, result, planned_for, aim)
+  }
+
+  // Nobody is listed who wasn't asked for, or for a day that's beyond their limits. Nobody is told
+  // that ridge is new if they've walked it.
+  claim every proposal in result {
+    every gain in proposal.gains {
+      members.has(gain.member) and is_true_of_book(gain, proposal.trip, book)
+    }
+  } by {
+    gains_agree_with_book(proposal, planned_for, book)
+  }
+
+  walkers = walkers_in(book, members)
   longest = walkers.map(walker => walker.member.longest_day).max() else return []
   rank(trips_on(book.ridge, longest), walkers, aim)
+}
+
+// An id that isn't a member's is left out.
+fn walkers_in(book: Book, members: [MemberId]) -> List<Walker> {
+  claim result.map(walker => walker.id) == members.filter(id => book.members.has(id))
+  claim every walker in result { is_as_in_book(walker, book) }
+
+  var walkers = List<Walker>()
+  for id in members {
+    member = book.members.get(id) else continue
+    walkers.push(Walker { id, member, gaps: progress_of(book, id).gaps })
+  }
+
+  walkers
 }
 
 // The first proposal, and then the best ones on other parts of the ridge.
@@ -54,41 +108,57 @@ pub fn best_trip_for(gap: Span, proposals: [Proposal]) -> Trip? {
   reaching.min_by(((trip, covered)) => (-covered.length(), trip.effort.distance))?.0
 }
 
-spec fn has_most_gaps_first(proposals: [Proposal]) -> Bool {
-  every later in 0..proposals.size {
-    every earlier in 0..later {
-      proposals[earlier].gaps_closed >= proposals[later].gaps_closed
-    }
-  }
-}
-
 fn rank(trips: [Trip], walkers: [Walker], aim: Aim) -> List<Proposal> {
-  claim every proposal in result { is_true_account(proposal, walkers) }
-
-  claim if aim == :most_gaps { has_most_gaps_first(result) }
-
-  // No trip closes more gaps than the first one that's proposed.
-  claim if aim == :most_gaps {
-    every trip in trips {
-      gaps_closed_by(trip, walkers) <= (result.first()?.gaps_closed else 0)
-    }
+  proved require have_own_ids(walkers)
+  claim every proposal in result {
+    trips.has(proposal.trip)
+      and helps_someone(proposal.trip, walkers)
+      and is_true_account(proposal, walkers)
   }
 
-  // Nobody is listed for a day that's longer or steeper than they're comfortable with.
-  claim every proposal in result {
-    every gain in proposal.gains {
-      any walker in walkers {
-        walker.id == gain.member and is_within_limits(proposal.trip, walker.member)
-      }
-    }
+  claim is_best_first(result, walkers, aim) and has_none_outdone(result, walkers)
+  claim every trip in trips {
+    if helps_someone(trip, walkers) { is_offered(trip, result, walkers, aim) }
   }
 
   var proposals = trips.map(trip => assess(trip, walkers))
   proposals.retain(proposal => not proposal.gains.is_empty())
   proposals.sort_by(proposal => sort_key(proposal, aim))
-  prove if aim == :most_gaps { has_most_gaps_first(proposals) }
+  prove every proposal in proposals { is_true_account(proposal, walkers) }
+  prove every proposal in proposals {
+    trips.has(proposal.trip) and helps_someone(proposal.trip, walkers)
+  }
 
-  without_outdone(proposals)
+  prove is_best_first(proposals, walkers, aim)
+  prove every trip in trips {
+    if helps_someone(trip, walkers) {
+      any it in proposals { it.trip == trip }
+    }
+  }
+
+  // Each trip that an earlier one outdoes is dropped, such as the same trip in its steeper
+  // direction.
+  var kept = List<Proposal>()
+  for at, proposal in proposals {
+    invariant every it in kept {
+      any earlier in 0..at { identical(it, proposals[earlier]) }
+    }
+
+    invariant is_best_first(kept, walkers, aim)
+    invariant has_none_outdone(kept, walkers)
+    invariant every done in 0..at { is_offered(proposals[done].trip, kept, walkers, aim) }
+
+    prove every it in kept { ranks_as_high(it.trip, proposal.trip, walkers, aim) }
+    prove every it in kept {
+      outdoes(it, proposal) == gives_as_much(it.trip, proposal.trip, walkers)
+    } by {
+      outdoes_means_gives_as_much(it, proposal, walkers)
+    }
+
+    if not kept.any(better => outdoes(better, proposal)) { kept.push(proposal) }
+  }
+
+  kept
 }
 
 // A tie goes to the shorter day, and then to the flatter one.
@@ -102,13 +172,7 @@ fn sort_key(proposal: Proposal, aim: Aim) -> (Int, Int, Int, Int) {
 
 fn assess(trip: Trip, walkers: [Walker]) -> Proposal {
   claim result.trip == trip and is_true_account(result, walkers)
-  claim result.gaps_closed >= 0
-  claim if result.gains.is_empty() { result.gaps_closed == 0 }
-  claim every gain in result.gains {
-    any walker in walkers {
-      walker.id == gain.member and is_within_limits(trip, walker.member)
-    }
-  }
+  claim result.gains.is_empty() == not helps_someone(trip, walkers)
 
   var proposal = Proposal { trip, gains: [], gaps_closed: 0, new_meters: 0, too_hard_for: [] }
   for walker in walkers {
@@ -140,20 +204,6 @@ fn gain_of(walker: Walker, route: Span) -> Gain {
 
 fn is_comfortable(member: Member, effort: Effort) -> Bool {
   effort.distance <= member.longest_day and effort.climb <= member.hardest_climb
-}
-
-// Drops each trip that's outdone by an earlier one, such as the same trip in its steeper direction.
-fn without_outdone(proposals: [Proposal]) -> List<Proposal> {
-  claim identical(result.first(), proposals.first())
-  claim every proposal in result { proposals.has(proposal) }
-  claim if has_most_gaps_first(proposals) { has_most_gaps_first(result) }
-
-  var kept = List<Proposal>()
-  for proposal in proposals {
-    if not kept.any(better => outdoes(better, proposal)) { kept.push(proposal) }
-  }
-
-  kept
 }
 
 // Whether `better` gives everyone all that `worse` does, in a day that's no longer.

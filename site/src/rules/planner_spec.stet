@@ -1,10 +1,20 @@
 // What the planner's answers have to be. None of this runs, and it calls none of the planner's
 // code, so a slip there can't change both.
-import ./coverage { is_covered }
+import ./book { Book }
+import ./coverage { are_apart, is_covered }
 import ./member { Member }
-import ./planner { Gain, Proposal, Walker }
+import ./planner { Aim, Gain, Proposal, Walker }
 import ./span { Span }
-import ./trip { Trip }
+import ./trip { Trip, is_day_trip }
+
+// They have their limits from the book, and their gaps are the runs of ridge that they haven't
+// walked.
+pub spec fn is_as_in_book(walker: Walker, book: Book) -> Bool {
+  book.members.get(walker.id) == walker.member and are_apart(walker.gaps) and every meter: Int {
+    is_covered(walker.gaps, meter)
+      == (book.ridge.includes(meter) and not book.has_walked(walker.id, meter))
+  }
+}
 
 pub spec fn is_within_limits(trip: Trip, member: Member) -> Bool {
   trip.effort.distance <= member.longest_day and trip.effort.climb <= member.hardest_climb
@@ -65,4 +75,73 @@ pub spec fn is_true_account(proposal: Proposal, walkers: [Walker]) -> Bool {
     and proposal.too_hard_for == walkers.filter(it => is_too_hard(trip, it)).map(it => it.id)
     and proposal.gaps_closed == gaps_closed_by(trip, walkers)
     and proposal.new_meters == new_meters_on(trip, walkers)
+}
+
+// The gain is true of the book itself, with no list of gaps in between.
+pub spec fn is_true_of_book(gain: Gain, trip: Trip, book: Book) -> Bool {
+  book.members.get(gain.member) is some(member)
+    and is_within_limits(trip, member)
+    and every meter: Int {
+      is_covered(gain.new_ridge, meter)
+        == (trip.route.covers(meter) and not book.has_walked(gain.member, meter))
+    }
+}
+
+// The aim decides first. Ties go to the other figure, then the shorter day, then the flatter one.
+pub spec fn ranks_as_high(a: Trip, b: Trip, walkers: [Walker], aim: Aim) -> Bool {
+  more_gaps = gaps_closed_by(a, walkers) - gaps_closed_by(b, walkers)
+  more_ridge = new_meters_on(a, walkers) - new_meters_on(b, walkers)
+  if aim == :most_new_ridge and more_ridge != 0 { return more_ridge > 0 }
+  if more_gaps != 0 { return more_gaps > 0 }
+  if more_ridge != 0 { return more_ridge > 0 }
+  if a.effort.distance != b.effort.distance { return a.effort.distance < b.effort.distance }
+  a.effort.climb <= b.effort.climb
+}
+
+// They can come on `trip`, and would get there all that they'd get on `other`.
+pub spec fn serves_as_well(trip: Trip, other: Trip, walker: Walker) -> Bool {
+  is_within_limits(trip, walker.member) and every meter: Int {
+    if is_covered(walker.gaps, meter) and other.route.covers(meter) { trip.route.covers(meter) }
+  }
+}
+
+// It's no longer than `other`, and nobody would lose by going on it instead.
+pub spec fn gives_as_much(trip: Trip, other: Trip, walkers: [Walker]) -> Bool {
+  trip.effort.distance <= other.effort.distance and every walker in walkers {
+    if helps(other, walker) { serves_as_well(trip, other, walker) }
+  }
+}
+
+pub spec fn helps_someone(trip: Trip, walkers: [Walker]) -> Bool {
+  any walker in walkers { helps(trip, walker) }
+}
+
+pub spec fn is_best_first(proposals: [Proposal], walkers: [Walker], aim: Aim) -> Bool {
+  every later in 0..proposals.size {
+    every earlier in 0..later {
+      ranks_as_high(proposals[earlier].trip, proposals[later].trip, walkers, aim)
+    }
+  }
+}
+
+pub spec fn has_none_outdone(proposals: [Proposal], walkers: [Walker]) -> Bool {
+  every later in 0..proposals.size {
+    every earlier in 0..later {
+      not gives_as_much(proposals[earlier].trip, proposals[later].trip, walkers)
+    }
+  }
+}
+
+// The trip is proposed, or else one is that ranks as high and gives as much.
+pub spec fn is_offered(trip: Trip, proposals: [Proposal], walkers: [Walker], aim: Aim) -> Bool {
+  any it in proposals {
+    ranks_as_high(it.trip, trip, walkers, aim) and gives_as_much(it.trip, trip, walkers)
+  }
+}
+
+// Someone who's listed twice has the same limits both times.
+pub spec fn have_own_ids(walkers: [Walker]) -> Bool {
+  every a in walkers {
+    every b in walkers { a.id != b.id or a.member == b.member }
+  }
 }
