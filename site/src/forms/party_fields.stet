@@ -2,9 +2,8 @@
 import ../club
 import ../rules/member { MemberId }
 import ../rules/outing { Outing, OutingId }
-import ../rules/progress { gaps_before }
+import ../rules/progress { preview_of }
 import ../rules/ridge { WaypointId }
-import ../rules/span { Span, total_length }
 import ../words
 import ./outing_draft { OutingDraft }
 
@@ -33,20 +32,24 @@ pub view PartyFields(edit draft: OutingDraft, outing: OutingId?) {
   </div>
   <ul>
     for standing in club.standings {
-      gaps = @draft.date.map(date => gaps_before(club.book, standing.id, date, outing)) else []
       <PartyRow
         draft={edit @draft}
         id={standing.id}
         name={standing.member.name}
-        gaps={gaps}
+        outing={outing}
         stops={@stops}
       />
     }
   </ul>
 }
 
-// `gaps` is what the member was missing before this outing.
-view PartyRow(edit draft: OutingDraft, id: MemberId, name: Str, gaps: [Span], stops: [WaypointId]) {
+view PartyRow(
+  edit draft: OutingDraft,
+  id: MemberId,
+  name: Str,
+  outing: OutingId?,
+  stops: [WaypointId],
+) {
   <li class.came={@draft.party.has(id)}>
     <label>
       <input
@@ -73,7 +76,7 @@ view PartyRow(edit draft: OutingDraft, id: MemberId, name: Str, gaps: [Span], st
         chosen={attendance.left_at}
         on.choose={@draft.party[id].left_at = value}
       />
-      if @draft.outing() is some(outing) { <Credit outing={outing} member={id} gaps={gaps}/> }
+      if @draft.outing() is some(drafted) { <Credit outing={drafted} id={outing} member={id}/> }
     }
   </li>
 }
@@ -106,19 +109,16 @@ view StopChoice(
   </select>
 }
 
-view Credit(outing: Outing, member: MemberId, gaps: [Span]) {
-  attendance = outing.party.get(member) else return
-
-  if outing.allows(attendance, club.ridge) and outing.credit(member, club.ridge) is some(credit) {
-    new_meters = total_length(gaps.filter_map(gap => gap.overlap(credit)))
+view Credit(outing: Outing, id: OutingId?, member: MemberId) {
+  if preview_of(club.book, member, outing, id) is some(preview) {
     <span class="credit">
-      "{words.km(credit.length())} "
-      if new_meters == 0 {
-        <span class="muted">"walked before"</span>
-      } else if new_meters == total_length(gaps) {
+      "{words.km(preview.credit.length())} "
+      if preview.is_finishing {
         <span class="badge success">"finishes the ridge"</span>
+      } else if preview.new_meters == 0 {
+        <span class="muted">"walked before"</span>
       } else {
-        <span class="badge">"{words.km(new_meters)} new"</span>
+        <span class="badge">"{words.km(preview.new_meters)} new"</span>
       }
     </span>
   } else {

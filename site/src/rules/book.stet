@@ -6,6 +6,7 @@ import ./member { Member, MemberId }
 import ./outing { Outing, OutingId }
 import ./refusal { Refusal }
 import ./ridge { Ridge, Trail, TrailId, Waypoint, WaypointId }
+import ./span { Span }
 
 pub type Book {
   pub readonly title: Text,
@@ -59,6 +60,13 @@ pub spec fn Book.has_walked(self, member: MemberId, meter: Int) -> Bool {
       and @ridge.position_of(attendance.joined_at else outing.from) is some(joined)
       and @ridge.position_of(attendance.left_at else outing.to) is some(left)
       and (joined <= meter < left or left <= meter < joined)
+  }
+}
+
+// Once they've walked this span too, no gap remains.
+pub spec fn Book.has_walked_all_but(self, member: MemberId, span: Span) -> Bool {
+  every meter: Int {
+    if @ridge.includes(meter) { @has_walked(member, meter) or span.covers(meter) }
   }
 }
 
@@ -227,7 +235,7 @@ spec fn Book.can_record(self, outing: Outing, today: time.Date) -> Bool {
 }
 
 // Apart from this one, both books have the same outings.
-spec fn has_same_outings_but(id: OutingId, a: Book, b: Book) -> Bool {
+pub spec fn has_same_outings_but(id: OutingId, a: Book, b: Book) -> Bool {
   every other: OutingId {
     other == id or identical(a.outings.get(other), b.outings.get(other))
   }

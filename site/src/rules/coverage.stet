@@ -46,6 +46,18 @@ pub fn gaps_in(whole: Span, walks: [Span]) -> List<Span> {
   gaps
 }
 
+// Whether the walk would finish the ridge for someone who has these gaps. A finisher can't finish
+// again.
+pub fn closes_every_gap(walk: Span, gaps: [Span]) -> Bool {
+  claim result
+    == (gaps.size > 0 and every meter: Int {
+      if is_covered(gaps, meter) { walk.covers(meter) }
+    })
+
+  proof contains_each_meter(walk, gaps)
+  not gaps.is_empty() and gaps.all(gap => walk.contains(gap))
+}
+
 // Adding up spans that are apart counts each of their meters once.
 pub proof fn length_counts_meters(spans: [Span], start: Int, end: Int) {
   require are_apart(spans) and start <= end

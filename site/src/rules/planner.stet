@@ -1,6 +1,6 @@
 // Ranks day trips by what they'd do for the members who can manage them.
 import ./book { Book }
-import ./coverage { is_covered }
+import ./coverage { closes_every_gap, is_covered }
 import ./member { Member, MemberId }
 import ./planner_spec {
   gaps_closed_by, new_meters_on, gives_as_much, has_none_outdone, have_own_ids, helps,
@@ -18,7 +18,7 @@ part proofs/planner
 pub data Walker { id: MemberId, member: Member, gaps: List<Span> }
 
 // What a trip would give one member. A gap is closed only if all of it is walked.
-pub data Gain { member: MemberId, gaps_closed: Int, new_ridge: List<Span> }
+pub data Gain { member: MemberId, gaps_closed: Int, new_ridge: List<Span>, is_finishing: Bool }
 
 // `gains` are for those who are comfortable with the trip, and the totals count only them.
 // `too_hard_for` has the others who need some of its ridge.
@@ -63,7 +63,8 @@ pub fn propose(book: Book, members: [MemberId], aim: Aim = :most_gaps) -> List<P
   }
 
   // Nobody is listed who wasn't asked for, or for a day that's beyond their limits. Nobody is told
-  // that ridge is new if they've walked it.
+  // that ridge is new if they've walked it, or that the day finishes the ridge if it would leave
+  // them a gap.
   claim every proposal in result {
     every gain in proposal.gains {
       members.has(gain.member) and is_true_of_book(gain, proposal.trip, book)
@@ -199,6 +200,7 @@ fn gain_of(walker: Walker, route: Span) -> Gain {
     member: walker.id,
     gaps_closed: walker.gaps.count(gap => route.contains(gap)),
     new_ridge: walker.gaps.filter_map(gap => gap.overlap(route)),
+    is_finishing: closes_every_gap(route, walker.gaps),
   }
 }
 

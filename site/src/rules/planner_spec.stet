@@ -60,6 +60,10 @@ pub spec fn new_meters_on(trip: Trip, walkers: [Walker]) -> Int {
 pub spec fn is_gain_of(gain: Gain, walker: Walker, route: Span) -> Bool {
   gain.member == walker.id
     and gain.gaps_closed == gaps_inside(route, walker.gaps)
+    and gain.is_finishing
+      == (walker.gaps.size > 0 and every meter: Int {
+        if is_covered(walker.gaps, meter) { route.covers(meter) }
+      })
     and gain.new_ridge.sum(span => span.end - span.start) == meters_inside(route, walker.gaps)
     and every meter: Int {
       is_covered(gain.new_ridge, meter) == (is_covered(walker.gaps, meter) and route.covers(meter))
@@ -81,6 +85,7 @@ pub spec fn is_true_account(proposal: Proposal, walkers: [Walker]) -> Bool {
 pub spec fn is_true_of_book(gain: Gain, trip: Trip, book: Book) -> Bool {
   book.members.get(gain.member) is some(member)
     and is_within_limits(trip, member)
+    and gain.is_finishing == book.has_walked_all_but(gain.member, trip.route)
     and every meter: Int {
       is_covered(gain.new_ridge, meter)
         == (trip.route.covers(meter) and not book.has_walked(gain.member, meter))

@@ -1,10 +1,13 @@
 // How far each member has got, worked out from the book's outings.
 import time
-import ./book { Book, has_same_ridge, has_same_walks }
-import ./coverage { are_apart, gaps_in, is_covered }
+import ./book { Book, has_same_outings_but, has_same_ridge, has_same_walks }
+import ./coverage { are_apart, closes_every_gap, gaps_in, is_covered }
 import ./member { MemberId }
-import ./outing { OutingId }
+import ./outing { Outing, OutingId }
+import ./ridge { Ridge }
 import ./span { Span, total_length }
+
+part proofs/progress
 
 // A gap is an unbroken run of ridge that's still to walk. `walked` and `missing` are in meters.
 pub data Progress { gaps: List<Span>, walked: Int, missing: Int }
@@ -94,9 +97,33 @@ pub fn history_of(book: Book, member: MemberId) -> List<Day> {
   days
 }
 
+// Whether the member had walked this meter on an outing before the one with this date and id.
+spec fn had_walked(
+  book: Book,
+  member: MemberId,
+  meter: Int,
+  date: time.Date,
+  id: OutingId?,
+) -> Bool {
+  any other_id, other in book.outings {
+    other_id != id
+      and (other.date < date
+        or (other.date == date and if id is some(known) { Int(other_id) < Int(known) }))
+      and other.credit(member, book.ridge) is some(credit)
+      and credit.covers(meter)
+  }
+}
+
 // What a member was missing as they set out on an outing. One that has no id yet comes after any
 // others on its date.
-pub fn gaps_before(book: Book, member: MemberId, date: time.Date, id: OutingId?) -> List<Span> {
+fn gaps_before(book: Book, member: MemberId, date: time.Date, id: OutingId?) -> List<Span> {
+  claim every meter: Int {
+    is_covered(result, meter)
+      == (book.ridge.includes(meter) and not had_walked(book, member, meter, date, id))
+  }
+
+  claim are_apart(result)
+
   whole = book.ridge.extent() else return []
   place = (date, id.map(known => Int(known)) else Int.max_value())
   earlier = book.outings.filter_map((other_id, other) => {
@@ -105,6 +132,89 @@ pub fn gaps_before(book: Book, member: MemberId, date: time.Date, id: OutingId?)
   })
 
   gaps_in(whole, earlier)
+}
+
+// What an outing gives one member, beyond the outings that came before it.
+pub data Preview { credit: Span, new_meters: Int, is_finishing: Bool }
+
+// `id` is none for an outing that hasn't been saved yet. It returns none if the member didn't come,
+// or if their part doesn't fit the route.
+pub fn preview_of(book: Book, member: MemberId, outing: Outing, id: OutingId?) -> Preview? {
+  claim (result is not none)
+    == (outing.party.get(member) is some(attendance) and outing.allows(attendance, book.ridge))
+  claim if result is some(preview) { preview.credit == outing.credit(member, book.ridge) }
+
+  // It's a finish if this is the outing that closes their last gap.
+  claim if result is some(preview) {
+    preview.is_finishing
+      == (preview.new_meters > 0 and every meter: Int {
+        if book.ridge.includes(meter) {
+          had_walked(book, member, meter, outing.date, id) or preview.credit.covers(meter)
+        }
+      })
+  }
+
+  claim if result is some(preview) {
+    preview.new_meters == range_list(preview.credit.start, preview.credit.end)
+      .count(meter => not had_walked(book, member, meter, outing.date, id))
+  }
+
+  if not outing.allows(try outing.party.get(member), book.ridge) { return none }
+  credit = try outing.credit(member, book.ridge)
+  gaps = gaps_before(book, member, outing.date, id)
+  new_ridge = gaps.filter_map(gap => gap.overlap(credit))
+  prove every meter: Int {
+    if credit.covers(meter) { book.ridge.includes(meter) }
+  }
+
+  prove are_apart(new_ridge)
+  prove every meter: Int {
+    is_covered(new_ridge, meter) == (credit.covers(meter) and is_covered(gaps, meter))
+  }
+
+  proof coverage.length_counts_meters(new_ridge, credit.start, credit.end)
+  proof count_same(
+    range_list(credit.start, credit.end),
+    meter => is_covered(new_ridge, meter),
+    meter => not had_walked(book, member, meter, outing.date, id),
+  )
+  Preview {
+    credit,
+    new_meters: total_length(new_ridge),
+    is_finishing: closes_every_gap(credit, gaps),
+  }
+}
+
+// Whoever is told that an outing finishes the ridge is a finisher once it's saved. The conditions
+// are what the book claims when it adds or corrects the outing with this id.
+pub proof fn promised_finish_is_real(before: Book, after: Book, member: MemberId, id: OutingId) {
+  require after.outings.has(id) and has_same_outings_but(id, after, before)
+  require identical(after.ridge.waypoints, before.ridge.waypoints)
+
+  spec outing = after.outings[id]
+  spec known_as = if before.outings.has(id) { some(id) } else { none }
+  claim if preview_of(before, member, outing, known_as) returns some(preview)
+      and preview.is_finishing {
+    progress_of(after, member).is_finished()
+  }
+
+  prove every other_id, other in before.outings {
+    every meter: Int {
+      if other_id != id
+          and other.credit(member, before.ridge) is some(credit)
+          and credit.covers(meter) {
+        after.has_walked(member, meter)
+      }
+    }
+  } by {
+    credit_is_walked(after, member, other_id, before.ridge)
+  }
+
+  credit_is_walked(after, member, id, before.ridge)
+  prove has_same_ridge(before, after)
+  if outing.credit(member, before.ridge) is some(credit) {
+    prove after.ridge.includes(credit.start)
+  }
 }
 
 // The day on which a finisher closed their last gap.

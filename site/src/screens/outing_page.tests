@@ -2,7 +2,7 @@ import test_tabs { BrowserTab, css, open_tab }
 import ../page_helpers { open_with }
 import ../rules/member { Member }
 import ../rules/ridge { Trail }
-import ../rules/small_club { bo, club_with_gaps, pine_path }
+import ../rules/small_club { ann, bo, club_with_gaps, pine, pine_path, temple, today, walk }
 
 with test_tabs
 
@@ -146,4 +146,23 @@ test "those who finish together are announced together" {
   tab.click("Tick everyone")
   tab.click("Save the outing")
   expect tab.is_visible("Ann and Bo have finished the ridge!")
+}
+
+test "correcting the outing that finished the ridge doesn't count its old route" {
+  var book = club_with_gaps()
+  id = book.add_outing(walk(temple, pine, [ann], day: 9), today)
+  tab = open_with(book, "/outings/{Int(id)}")
+  expect tab.texts(css(".credit")) == ["16.0 km finishes the ridge"]
+  tab.type("Where Ann went down", "Went down at Summit")
+  expect tab.texts(css(".credit")) == ["13.0 km 3.0 km new"]
+}
+
+test "a finisher doesn't finish again" {
+  var book = club_with_gaps()
+  book.add_outing(walk(temple, pine, [ann]), today)
+  tab = open_with(book, "/outings/new?up=10&down=8")
+  tab.click("Ann")
+  expect tab.texts(css(".credit")) == ["16.0 km walked before"]
+  tab.click("Save the outing")
+  expect tab.address() == "/outings" and not tab.has_text(css(".toasts"), "finished the ridge")
 }

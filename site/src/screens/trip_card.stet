@@ -39,7 +39,7 @@ pub view TripCard(rank: Int, proposal: Proposal) {
         for gain in proposal.gains key gain.member {
           <li>
             <a href="/members/{Int(gain.member)}">{name_of(gain.member)}</a>
-            " " <span class.finishes={is_finishing(gain)}>{describe(gain)}</span>
+            " " <span class.finishes={gain.is_finishing}>{describe(gain)}</span>
           </li>
         }
       </ul>
@@ -71,12 +71,8 @@ fn trail_name(id: TrailId) -> Text {
   if trail.length == 0 { trail.name } else { "{trail.name} ({words.km(trail.length)} side trail)" }
 }
 
-fn is_finishing(gain: Gain) -> Bool {
-  club.standing_of(gain.member)?.progress.gaps.size == gain.gaps_closed
-}
-
 fn describe(gain: Gain) -> Text {
-  outcome = if is_finishing(gain) {
+  outcome = if gain.is_finishing {
     "finishes the ridge"
   } else if gain.gaps_closed > 0 {
     "closes {words.gaps(gain.gaps_closed)}"

@@ -1,6 +1,7 @@
 import test_tabs { css, in_row, role }
 import ../page_helpers { open_with }
 import ../rules/member { Member }
+import ../rules/ridge { Waypoint }
 import ../rules/small_club { bo, club_with_gaps }
 
 with test_tabs
@@ -13,6 +14,7 @@ test "each trip says what it closes, for whom, and who it's too hard for" {
     == ["Closes 2 gaps", "Closes 1 gap", "Closes 1 gap", "Closes 1 gap"]
   expect tab.texts(css(".trip:first-child :is(.gains li, .too-hard)"))
     == ["Ann finishes the ridge, 6.0 km", "Too long or steep for Bo."]
+  expect tab.texts(css(".finishes")) == ["finishes the ridge, 6.0 km"]
   expect tab.texts(css(".trip:nth-child(2) :is(.score small, .effort, .gains li)")) == [
     "11.0 km of new ridge in all",
     "Whole day 12.0 km Climb 600 m On the ridge 8.0 km",
@@ -72,4 +74,17 @@ test "a trip's profile runs in the direction that it's walked" {
 test "a trip that closes no gap says how many it shortens" {
   tab = open_with(club_with_gaps(), "/trips?who=2")
   expect tab.texts(css(".score strong")) == ["Closes 1 gap", "Shortens 1 gap"]
+}
+
+test "a day that leaves one meter isn't called a finish, on its card or in the form" {
+  var book = club_with_gaps()
+  book.add_waypoint(Waypoint { name: "One more step", position: 20_001, height: 600 })
+  tab = open_with(book, "/trips")
+  expect tab.texts(css(".trip:first-child .gains li")) == ["Ann closes 2 gaps, 6.0 km"]
+  expect tab.count(css(".finishes")) == 0
+  tab.click(in_row("Pine → Temple", "We walked this"))
+  tab.click("Ann")
+  expect tab.texts(css(".credit")) == ["16.0 km 6.0 km new"]
+  tab.click("Save the outing")
+  expect tab.address() == "/outings" and not tab.has_text(css(".toasts"), "finished the ridge")
 }
