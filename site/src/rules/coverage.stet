@@ -46,6 +46,19 @@ pub fn gaps_in(whole: Span, walks: [Span]) -> List<Span> {
   gaps
 }
 
+pub spec fn meters_beyond(earlier: [Span], walk: Span) -> Int {
+  range_list(walk.start, walk.end).count(meter => not is_covered(earlier, meter))
+}
+
+// How much of a walk none of the earlier ones covered.
+pub fn length_beyond(earlier: [Span], walk: Span) -> Int {
+  claim result == meters_beyond(earlier, walk)
+
+  gaps = gaps_in(walk, earlier)
+  proof length_counts_meters(gaps, walk.start, walk.end)
+  total_length(gaps)
+}
+
 // Whether the walk would finish the ridge for someone who has these gaps. A finisher can't finish
 // again.
 pub fn closes_every_gap(walk: Span, gaps: [Span]) -> Bool {

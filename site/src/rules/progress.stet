@@ -1,7 +1,7 @@
 // How far each member has got, worked out from the book's outings.
 import time
 import ./book { Book, has_same_outings_but, has_same_ridge, has_same_walks }
-import ./coverage { are_apart, closes_every_gap, gaps_in, is_covered }
+import ./coverage { are_apart, closes_every_gap, gaps_in, is_covered, length_beyond, meters_beyond }
 import ./member { MemberId }
 import ./outing { Outing, OutingId }
 import ./ridge { Ridge }
@@ -83,13 +83,46 @@ pub fn Progress.percent(self) -> Int {
 // One line of a member's history. `new_meters` leaves out what they had walked before.
 pub data Day { outing: OutingId, date: time.Date, credit: Span, new_meters: Int }
 
-// A member's outings, oldest first.
+// The days are the member's outings, oldest first, each with the meters that no earlier one had.
+spec fn is_history(days: [Day], book: Book, member: MemberId) -> Bool {
+  (every day in days {
+    book.outings.get(day.outing) is some(outing)
+      and day.date == outing.date
+      and day.credit == outing.credit(member, book.ridge)
+  })
+    and (every id, outing in book.outings {
+      if outing.party.has(member) {
+        any day in days { day.outing == id }
+      }
+    })
+    and (every later in 0..days.size {
+      every earlier in 0..later { not days[later].date < days[earlier].date }
+    })
+    and every at, day in days {
+      day.new_meters == meters_beyond(days[..at].map(it => it.credit), day.credit)
+    }
+}
+
 pub fn history_of(book: Book, member: MemberId) -> List<Day> {
+  claim is_history(result, book, member)
+
   var days = List<Day>(), earlier = List<Span>()
-  for id in book.outings.keys().sorted_by(id => (book.outings[id].date, Int(id))) {
+  in_order = book.outings.keys().sorted_by(id => (book.outings[id].date, Int(id)))
+  for at, id in in_order {
+    invariant earlier == days.map(it => it.credit)
+    invariant every day in days {
+      any done in 0..at { day.outing == in_order[done] }
+    }
+
+    invariant every done in 0..at {
+      if book.outings[in_order[done]].party.has(member) {
+        any day in days { day.outing == in_order[done] }
+      }
+    }
+
     outing = book.outings[id]
     credit = outing.credit(member, book.ridge) else continue
-    new_meters = total_length(gaps_in(credit, earlier))
+    new_meters = length_beyond(earlier, credit)
     days.push(Day { outing: id, date: outing.date, credit, new_meters })
     earlier.push(credit)
   }
@@ -217,14 +250,28 @@ pub proof fn promised_finish_is_real(before: Book, after: Book, member: MemberId
   }
 }
 
+spec fn had_finished_by(book: Book, member: MemberId, date: time.Date) -> Bool {
+  every meter: Int {
+    if book.ridge.includes(meter) { had_walked(book, member, meter, date, none) }
+  }
+}
+
 // The day on which a finisher closed their last gap.
 pub fn finished_on(book: Book, member: MemberId) -> time.Date? {
+  claim (result is not none) == progress_of(book, member).is_finished()
   claim if result is not none {
     every meter: Int {
       if book.ridge.includes(meter) { book.has_walked(member, meter) }
     }
   }
 
+  // They had walked it all by the end of that day, and of no earlier one.
+  claim if result is some(day) {
+    every date: time.Date { had_finished_by(book, member, date) == not date < day }
+  }
+
   if not progress_of(book, member).is_finished() { return none }
-  history_of(book, member).last_where(day => day.new_meters > 0)?.date
+  days = history_of(book, member)
+  proof last_new_day_is_the_finish(days, book, member)
+  days.last_where(day => day.new_meters > 0)?.date
 }
