@@ -6,7 +6,7 @@ import ./planner_spec {
   gaps_closed_by, new_meters_on, gives_as_much, has_none_outdone, have_own_ids, helps,
   helps_someone, is_as_in_book, is_best_first, is_gain_of, is_offered, is_true_account,
   is_true_of_book, gaps_inside, meters_inside, is_within_limits, needs_some_of, ranks_as_high,
-  serves_as_well,
+  serves_as_well, shared_meters,
 }
 import ./progress { progress_of }
 import ./span { Span, total_length }
@@ -94,6 +94,19 @@ fn walkers_in(book: Book, members: [MemberId]) -> List<Walker> {
 
 // The first proposal, and then the best ones on other parts of the ridge.
 pub fn shortlist(proposals: [Proposal], size: Size) -> List<Proposal> {
+  claim result.size <= size and if size > 0 { result.first() == proposals.first() }
+  claim every pick in result { proposals.has(pick) }
+  claim every later in 0..result.size {
+    every earlier in 0..later {
+      shared_meters(result[earlier].trip.route, result[later].trip.route) == 0
+    }
+  }
+
+  // While there's room, a proposal is passed over only for one on the same part of the ridge.
+  claim result.size == size or every proposal in proposals {
+    any pick in result { shared_meters(pick.trip.route, proposal.trip.route) > 0 }
+  }
+
   var picks = List<Proposal>()
   for proposal in proposals {
     is_elsewhere = picks.all(pick => pick.trip.route.overlap(proposal.trip.route) is none)
@@ -105,8 +118,45 @@ pub fn shortlist(proposals: [Proposal], size: Size) -> List<Proposal> {
 
 // The proposed trip that covers the most of one gap, in the shortest day.
 pub fn best_trip_for(gap: Span, proposals: [Proposal]) -> Trip? {
+  claim (result is none) == every it in proposals { shared_meters(it.trip.route, gap) == 0 }
+  claim if result is some(best) {
+    (any it in proposals { it.trip == best }) and every it in proposals {
+      more = shared_meters(best.route, gap) - shared_meters(it.trip.route, gap)
+      more > 0 or (more == 0 and best.effort.distance <= it.trip.effort.distance)
+    }
+  }
+
   reaching = proposals.filter_map(it => (it.trip, try it.trip.route.overlap(gap)))
   reaching.min_by(((trip, covered)) => (-covered.length(), trip.effort.distance))?.0
+}
+
+// A member's page goes by the proposals, which leave some trips out. Even so, no day on the ridge
+// that's within their limits would cover more of a gap than the one that it names.
+pub proof fn no_trip_beats_the_advice(book: Book, member: MemberId, gap: Span, trip: Trip) {
+  require every meter: Int {
+    if gap.covers(meter) { not book.has_walked(member, meter) }
+  }
+
+  require is_day_trip(trip, book.ridge) and shared_meters(trip.route, gap) > 0
+  require book.members.get(member) is some(limits) and is_within_limits(trip, limits)
+  claim if propose(book, [member]) returns proposals {
+    best_trip_for(gap, proposals) is some(best)
+      and shared_meters(best.route, gap) >= shared_meters(trip.route, gap)
+  }
+
+  if propose(book, [member]) returns proposals {
+    walkers = walkers_in(book, [member])
+    (first, last) = (max(gap.start, trip.route.start), min(gap.end, trip.route.end) - 1)
+    prove walkers.size == 1 and walkers[0].id == member
+    prove gap.covers(first)
+      and gap.covers(last)
+      and book.ridge.includes(first)
+      and book.ridge.includes(last)
+    prove is_covered(walkers[0].gaps, first) and is_covered(walkers[0].gaps, last)
+    prove helps(trip, walkers[0])
+    prove is_offered(trip, proposals, walkers, :most_gaps)
+    prove any it in proposals { it.trip.route.covers(first) and it.trip.route.covers(last) }
+  }
 }
 
 fn rank(trips: [Trip], walkers: [Walker], aim: Aim) -> List<Proposal> {

@@ -36,8 +36,12 @@ pub spec fn gaps_inside(route: Span, gaps: [Span]) -> Int {
   gaps.count(gap => route.start <= gap.start and gap.end <= route.end)
 }
 
+pub spec fn shared_meters(a: Span, b: Span) -> Int {
+  max(0, min(a.end, b.end) - max(a.start, b.start))
+}
+
 pub spec fn meters_inside(route: Span, gaps: [Span]) -> Int {
-  gaps.sum(gap => max(0, min(gap.end, route.end) - max(gap.start, route.start)))
+  gaps.sum(gap => shared_meters(gap, route))
 }
 
 pub spec fn gaps_closed_by(trip: Trip, walkers: [Walker]) -> Int {

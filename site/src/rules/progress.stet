@@ -36,6 +36,9 @@ pub fn progress_of(book: Book, member: MemberId) -> Progress {
       if book.ridge.includes(meter) { book.has_walked(member, meter) }
     })
 
+  // Only a finisher is at 100%.
+  claim 0 <= result.percent() <= 100 and (result.percent() == 100) == result.is_finished()
+
   whole = book.ridge.extent() else return Progress { gaps: [], walked: 0, missing: 0 }
   gaps = gaps_in(whole, credits_of(book, member))
   missing = total_length(gaps)

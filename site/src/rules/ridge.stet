@@ -84,7 +84,30 @@ pub fn Ridge.along(self, span: Span) -> List<Waypoint> {
 }
 
 // A stretch runs from one waypoint to the next.
+spec fn Ridge.is_stretch(self, from: Waypoint, to: Waypoint) -> Bool {
+  @waypoints.values().has(from)
+    and @waypoints.values().has(to)
+    and from.position < to.position
+    and every _, other in @waypoints {
+      other.position <= from.position or to.position <= other.position
+    }
+}
+
 pub fn Ridge.stretches_in(self, span: Span) -> List<(Waypoint, Waypoint)> {
+  claim every stretch in result {
+    @is_stretch(stretch.0, stretch.1)
+      and span.start <= stretch.0.position
+      and stretch.1.position <= span.end
+  }
+
+  claim every _, from in @waypoints {
+    every _, to in @waypoints {
+      if @is_stretch(from, to) and span.start <= from.position and to.position <= span.end {
+        result.has((from, to))
+      }
+    }
+  }
+
   passed = @along(span)
   List.filled_by(max(passed.size - 1, 0), i => (passed[i], passed[i + 1]))
 }
