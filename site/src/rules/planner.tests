@@ -1,6 +1,6 @@
-import ./ridge { Waypoint, WaypointId }
+import ./ridge { Trail, Waypoint, WaypointId }
 import ./small_club {
-  ann, bo, club_with_gaps, gate, km, pine, saddle, small_club, temple, today, walk,
+  ann, bo, club_with_gaps, gate, km, pine, rock, saddle, small_club, temple, today, walk,
 }
 
 fn outline(proposals: [Proposal]) -> List<(WaypointId, WaypointId, Int, Int)> {
@@ -49,6 +49,15 @@ test "a longer day that gives nobody anything more isn't proposed" {
   var book = small_club()
   book.add_outing(walk(pine, temple, [ann, bo]), today)
   expect outline(propose(book, [ann, bo])) == [(pine, gate, 2, 8)]
+}
+
+test "a trip isn't left out for a better one that's too steep for one of its party" {
+  // Temple to Saddle is as long as Rock to Saddle and covers more, but it has 600 m of climb.
+  var book = small_club()
+  book.add_trail(Trail { name: "Level track", junction: rock, length: 6000, climb: 0 })
+  book.correct_member(bo, Member { ..book.members[bo], hardest_climb: 500 })
+  proposals = outline(propose(book, [ann, bo]))
+  expect proposals.has((temple, saddle, 0, 8)) and proposals.has((rock, saddle, 0, 6))
 }
 
 // The model knows the small club as plain numbers. Each trail has its waypoint's place in the
