@@ -47,3 +47,29 @@ test "a tab that slept through another's change doesn't undo over it" {
   tab.click("Undo")
   expect names(tab) == ["Ann", "Bo", "Cyrus"]
 }
+
+test "two tabs with forms open can't both add the same name" {
+  set_time_limit(120s)
+  first = open_with(small_club(), "/members")
+  second = open_tab("/members")
+  second.click("Add a member")
+  second.type("Name", "cy")
+  add_member(first, "Cy")
+  second.click("Save")
+  expect second.has_text(css("form .alert"), "Another member has that name")
+  expect names(first) == ["Ann", "Bo", "Cy"]
+}
+
+test "Undo goes back 50 changes, and no further" {
+  set_time_limit(120s)
+  tab = open_with(small_club(), "/")
+  for number in 1..=51 {
+    tab.click("Book")
+    tab.click("Rename the club")
+    tab.type("The club's name", "Club {number}")
+    tab.click("Save")
+  }
+
+  for _ in 0..50 { tab.click("Undo") }
+  expect tab.texts(css("h1")) == ["Club 1"] and tab.is_disabled("Undo")
+}

@@ -1,3 +1,4 @@
+import json
 import ./outing { Attendance, Outing }
 import ./ridge { Waypoint, WaypointId }
 import ./small_club {
@@ -69,4 +70,15 @@ test "progress agrees with ticking off stretches, and a new waypoint leaves it a
   if stop_km.any(stop => stop * 1000 == new_position) { return }
   book.add_waypoint(Waypoint { name: "New", position: new_position, height: 0 })
   expect progress_of(book, ann) == before
+}
+
+const first_backup: Str = embed "first_backup.json"
+
+// saved/ notices a change to the layout, but not to a field's unit or meaning.
+test "a backup from the first release still gives everyone the same progress" {
+  book = json.try_decode<Book>(first_backup) else panic("it can't be read")
+  expect progress_of(book, ann) == Progress { gaps: [], walked: 12_000, missing: 0 }
+  expect finished_on(book, ann) == time.Date { year: 2026, month: 5, day: 2 }
+  expect progress_of(book, bo)
+    == Progress { gaps: [km(0, 4), km(7, 12)], walked: 3000, missing: 9000 }
 }

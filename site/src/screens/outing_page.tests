@@ -1,4 +1,4 @@
-import test_tabs { BrowserTab, css, open_tab }
+import test_tabs { BrowserTab, css, open_blank_tab, open_tab, wait }
 import ../page_helpers { open_with }
 import ../rules/member { Member }
 import ../rules/ridge { Trail }
@@ -43,6 +43,23 @@ test "an outing with nobody on it, or that's still to come, is refused" {
   tab.type("Date", "2027-03-02")
   tab.click("Save the outing")
   expect tab.has_text(css("form .alert"), "That day hasn't come yet.")
+}
+
+test "an outing can be recorded once its day has come where the secretary is" {
+  // At 16:00 UTC on March 1, it's already March 2 in Korea.
+  open_with(club_with_gaps(), "/").close()
+  tab = open_blank_tab()
+  tab.set_time_zone("Asia/Seoul")
+  wait(7h)
+  tab.visit("/outings/new?up=10&down=8")
+  expect tab.value("Date") == "2027-03-02"
+  tab.click("Ann")
+  tab.type("Date", "2027-03-03")
+  tab.click("Save the outing")
+  expect tab.has_text(css("form .alert"), "That day hasn't come yet.")
+  tab.type("Date", "2027-03-02")
+  tab.click("Save the outing")
+  expect tab.address() == "/outings"
 }
 
 test "shortening the route doesn't give the whole day to someone who went down early" {
