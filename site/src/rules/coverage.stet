@@ -46,6 +46,36 @@ pub fn gaps_in(whole: Span, walks: [Span]) -> List<Span> {
   gaps
 }
 
+pub spec fn shared_meters(a: Span, b: Span) -> Int {
+  max(0, min(a.end, b.end) - max(a.start, b.start))
+}
+
+pub spec fn meters_inside(walk: Span, gaps: [Span]) -> Int {
+  gaps.sum(gap => shared_meters(gap, walk))
+}
+
+// The part of each gap that a walk would cover.
+pub fn parts_inside(walk: Span, gaps: [Span]) -> List<Span> {
+  claim every meter: Int {
+    is_covered(result, meter) == (is_covered(gaps, meter) and walk.covers(meter))
+  }
+
+  claim result.sum(part => part.end - part.start) == meters_inside(walk, gaps)
+  claim if are_apart(gaps) { are_apart(result) }
+
+  var parts = List<Span>()
+  for at, gap in gaps {
+    invariant parts.sum(part => part.end - part.start) == meters_inside(walk, gaps[..at])
+    invariant every part in parts {
+      any done in 0..at { part.end <= gaps[done].end }
+    }
+
+    if gap.overlap(walk) is some(part) { parts.push(part) }
+  }
+
+  parts
+}
+
 pub spec fn meters_beyond(earlier: [Span], walk: Span) -> Int {
   range_list(walk.start, walk.end).count(meter => not is_covered(earlier, meter))
 }

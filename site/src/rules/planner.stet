@@ -1,12 +1,11 @@
 // Ranks day trips by what they'd do for the members who can manage them.
 import ./book { Book }
-import ./coverage { closes_every_gap, is_covered }
+import ./coverage { closes_every_gap, is_covered, meters_inside, parts_inside, shared_meters }
 import ./member { Member, MemberId }
 import ./planner_spec {
   gaps_closed_by, new_meters_on, gives_as_much, has_none_outdone, have_own_ids, helps,
   helps_someone, is_as_in_book, is_best_first, is_gain_of, is_offered, is_true_account,
-  is_true_of_book, gaps_inside, meters_inside, is_within_limits, needs_some_of, ranks_as_high,
-  serves_as_well, shared_meters,
+  is_true_of_book, gaps_inside, is_within_limits, needs_some_of, ranks_as_high, serves_as_well,
 }
 import ./progress { progress_of }
 import ./span { Span, total_length }
@@ -249,7 +248,7 @@ fn gain_of(walker: Walker, route: Span) -> Gain {
   Gain {
     member: walker.id,
     gaps_closed: walker.gaps.count(gap => route.contains(gap)),
-    new_ridge: walker.gaps.filter_map(gap => gap.overlap(route)),
+    new_ridge: parts_inside(route, walker.gaps),
     is_finishing: closes_every_gap(route, walker.gaps),
   }
 }

@@ -1,7 +1,7 @@
 // What the planner's answers have to be. None of this runs, and it calls none of the planner's
 // code, so a slip there can't change both.
 import ./book { Book }
-import ./coverage { are_apart, is_covered }
+import ./coverage { are_apart, is_covered, meters_inside }
 import ./member { Member }
 import ./planner { Aim, Gain, Proposal, Walker }
 import ./span { Span }
@@ -34,14 +34,6 @@ pub spec fn is_too_hard(trip: Trip, walker: Walker) -> Bool {
 
 pub spec fn gaps_inside(route: Span, gaps: [Span]) -> Int {
   gaps.count(gap => route.start <= gap.start and gap.end <= route.end)
-}
-
-pub spec fn shared_meters(a: Span, b: Span) -> Int {
-  max(0, min(a.end, b.end) - max(a.start, b.start))
-}
-
-pub spec fn meters_inside(route: Span, gaps: [Span]) -> Int {
-  gaps.sum(gap => shared_meters(gap, route))
 }
 
 pub spec fn gaps_closed_by(trip: Trip, walkers: [Walker]) -> Int {

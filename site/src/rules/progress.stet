@@ -1,7 +1,9 @@
 // How far each member has got, worked out from the book's outings.
 import time
 import ./book { Book, has_same_outings_but, has_same_ridge, has_same_walks }
-import ./coverage { are_apart, closes_every_gap, gaps_in, is_covered, length_beyond, meters_beyond }
+import ./coverage {
+  are_apart, closes_every_gap, gaps_in, is_covered, length_beyond, meters_beyond, parts_inside,
+}
 import ./member { MemberId }
 import ./outing { Outing, OutingId }
 import ./ridge { Ridge }
@@ -198,7 +200,7 @@ pub fn preview_of(book: Book, member: MemberId, outing: Outing, id: OutingId?) -
   if not outing.allows(try outing.party.get(member), book.ridge) { return none }
   credit = try outing.credit(member, book.ridge)
   gaps = gaps_before(book, member, outing.date, id)
-  new_ridge = gaps.filter_map(gap => gap.overlap(credit))
+  new_ridge = parts_inside(credit, gaps)
   prove every meter: Int {
     if credit.covers(meter) { book.ridge.includes(meter) }
   }
