@@ -140,19 +140,11 @@ pub proof fn same_meters_make_same_spans(a: [Span], b: [Span]) {
 
   a_last = a.last() else return
   b_last = b.last() else return
-  prove a_last.end == b_last.end
   prove not is_covered(a, a_last.start - 1) and not is_covered(b, b_last.start - 1)
-  prove if a_last.start < b_last.start { is_covered(a, b_last.start - 1) }
-  prove if b_last.start < a_last.start { is_covered(b, a_last.start - 1) }
+
+  // The last spans end at the last covered meter, and start after the last one before it that
+  // isn't.
   prove a_last == b_last
-  prove every meter: Int {
-    is_covered(a[..a.size - 1], meter) == (is_covered(a, meter) and meter < a_last.start)
-  }
-
-  prove every meter: Int {
-    is_covered(b[..b.size - 1], meter) == (is_covered(b, meter) and meter < b_last.start)
-  }
-
   same_meters_make_same_spans(a[..a.size - 1], b[..b.size - 1])
 }
 

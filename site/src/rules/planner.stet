@@ -146,7 +146,6 @@ pub proof fn no_trip_beats_the_advice(book: Book, member: MemberId, gap: Span, t
   if propose(book, [member]) returns proposals {
     walkers = walkers_in(book, [member])
     (first, last) = (max(gap.start, trip.route.start), min(gap.end, trip.route.end) - 1)
-    prove walkers.size == 1 and walkers[0].id == member
     prove gap.covers(first)
       and gap.covers(last)
       and book.ridge.includes(first)

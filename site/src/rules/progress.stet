@@ -62,7 +62,6 @@ pub proof fn same_walks_give_same_progress(before: Book, after: Book, member: Me
     prove before.ridge.includes(whole.start) and before.ridge.includes(whole.end - 1)
   }
 
-  prove before.ridge.extent() == after.ridge.extent()
   coverage.same_meters_make_same_spans(
     progress_of(before, member).gaps,
     progress_of(after, member).gaps,

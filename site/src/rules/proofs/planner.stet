@@ -6,7 +6,6 @@ proof fn outdoes_means_gives_as_much(better: Proposal, worse: Proposal, walkers:
   require is_true_account(better, walkers) and is_true_account(worse, walkers)
   claim outdoes(better, worse) == gives_as_much(better.trip, worse.trip, walkers)
 
-  gains_go_to_those_helped(better, walkers)
   gains_go_to_those_helped(worse, walkers)
   prove every walker in walkers {
     every gain in worse.gains {
@@ -50,13 +49,11 @@ proof fn gain_is_kept(
       and better.gains.any(other => other.member == gain.member))
     == serves_as_well(better.trip, worse, walker)
 
-  gains_go_to_those_helped(better, walkers)
   coverage.contains_each_meter(better.trip.route, gain.new_ridge)
   if walker.gaps.first_where(gap => gap.start < worse.route.end and worse.route.start < gap.end)
       is some(gap) {
     meter = max(gap.start, worse.route.start)
     prove is_covered(walker.gaps, meter) and worse.route.covers(meter)
-    prove if serves_as_well(better.trip, worse, walker) { helps(better.trip, walker) }
   }
 }
 
@@ -77,15 +74,6 @@ proof fn totals_come_from_those_helped(trip: Trip, walkers: [Walker]) {
   claim gaps_closed_by(trip, walkers) >= 0 and new_meters_on(trip, walkers) >= 0
   claim helps_someone(trip, walkers)
     or (gaps_closed_by(trip, walkers) == 0 and new_meters_on(trip, walkers) == 0)
-
-  prove every it in walkers {
-    gaps_inside(trip.route, it.gaps) >= 0 and meters_inside(trip.route, it.gaps) >= 0
-  }
-
-  prove every it in walkers {
-    needs_some_of(trip.route, it)
-      or (gaps_inside(trip.route, it.gaps) == 0 and meters_inside(trip.route, it.gaps) == 0)
-  }
 }
 
 proof fn gains_agree_with_book(proposal: Proposal, walkers: [Walker], book: Book) {
@@ -97,7 +85,4 @@ proof fn gains_agree_with_book(proposal: Proposal, walkers: [Walker], book: Book
   }
 
   gains_go_to_those_helped(proposal, walkers)
-  prove every meter: Int {
-    if proposal.trip.route.covers(meter) { book.ridge.includes(meter) }
-  }
 }

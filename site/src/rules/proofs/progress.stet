@@ -7,8 +7,6 @@ proof fn credit_is_walked(book: Book, member: MemberId, id: OutingId, ridge: Rid
       book.has_walked(member, meter)
     }
   }
-
-  prove book.outings[id].credit(member, ridge) == book.outings[id].credit(member, book.ridge)
 }
 
 proof fn last_new_day_is_the_finish(days: [Day], book: Book, member: MemberId) {
@@ -58,7 +56,7 @@ proof fn unfinished_before_a_new_day(
   require days[at].new_meters > 0 and date < days[at].date
   claim not had_finished_by(book, member, date)
 
-  history_has_what_was_walked(days, book, member, date)
+  // That day had a meter that no earlier one had.
   earlier = days[..at].map(it => it.credit)
   meter = range_list(days[at].credit.start, days[at].credit.end)
       .first_where(it => not is_covered(earlier, it))
@@ -72,12 +70,8 @@ proof fn walked_meter_was_once_new(days: [Day], book: Book, member: MemberId, me
   require is_history(days, book, member) and book.has_walked(member, meter)
   claim any day in days { day.credit.covers(meter) and day.new_meters > 0 }
 
-  prove any day in days { day.credit.covers(meter) }
-
+  // It was new on the first day that covered it.
   at = days.find_where(it => it.credit.covers(meter)) else return
-  earlier = days[..at].map(it => it.credit)
-  prove not is_covered(earlier, meter)
   prove range_list(days[at].credit.start, days[at].credit.end)[meter - days[at].credit.start]
     == meter
-  prove days[at].new_meters > 0
 }

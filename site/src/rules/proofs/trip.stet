@@ -38,7 +38,6 @@ proof fn passed_in_one_order(
   }
 
   prove every x in expected { route.start <= x.position <= route.end }
-  prove every x in passed { between.has(x) }
   prove every x in passed { expected.has(x) }
   prove every x in expected { passed.has(x) }
   same_members_sorted(
