@@ -38,6 +38,9 @@ pub type Book {
   claim every method except [add_outing, correct_outing, remove_outing] {
     identical(@outings, old @outings)
   }
+  claim every method except [add_trail, correct_trail, remove_trail] {
+    identical(@ridge.trails, (old self).ridge.trails)
+  }
   claim every method except [add_member, correct_member, remove_member] {
     identical(@members, old @members)
   }
@@ -102,6 +105,7 @@ pub fn Book.add_waypoint(edit self, waypoint: Waypoint) {
 pub fn Book.correct_waypoint(edit self, id: WaypointId, corrected: Waypoint) {
   claim succeeds == (old self).ridge.can_move(id, corrected.position)
   claim if succeeds { @ridge.waypoints.get(id) == corrected }
+  claim has_same_waypoints_but(id, self, old self)
 
   // The kilometers may change, but not who has walked the stretch that starts at each waypoint.
   claim every member: MemberId {
@@ -121,6 +125,7 @@ pub fn Book.remove_waypoint(edit self, id: WaypointId) {
       and (every _, trail in was.trails { trail.junction != id })
       and every _, outing in old @outings { not outing.names_waypoint(id) })
   claim if succeeds { not @ridge.waypoints.has(id) }
+  claim has_same_waypoints_but(id, self, old self)
 
   // If there's ridge on both sides of it, there's as much to walk as before.
   claim if was.position_of(id) is some(at) and was.includes(at - 1) and was.includes(at) {
@@ -132,7 +137,11 @@ pub fn Book.remove_waypoint(edit self, id: WaypointId) {
 
 pub fn Book.add_trail(edit self, trail: Trail) -> ignorable TrailId {
   claim succeeds == (old self).ridge.waypoints.has(trail.junction)
-  claim if succeeds { @ridge.trails.get(result) == trail }
+  claim if succeeds {
+    @ridge.trails.get(result) == trail and not (old self).ridge.trails.has(result)
+  }
+
+  claim if succeeds { has_same_trails_but(result, self, old self) }
 
   @ridge.add_trail(trail)
 }
@@ -144,6 +153,7 @@ pub fn Book.correct_trail(edit self, id: TrailId, corrected: Trail) {
       and (old self).ridge.waypoints.has(corrected.junction)
       and (was.junction == corrected.junction or not (old self).has_outing_by(id)))
   claim if succeeds { @ridge.trails.get(id) == corrected }
+  claim has_same_trails_but(id, self, old self)
 
   @ridge = @ridge_after(ridge => ridge.correct_trail(id, corrected))
 }
@@ -151,8 +161,21 @@ pub fn Book.correct_trail(edit self, id: TrailId, corrected: Trail) {
 pub fn Book.remove_trail(edit self, id: TrailId) {
   claim succeeds == ((old self).ridge.trails.has(id) and not (old self).has_outing_by(id))
   claim if succeeds { not @ridge.trails.has(id) }
+  claim has_same_trails_but(id, self, old self)
 
   @ridge = @ridge_after(ridge => ridge.remove_trail(id))
+}
+
+spec fn has_same_waypoints_but(id: WaypointId, a: Book, b: Book) -> Bool {
+  every other: WaypointId {
+    other == id or a.ridge.waypoints.get(other) == b.ridge.waypoints.get(other)
+  }
+}
+
+spec fn has_same_trails_but(id: TrailId, a: Book, b: Book) -> Bool {
+  every other: TrailId {
+    other == id or a.ridge.trails.get(other) == b.ridge.trails.get(other)
+  }
 }
 
 spec fn Book.has_outing_by(self, trail: TrailId) -> Bool {

@@ -3,9 +3,9 @@ import ./book { Book }
 import ./coverage { closes_every_gap, is_covered, meters_inside, parts_inside, shared_meters }
 import ./member { Member, MemberId }
 import ./planner_spec {
-  gaps_closed_by, new_meters_on, gives_as_much, has_none_outdone, have_own_ids, helps,
-  helps_someone, is_as_in_book, is_best_first, is_gain_of, is_offered, is_true_account,
-  is_true_of_book, gaps_inside, is_within_limits, needs_some_of, ranks_as_high, serves_as_well,
+  gaps_closed_by, gaps_inside, gives_as_much, has_none_outdone, have_own_ids, helps, helps_someone,
+  is_as_in_book, is_best_first, is_gain_of, is_offered, is_true_account, is_true_of_book,
+  is_within_limits, needs_some_of, new_meters_on, ranks_as_high, serves_as_well,
 }
 import ./progress { progress_of }
 import ./span { Span, total_length }

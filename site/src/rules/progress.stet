@@ -80,6 +80,11 @@ pub fn Progress.is_finished(self) -> Bool { @gaps.is_empty() and @walked > 0 }
 // It's rounded down, so that it never says 100 while anything is missing.
 pub fn Progress.percent(self) -> Int {
   claim if @missing > 0 { result < 100 }
+  claim if @walked > 0 and @missing >= 0 {
+    result * (@walked + @missing) <= @walked * 100 < (result + 1) * (@walked + @missing)
+  }
+
+  claim if @walked == 0 { result == 0 }
 
   if @walked <= 0 { 0 } else { @walked * 100 / (@walked + @missing) }
 }
@@ -100,7 +105,9 @@ spec fn is_history(days: [Day], book: Book, member: MemberId) -> Bool {
       }
     })
     and (every later in 0..days.size {
-      every earlier in 0..later { not days[later].date < days[earlier].date }
+      every earlier in 0..later {
+        days[earlier].outing != days[later].outing and not days[later].date < days[earlier].date
+      }
     })
     and every at, day in days {
       day.new_meters == meters_beyond(days[..at].map(it => it.credit), day.credit)
@@ -135,6 +142,7 @@ pub fn history_of(book: Book, member: MemberId) -> List<Day> {
 }
 
 // Whether the member had walked this meter on an outing before the one with this date and id.
+// With no id, that's any outing up to the end of that day.
 spec fn had_walked(
   book: Book,
   member: MemberId,
