@@ -73,3 +73,26 @@ test "Undo goes back 50 changes, and no further" {
   for _ in 0..50 { tab.click("Undo") }
   expect tab.texts(css("h1")) == ["Club 1"] and tab.is_disabled("Undo")
 }
+
+test "a form that was left open doesn't reopen a trail that another tab has closed" {
+  set_time_limit(120s)
+  first = open_with(small_club(), "/ridge?show=trails")
+  first.click("Edit Pine path")
+  second = open_tab("/ridge?show=trails")
+  second.click("Edit Pine path")
+  second.click("Closed, so don't plan trips on it")
+  second.click("Save")
+  first.type("Length (km)", "2.5")
+  first.click("Save")
+  expect second.texts(css("tbody tr"))[1] == "Pine path Closed Pine 2.0 km 300 m"
+  expect first.has_text(css("form .alert"), "has changed since this form was opened")
+}
+
+test "a form that was left open doesn't give its name to a finisher in another book" {
+  tab = open_with(small_club(), "/members/1")
+  tab.click("Edit")
+  tab.store(:unsent, "book", json.encode(Saved { book: sample_book() }))
+  tab.click("Save")
+  tab.visit("/")
+  expect tab.texts(css(".finishers a")) == ["Kim Yeong-su", "Lee Sun-ja"]
+}
