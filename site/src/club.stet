@@ -70,6 +70,13 @@ pub fn change(summary: Str, make_change: pure fn(edit Book) fails Refusal) {
   save(summary, saved => make_change(edit saved.book))
 }
 
+// A form writes all of an entry's fields. So if the entry is no longer as the form found it, going
+// on would undo someone's work. Its id may even be another's by now, after Undo or a restore.
+pub fn check_unchanged<T: Equal>(was: T?, now: T?) {
+  if now is none { fail Refusal.gone }
+  if now != was { fail Refusal.changed }
+}
+
 pub fn replace_book(summary: Str, replacement: Book) {
   save(summary, saved => saved = Saved { book: replacement })
 }

@@ -9,7 +9,7 @@ const newcomer = Member { name: "", longest_day: 15_000, hardest_climb: 900 }
 
 // Edits the member with this id, or adds one if there's no id.
 pub view MemberForm(on.close, on.removed, id: MemberId? = none) {
-  live before = (if id is some(known) { club.book.members.get(known) } else { none }) else newcomer
+  var before = (if id is some(known) { club.book.members.get(known) } else { none }) else newcomer
 
   var name = @before.name
   var longest_day: Km? = Km.of(in_km(@before.longest_day))
@@ -25,7 +25,7 @@ pub view MemberForm(on.close, on.removed, id: MemberId? = none) {
       is_resting: @is_resting,
     }
 
-    save_member(id, member) catch reason {
+    save_member(id, @before, member) catch reason {
       @refusal = reason
       return
     }
@@ -35,7 +35,7 @@ pub view MemberForm(on.close, on.removed, id: MemberId? = none) {
 
   fn remove() {
     known = id else return
-    club.change("Removed {@before.name}.", book => book.remove_member(known)) catch reason {
+    remove_member(known, @before) catch reason {
       @refusal = reason
       return
     }
@@ -67,10 +67,20 @@ pub view MemberForm(on.close, on.removed, id: MemberId? = none) {
   </FormDialog>
 }
 
-fn save_member(id: MemberId?, member: Member) {
+fn save_member(id: MemberId?, before: Member, member: Member) {
   if member.name.is_empty() { fail Refusal.no_name }
   match id {
-    some(known) => club.change("Saved {member.name}.", book => book.correct_member(known, member))
+    some(known) => club.change("Saved {member.name}.", book => {
+      club.check_unchanged(before, book.members.get(known))
+      book.correct_member(known, member)
+    })
     none => club.change("Added {member.name}.", book => book.add_member(member))
   }
+}
+
+fn remove_member(id: MemberId, before: Member) {
+  club.change("Removed {before.name}.", book => {
+    club.check_unchanged(before, book.members.get(id))
+    book.remove_member(id)
+  })
 }

@@ -8,7 +8,7 @@ import ./waypoint_options { WaypointOptions }
 
 // Edits the trail with this id, or adds one if there's no id.
 pub view TrailForm(on.close, id: TrailId? = none) {
-  live before = if id is some(known) { club.ridge.trails.get(known) } else { none }
+  var before = if id is some(known) { club.ridge.trails.get(known) } else { none }
 
   var name = @before?.name else ""
   var junction: WaypointId? = @before?.junction
@@ -26,7 +26,7 @@ pub view TrailForm(on.close, id: TrailId? = none) {
       is_closed: @is_closed,
     }
 
-    save_trail(id, trail) catch reason {
+    save_trail(id, @before, trail) catch reason {
       @refusal = reason
       return
     }
@@ -35,9 +35,7 @@ pub view TrailForm(on.close, id: TrailId? = none) {
   }
 
   fn remove() {
-    known = id else return
-    summary = "Removed {@before?.name else @name}."
-    club.change(summary, book => book.remove_trail(known)) catch reason {
+    remove_trail(id else return, @before else return) catch reason {
       @refusal = reason
       return
     }
@@ -76,10 +74,20 @@ pub view TrailForm(on.close, id: TrailId? = none) {
   </FormDialog>
 }
 
-fn save_trail(id: TrailId?, trail: Trail) {
+fn save_trail(id: TrailId?, before: Trail?, trail: Trail) {
   if trail.name.is_empty() { fail Refusal.no_name }
   match id {
-    some(known) => club.change("Saved {trail.name}.", book => book.correct_trail(known, trail))
+    some(known) => club.change("Saved {trail.name}.", book => {
+      club.check_unchanged(before, book.ridge.trails.get(known))
+      book.correct_trail(known, trail)
+    })
     none => club.change("Added {trail.name}.", book => book.add_trail(trail))
   }
+}
+
+fn remove_trail(id: TrailId, before: Trail) {
+  club.change("Removed {before.name}.", book => {
+    club.check_unchanged(before, book.ridge.trails.get(id))
+    book.remove_trail(id)
+  })
 }

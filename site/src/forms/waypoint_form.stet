@@ -7,7 +7,7 @@ import ./form_dialog { FormDialog }
 
 // Edits the waypoint with this id, or adds one if there's no id.
 pub view WaypointForm(on.close, id: WaypointId? = none) {
-  live before = if id is some(known) { club.ridge.waypoints.get(known) } else { none }
+  var before = if id is some(known) { club.ridge.waypoints.get(known) } else { none }
 
   var name = @before?.name else ""
   var km: RidgeKm? = if @before is some(it) { RidgeKm.of(in_km(it.position)) } else { none }
@@ -21,7 +21,7 @@ pub view WaypointForm(on.close, id: WaypointId? = none) {
       height: @height else return,
     }
 
-    save_waypoint(id, waypoint) catch reason {
+    save_waypoint(id, @before, waypoint) catch reason {
       @refusal = reason
       return
     }
@@ -30,11 +30,7 @@ pub view WaypointForm(on.close, id: WaypointId? = none) {
   }
 
   fn remove() {
-    known = id else return
-    club.change(
-      "Removed {@before?.name else @name}.",
-      book => book.remove_waypoint(known),
-    ) catch reason {
+    remove_waypoint(id else return, @before else return) catch reason {
       @refusal = reason
       return
     }
@@ -76,11 +72,20 @@ fn effect_of_adding(position: Int, ridge: Ridge) -> Text {
   "This splits {from.name} – {to.name}. Nobody's progress changes."
 }
 
-fn save_waypoint(id: WaypointId?, waypoint: Waypoint) {
+fn save_waypoint(id: WaypointId?, before: Waypoint?, waypoint: Waypoint) {
   if waypoint.name.is_empty() { fail Refusal.no_name }
   match id {
-    some(known) =>
-      club.change("Saved {waypoint.name}.", book => book.correct_waypoint(known, waypoint))
+    some(known) => club.change("Saved {waypoint.name}.", book => {
+      club.check_unchanged(before, book.ridge.waypoints.get(known))
+      book.correct_waypoint(known, waypoint)
+    })
     none => club.change("Added {waypoint.name}.", book => book.add_waypoint(waypoint))
   }
+}
+
+fn remove_waypoint(id: WaypointId, before: Waypoint) {
+  club.change("Removed {before.name}.", book => {
+    club.check_unchanged(before, book.ridge.waypoints.get(id))
+    book.remove_waypoint(id)
+  })
 }

@@ -1,6 +1,7 @@
 // Why the book turned a change down, in the words that the secretary sees.
 pub table Refusal   | message: Str {
   gone              | "That's no longer in the book. It may have been removed in another tab."
+  changed           | "That has changed since this form was opened, perhaps in another tab. Cancel, and open it again."
   no_name           | "The name can't be blank."
   position_taken    | "There's already a waypoint at that distance."
   passes_a_neighbor | "A waypoint has to stay between its neighbors. To put it elsewhere, remove it and add it again."

@@ -54,7 +54,7 @@ view OutingForm(title: Str, start: OutingDraft, id: OutingId? = none) {
   }
 
   fn save() {
-    save_outing(id, @draft.outing() else return) catch reason {
+    save_outing(id, start, @draft.outing() else return) catch reason {
       @refusal = reason
       return
     }
@@ -63,7 +63,7 @@ view OutingForm(title: Str, start: OutingDraft, id: OutingId? = none) {
   }
 
   fn remove(known: OutingId) {
-    club.change("Removed the outing.", book => book.remove_outing(known)) catch reason {
+    remove_outing(known, start) catch reason {
       @refusal = reason
       return
     }
@@ -97,11 +97,14 @@ view OutingForm(title: Str, start: OutingDraft, id: OutingId? = none) {
   </form>
 }
 
-fn save_outing(id: OutingId?, outing: Outing) {
+fn save_outing(id: OutingId?, before: OutingDraft, outing: Outing) {
   unfinished = club.standings.filter(it => not it.progress.is_finished()).map(it => it.id)
   (day, summary) = (club.today(), "Saved the outing of {locale.date(outing.date)}.")
   match id {
-    some(known) => club.change(summary, book => book.correct_outing(known, outing, day))
+    some(known) => club.change(summary, book => {
+      club.check_unchanged(before, book.outings.get(known).map(OutingDraft.of))
+      book.correct_outing(known, outing, day)
+    })
     none => club.change(summary, book => book.add_outing(outing, day))
   }
 
@@ -111,4 +114,11 @@ fn save_outing(id: OutingId?, outing: Outing) {
     verb = if finishers.size == 1 { "has" } else { "have" }
     toasts.show("{names} {verb} finished the ridge!", kind: :success, duration: 12s)
   }
+}
+
+fn remove_outing(id: OutingId, before: OutingDraft) {
+  club.change("Removed the outing.", book => {
+    club.check_unchanged(before, book.outings.get(id).map(OutingDraft.of))
+    book.remove_outing(id)
+  })
 }
