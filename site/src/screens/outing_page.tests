@@ -183,3 +183,19 @@ test "a finisher doesn't finish again" {
   tab.click("Save the outing")
   expect tab.address() == "/outings" and not tab.has_text(css(".toasts"), "finished the ridge")
 }
+
+test "mending one of a trip's trails in another tab doesn't clear who came" {
+  set_time_limit(120s)
+  tab = open_with(club_with_gaps(), "/outings/new?up=10&down=8")
+  tab.click("Tick everyone")
+  tab.type("Where Bo joined", "Joined at Rock")
+  other = open_tab("/ridge?show=trails")
+  other.click("Edit Pine path")
+  other.type("Joins the ridge at", "Summit (km 7.0)")
+  other.click("Save")
+  expect tab.is_checked("Ann") and tab.is_checked("Bo")
+  tab.type("Left the ridge at", "Summit (km 7.0)")
+  expect tab.texts(css(".credit")) == ["13.0 km 3.0 km new", "8.0 km 8.0 km new"]
+  tab.click("Save the outing")
+  expect tab.address() == "/outings"
+}
