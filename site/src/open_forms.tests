@@ -1,10 +1,12 @@
 // Each kind of entry has its form open while another tab changes the book.
+import json
 import test_tabs { BrowserTab, css }
+import ./club { Saved }
 import ./page_helpers { open_with }
 import ./rules/member { Member }
-import ./rules/outing { Outing }
-import ./rules/ridge { Waypoint }
-import ./rules/small_club { ann, club_with_gaps, gate, pine, today, walk }
+import ./rules/outing { Outing, OutingId }
+import ./rules/ridge { Trail, Waypoint }
+import ./rules/small_club { ann, bo, club_with_gaps, gate, pine, pine_path, summit, today, walk }
 
 with test_tabs
 
@@ -43,9 +45,6 @@ test "no form saves over, or removes, an entry that has changed since it was ope
   is_heard = each(true, false)
   tab = start_editing(entry)
   change_elsewhere(tab, entry.word, is_heard)
-
-  // An outing's form starts again when it hears of a change.
-  if entry == :outing and is_heard { return }
   theirs = stored(tab)
   for button in [save, remove] {
     tab.click(button)
@@ -64,4 +63,27 @@ test "a change to some other entry doesn't stop a form, and both changes are kep
   expect tab.count(css("form .alert")) == 0 and stored(tab).contains("Temple steps II")
   expect stored(tab).contains("777") == (button == save)
   expect stored(tab).contains(entry.word) == (button == save)
+}
+
+type Change = move_trail | remove_trail | add_waypoint | rename_member | correct_outing
+
+test "what's entered for an outing stays in its form, whatever changes in the book" {
+  set_time_limit(120s)
+  var book = club_with_gaps()
+  tab = open_with(book, each("/outings/new", "/outings/new?up=10&down=8", "/outings/6"))
+  tab.click("Ann")
+  tab.type("Note", "Misty")
+  for change in Change.all {
+    match change {
+      :move_trail =>
+        book.correct_trail(pine_path, Trail { ..book.ridge.trails[pine_path], junction: summit })
+      :remove_trail => book.remove_trail(pine_path)
+      :add_waypoint => book.add_waypoint(Waypoint { name: "Spring", position: 5000, height: 1000 })
+      :rename_member => book.correct_member(bo, Member { ..book.members[bo], name: "Bob" })
+      :correct_outing => book.correct_outing(OutingId(6), walk(gate, pine, [bo]), today)
+    }
+
+    tab.store(:unsent, "book", json.encode(Saved { book }))
+    expect tab.is_checked("Ann") and tab.value("Note") == "Misty"
+  }
 }
