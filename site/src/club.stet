@@ -72,7 +72,7 @@ pub fn change(summary: Str, make_change: pure fn(edit Book) fails Refusal) {
 
 // A form writes all of an entry's fields. So if the entry is no longer as the form found it, going
 // on would undo someone's work. Its id may even be another's by now, after Undo or a restore.
-pub fn check_unchanged<T: Equal>(was: T?, now: T?) {
+pub fn check_unchanged<T: Equal>(was: read T?, now: read T?) {
   if now is none { fail Refusal.gone }
   if now != was { fail Refusal.changed }
 }

@@ -37,24 +37,25 @@ view SavedOuting(id: Int) at "/outings/{id}" in Layout {
 }
 
 view OutingForm(title: Str, start: OutingDraft, id: OutingId? = none) {
+  var before = start
   var draft = start
   var refusal: Refusal? = none
 
   task protect_entries {
-    run while @draft != start
+    run while @draft != @before
 
     await router.ask_before_leaving("Leave without saving this outing?")
   }
 
-  // If Undo or another tab changes the outing, the form starts again from what's saved.
+  // The form follows Undo and other tabs only while nothing has been entered in it.
   task follow_saved_outing {
     restart on start
 
-    @draft = start
+    if @draft == @before { (@before, @draft) = (start, start) }
   }
 
   fn save() {
-    save_outing(id, start, @draft.outing() else return) catch reason {
+    save_outing(id, @before, @draft.outing() else return) catch reason {
       @refusal = reason
       return
     }
@@ -63,7 +64,7 @@ view OutingForm(title: Str, start: OutingDraft, id: OutingId? = none) {
   }
 
   fn remove(known: OutingId) {
-    remove_outing(known, start) catch reason {
+    remove_outing(known, @before) catch reason {
       @refusal = reason
       return
     }
