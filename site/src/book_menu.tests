@@ -105,3 +105,15 @@ test "a change that the browser has no room for isn't reported as done" {
   expect tab.has_text(css("body"), "Your changes couldn't be saved on this device.")
   expect not tab.is_visible("Renamed the club.")
 }
+
+test "a second change that the browser has no room for is reported too" {
+  tab = open_with(club_with_gaps(), "/")
+  tab.set_storage_full(true)
+  for title in ["The Night Owls of the Long Ridge", "The Early Birds of the Very Long Ridge"] {
+    choose(tab, "Rename the club")
+    tab.type("The club's name", title)
+    tab.click("Save")
+    expect tab.has_text(css("body"), "couldn't be saved")
+    for _ in 0..tab.count("Dismiss") { tab.click("Dismiss") }
+  }
+}
