@@ -4,7 +4,7 @@ import icons { Icon }
 import router
 import widgets/menus
 import ./club
-import ./forms/backup_dialog { BackupDialog }
+import ./forms/backup_dialog { BackupDialog, download_backup }
 import ./forms/title_form { TitleForm }
 import ./rules/book { Book }
 
@@ -24,6 +24,14 @@ pub view BookMenu() {
 }
 
 pub view BookNotices() {
+  if club.is_unsaved {
+    <div class="alert danger notice screen-only" role="alert">
+      <span>
+        "Your changes couldn't be saved on this device. They'll be lost when this page is closed, unless you back them up."
+      </span>
+      <button on.click={download_backup()}>"Back them up"</button>
+    </div>
+  }
   if club.is_unreadable {
     <div class="alert danger notice" role="alert">
       <span>

@@ -23,6 +23,7 @@ live store = storage.slot(
   storage_key,
   Saved { book: sample_book(), is_sample: true },
   area: :unsent,
+  shows_notice: false,
   on.outside_change: @history.clear(),
 )
 
@@ -39,6 +40,7 @@ pub live book = @store.value.book
 pub live is_sample = @store.value.is_sample
 pub live has_entries = @store.found is not none
 pub live is_unreadable = @store.is_unreadable
+pub live is_unsaved = @store.has_failed
 pub live ridge = @book.ridge
 pub live extent = @ridge.extent()
 
@@ -93,9 +95,16 @@ fn save<E>(summary: Str, make_change: pure fn(edit Saved) fails E) fails E {
   @store.change(saved => make_change(edit saved))
   @history.record(Version { saved: before, summary: @latest_summary })
   @latest_summary = summary
+  report(summary, :success)
+}
 
-  // The slot has its own notice for a save that failed.
-  if not @store.has_failed { toasts.show(summary, kind: :success) }
+// The lasting notice of a failed save is at the top of the page, which may be out of sight.
+fn report(summary: Str, kind: toasts.Kind) {
+  if @is_unsaved {
+    toasts.show("That couldn't be saved on this device.", kind: :error)
+  } else {
+    toasts.show(summary, kind)
+  }
 }
 
 pub fn undo_change() {
@@ -118,5 +127,5 @@ fn newest_version() -> Version {
 fn go_to(version: Version, notice: Str) {
   @store.set(version.saved)
   @latest_summary = version.summary
-  toasts.show(notice)
+  report(notice, :info)
 }

@@ -36,3 +36,17 @@ test "the page warns for as long as it shows a book that isn't stored" (steps: [
     expect is_stored or tab.has_text(css("body"), "couldn't be saved")
   }
 }
+
+test "changes that weren't stored can be backed up, and are stored with the next that fits" {
+  tab = open_with(small_club(), "/")
+  tab.set_storage_full(true)
+  rename(tab)
+  expect tab.is_visible("That couldn't be saved on this device.")
+  tab.click("Back them up")
+  expect tab.downloads()[0].text().contains(`"Small Club!"`)
+  tab.set_storage_full(false)
+  rename(tab)
+  expect not tab.is_visible("Back them up")
+  tab.reload()
+  expect tab.title() == "Small Club!!"
+}

@@ -61,7 +61,7 @@ fn read_backup(text: Str) -> Book? {
   json.try_decode<Book>(text) else json.try_decode<Saved>(text)?.book
 }
 
-fn download_backup() {
+pub fn download_backup() {
   Files.download(File([json.encode(club.book)], "section-book-{club.today()}.json"))
 }
 
