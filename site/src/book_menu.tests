@@ -117,3 +117,14 @@ test "a second change that the browser has no room for is reported too" {
     for _ in 0..tab.count("Dismiss") { tab.click("Dismiss") }
   }
 }
+
+test "a damaged book can still be rescued after a change that was undone" {
+  tab = open_tab("/")
+  tab.store(:unsent, "book", `{"book": {"title": "Cut off`)
+  choose(tab, "Start a new book")
+  tab.type("The club's name", "Night Owls")
+  tab.click("Save")
+  tab.click("Undo")
+  tab.click("Save a copy")
+  expect tab.downloads()[0].text() == `{"book": {"title": "Cut off`
+}
