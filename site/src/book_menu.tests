@@ -128,3 +128,36 @@ test "a damaged book can still be rescued after a change that was undone" {
   tab.click("Save a copy")
   expect tab.downloads()[0].text() == `{"book": {"title": "Cut off`
 }
+
+test "whatever is done next, a book that couldn't be read stays on offer as it was" {
+  set_time_limit(120s)
+  tab = open_with(club_with_gaps(), "/members")
+  other = open_tab("/members")
+  damaged = (tab.stored(:unsent, "book") else "").replace(`"to":2`, `"to":99`)
+  tab.store(:unsent, "book", damaged)
+  if each(true, false) { tab.reload() }
+  tab.set_storage_full(each(true, false))
+  match each("Rename the club", "Start a new book", "Back up or restore") {
+    "Back up or restore" => {
+      choose(tab, "Back up or restore")
+      restore(tab, json.encode(club_with_gaps()).bytes)
+      tab.click("Replace")
+    }
+    item => {
+      choose(tab, item)
+      tab.type("The club's name", "Night Owls")
+      tab.click("Save")
+    }
+  }
+
+  expect rescued(tab) == damaged and rescued(other) == damaged
+  tab.click("Undo")
+  expect rescued(tab) == damaged
+  tab.reload()
+  expect rescued(tab) == damaged
+}
+
+fn rescued(tab: BrowserTab) -> Text? {
+  tab.click("Save a copy")
+  tab.downloads().last()?.text()
+}
