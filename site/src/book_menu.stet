@@ -2,6 +2,7 @@
 import browser
 import icons { Icon }
 import router
+import widgets/dialog
 import widgets/menus
 import ./club
 import ./forms/backup_dialog { BackupDialog, download_backup }
@@ -35,13 +36,20 @@ pub view BookNotices() {
   if club.is_unreadable {
     <div class="alert danger notice" role="alert">
       <span>
-        "The book in this browser can't be read, so this is the sample. Save a copy of it before you change anything."
+        "The book in this browser can't be read, and isn't the one shown here. A copy of it can be mended and restored."
       </span>
-      <button on.click={Files.download(File([club.stored_text()], "unreadable-book.json"))}>
-        "Save a copy"
-      </button>
+      <button on.click={download_unreadable()}>"Save a copy"</button>
     </div>
-  } else if club.is_sample {
+  } else if club.has_set_aside {
+    <div class="alert warning notice screen-only">
+      <span>"A book that couldn't be read has been set aside."</span>
+      <div class="row">
+        <button on.click={download_unreadable()}>"Save a copy"</button>
+        <button on.click={discard_set_aside()}>"Discard it"</button>
+      </div>
+    </div>
+  }
+  if club.is_sample and not club.is_unreadable {
     <div class="notice sample screen-only">
       <span>"This is a sample club, with rough figures. Try anything you like."</span>
       <button class="link" on.click={@open_sheet = :start}>"Start your own book"</button>
@@ -68,6 +76,23 @@ pub view BookNotices() {
       }
     </TitleForm>
     none => {}
+  }
+}
+
+fn download_unreadable() {
+  Files.download(File([club.unreadable_text()], "unreadable-book.json"))
+}
+
+action discard_set_aside() {
+  skip if running
+
+  if await dialog.confirm(
+    "Discard the book that couldn't be read?",
+    detail: "This can't be undone.",
+    accept: "Discard",
+    is_destructive: true,
+  ) {
+    club.discard_set_aside()
   }
 }
 

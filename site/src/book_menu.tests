@@ -161,3 +161,19 @@ fn rescued(tab: BrowserTab) -> Text? {
   tab.click("Save a copy")
   tab.downloads().last()?.text()
 }
+
+test "a book that was set aside is discarded only once that's been agreed to" {
+  tab = open_tab("/")
+  tab.store(:unsent, "book", `{"book": {"title": "Cut off`)
+  choose(tab, "Start a new book")
+  tab.type("The club's name", "Night Owls")
+  tab.click("Save")
+  tab.click("Discard it")
+  tab.click("Cancel")
+  expect tab.is_visible("Save a copy")
+  tab.click("Discard it")
+  tab.click("Discard")
+  expect not tab.is_visible("Save a copy")
+  tab.reload()
+  expect tab.title() == "Night Owls" and not tab.is_visible("Save a copy")
+}

@@ -18,6 +18,9 @@ pub data Standing { key id: MemberId, member: Member, progress: Progress, finish
 
 const storage_key = "book"
 
+// If the stored book can't be read, its slot moves it here at the next save.
+const set_aside_key = "book.unread"
+
 // The book holds years of work, so it's kept in the area that outlasts a browser's crash.
 live store = storage.slot(
   storage_key,
@@ -26,6 +29,10 @@ live store = storage.slot(
   shows_notice: false,
   on.outside_change: @history.clear(),
 )
+
+live set_aside = storage.slot(set_aside_key, "", from_text: as_it_is, area: :unsent)
+
+fn as_it_is(text: Str) -> Text? { text }
 
 // Each version remembers the change that made it, so that Undo can say what it took back.
 data Version { saved: Saved, summary: Text }
@@ -40,6 +47,7 @@ pub live book = @store.value.book
 pub live is_sample = @store.value.is_sample
 pub live has_entries = @store.found is not none
 pub live is_unreadable = @store.is_unreadable
+pub live has_set_aside = @set_aside.found is not none
 pub live is_unsaved = @store.has_failed
 pub live ridge = @book.ridge
 pub live extent = @ridge.extent()
@@ -83,8 +91,12 @@ pub fn replace_book(summary: Str, replacement: Book) {
   save(summary, saved => saved = Saved { book: replacement })
 }
 
-// What the browser holds, even if it can't be read as a book.
-pub fn stored_text() -> Text { Storage.get(:unsent, storage_key) else "" }
+// The book that couldn't be read, just as the browser had it.
+pub fn unreadable_text() -> Text {
+  Storage.get(:unsent, if @is_unreadable { storage_key } else { set_aside_key }) else ""
+}
+
+pub fn discard_set_aside() { _ = Storage.set(:unsent, set_aside_key, none) }
 
 pub fn today() -> time.Date { locale.local_date(Clock.now()) else time.date(Clock.now()) }
 
