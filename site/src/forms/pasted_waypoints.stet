@@ -43,3 +43,7 @@ test "a line that could be misread is refused" {
     expect read_waypoints("Gate, 0, 500\n{line}") fails BadLine { number: 2, .. }
   }
 }
+
+test "a height with a decimal comma isn't read as ten times as high" {
+  expect read_waypoints("Spring\t5\t850,5") fails BadLine { number: 1, .. }
+}
