@@ -47,3 +47,16 @@ test "a line that could be misread is refused" {
 test "a height with a decimal comma isn't read as ten times as high" {
   expect read_waypoints("Spring\t5\t850,5") fails BadLine { number: 1, .. }
 }
+
+test "a comma is taken only where it marks a height's thousands" (height: Altitude) {
+  digits = "{height}"
+  expect read_waypoints("A\t1\t{digits}")[0].height == height
+  for at in 0..=digits.size {
+    line = "A\t1\t{digits.first_bytes(at)},{digits[at..]}"
+    if height >= 1000 and at == 1 {
+      expect read_waypoints(line)[0].height == height
+    } else {
+      expect read_waypoints(line) fails BadLine { .. }
+    }
+  }
+}
