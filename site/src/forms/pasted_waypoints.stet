@@ -23,12 +23,19 @@ fn read_line(line: Str) -> Waypoint? {
   [name, km, height] = cells else return none
   if name.is_empty() { return none }
 
-  // A spreadsheet may write a height as 1,915. In a distance, a comma could be a decimal mark.
+  // A comma in a distance could be a decimal mark, so it isn't taken.
   Waypoint {
     name,
     position: in_meters(try RidgeKm.of(try km.to_float())),
-    height: try Altitude.of(try height.replace(",", "").to_int()),
+    height: try read_height(height),
   }
+}
+
+// A spreadsheet may write a height as 1,915. Anywhere else, a comma could be a decimal mark.
+fn read_height(cell: Str) -> Altitude? {
+  meters = try cell.replace(",", "").to_int()
+  if cell.has(',') and cell != meters.with_commas() { return none }
+  Altitude.of(meters)
 }
 
 test "cells may be separated by tabs or by commas" {
