@@ -53,3 +53,15 @@ test "a saved book in which two members share a name doesn't read back" {
     expect json.try_decode<Book>(edited) is none
   }
 }
+
+test "a name that's typed with a second space is still the same name" {
+  var book = small_club()
+  book.correct_member(ann, Member { ..book.members[ann], name: "Ann Lee" })
+  for name in ["Ann  Lee", "Ann\u{3000}Lee", "ann\u{a0}lee"] {
+    namesake = Member { ..book.members[bo], name }
+    expect book.add_member(namesake) fails :name_taken
+    expect book.correct_member(bo, namesake) fails :name_taken
+  }
+
+  book.add_member(Member { ..book.members[bo], name: "Annlee" })
+}
