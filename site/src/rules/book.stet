@@ -238,8 +238,10 @@ pub fn Book.remove_member(edit self, id: MemberId) {
   _ = @members.swap_remove(id) else fail Refusal.gone
 }
 
-// Names that differ only in case, or in the spaces around them, can't be told apart on a roll.
-spec fn is_same_name(a: Str, b: Str) -> Bool { unicode.name_key(a) == unicode.name_key(b) }
+// Names with the same words can't be told apart on a roll, whatever their case or their spaces.
+spec fn is_same_name(a: Str, b: Str) -> Bool {
+  unicode.words(unicode.name_key(a)) == unicode.words(unicode.name_key(b))
+}
 
 fn Book.member_named(self, name: Str) -> MemberId? {
   wanted = unicode.name_key(name)
