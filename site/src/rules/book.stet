@@ -203,7 +203,7 @@ pub fn Book.add_member(edit self, member: Member) -> ignorable MemberId {
     every meter: Int { not @has_walked(result, meter) }
   }
 
-  if @member_named(member.name) is not none { fail Refusal.name_taken }
+  if @is_name_taken(member.name) { fail Refusal.name_taken }
   id = MemberId(@next_id)
   @members[id] = member
   @next_id += 1
@@ -222,7 +222,7 @@ pub fn Book.correct_member(edit self, id: MemberId, corrected: Member) {
   }
 
   if not @members.has(id) { fail Refusal.gone }
-  if @member_named(corrected.name) is some(other) and other != id { fail Refusal.name_taken }
+  if @is_name_taken(corrected.name, ignoring: id) { fail Refusal.name_taken }
   @members[id] = corrected
 }
 
@@ -243,13 +243,12 @@ spec fn is_same_name(a: Str, b: Str) -> Bool {
   unicode.words(unicode.name_key(a)) == unicode.words(unicode.name_key(b))
 }
 
-fn Book.member_named(self, name: Str) -> MemberId? {
+// This is stricter than the claim on Book, which every book that's already been saved has to pass.
+fn Book.is_name_taken(self, name: Str, ignoring: MemberId? = none) -> Bool {
   wanted = unicode.name_key(name)
-  for id, member in @members {
-    if unicode.name_key(member.name) == wanted { return id }
-  }
-
-  none
+  @members.any((id, member) => {
+    id != ignoring and unicode.words(unicode.name_key(member.name)) == unicode.words(wanted)
+  })
 }
 
 // The outing fits the ridge, all of its party are members, and its day has come.
