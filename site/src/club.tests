@@ -96,3 +96,18 @@ test "a form that was left open doesn't give its name to a finisher in another b
   tab.visit("/")
   expect tab.texts(css(".finishers a")) == ["Kim Yeong-su", "Lee Sun-ja"]
 }
+
+test "a tab whose change wasn't stored doesn't undo over another tab's work" {
+  set_time_limit(120s)
+  first = open_with(small_club(), "/members")
+  first.set_storage_full(true)
+  add_member(first, "Cy")
+  first.set_storage_full(false)
+  second = open_tab("/members")
+  add_member(second, "Di")
+  for button in ["Undo", "Redo"] {
+    first.click(button)
+    second.reload()
+    expect names(second) == ["Ann", "Bo", "Di"]
+  }
+}
