@@ -136,8 +136,9 @@ fn newest_version() -> Version {
   Version { saved: @store.value, summary: @latest_summary }
 }
 
+// Unlike `set`, `change` won't write over a save that this tab hasn't taken in.
 fn go_to(version: Version, notice: Str) {
-  @store.set(version.saved)
+  @store.change(saved => saved = copy version.saved)
   @latest_summary = version.summary
   report(notice, :info)
 }

@@ -102,12 +102,17 @@ test "a tab whose change wasn't stored doesn't undo over another tab's work" {
   first = open_with(small_club(), "/members")
   first.set_storage_full(true)
   add_member(first, "Cy")
+  add_member(first, "Ed")
   first.set_storage_full(false)
   second = open_tab("/members")
   add_member(second, "Di")
-  for button in ["Undo", "Redo"] {
+  for button in ["Undo", "Redo", "Undo", "Undo"] {
     first.click(button)
     second.reload()
     expect names(second) == ["Ann", "Bo", "Di"]
   }
+
+  // With nothing of its own left to lose, it catches up.
+  expect names(first) == ["Ann", "Bo", "Di"] and first.is_disabled("Redo")
+  expect not first.is_visible("Back them up")
 }
