@@ -1,6 +1,6 @@
 // Helpers for tests of the page.
 import json
-import test_tabs { BrowserTab, open_tab }
+import test_tabs { BrowserTab, css, open_tab }
 import ./club { Saved }
 import ./rules/book { Book }
 
@@ -10,3 +10,13 @@ pub fn open_with(book: Book, address: Str) -> BrowserTab {
   tab.visit(address)
   tab
 }
+
+// The title and the details of what the page is asking, if it's asking anything.
+pub fn question(tab: BrowserTab) -> Text? {
+  parts = tab.texts(css("dialog.confirm :is(h2, p)"))
+  if parts.is_empty() { none } else { parts.join(" ") }
+}
+
+pub fn agree(tab: BrowserTab) { tab.click(css(".confirm-buttons .danger")) }
+
+pub fn decline(tab: BrowserTab) { tab.click(css(".confirm-buttons button:not(.danger)")) }

@@ -1,0 +1,44 @@
+// A club whose ridge runs on past its last side trail.
+//
+//   Waypoint   Gate  Pine  Summit  Saddle  Temple
+//   km         0     4     7       12      15
+//   height     500   900   1400    800     400
+//
+// Side trails of 1 km and 100 m join at Gate, Pine and Saddle. Everyone manages 12 km and 1,000 m
+// in a day. On May 2, 2026, Ann walked from Gate to Saddle, and Bo as far as Pine. Cy stayed home.
+import ./book { Book }
+import ./member { Member, MemberId }
+import ./outing { Attendance }
+import ./ridge { Trail, TrailId, Waypoint, WaypointId }
+import ./small_club { today, walk }
+
+pub const gate = WaypointId(1)
+pub const pine = WaypointId(2)
+pub const saddle = WaypointId(4)
+pub const temple = WaypointId(5)
+
+pub const ann = MemberId(1)
+pub const bo = MemberId(2)
+pub const cy = MemberId(3)
+
+pub fn hill_club() -> Book {
+  var book = Book("Hill Club")
+  for (name, km, height) in [
+    ("Gate", 0, 500), ("Pine", 4, 900), ("Summit", 7, 1400), ("Saddle", 12, 800), ("Temple", 15, 400),
+  ] {
+    book.add_waypoint(Waypoint { name, position: km * 1000, height })
+  }
+
+  for (name, junction) in [("Gate road", gate), ("Pine path", pine), ("Saddle path", saddle)] {
+    book.add_trail(Trail { name, junction, length: 1000, climb: 100 })
+  }
+
+  for name in ["Ann", "Bo", "Cy"] {
+    book.add_member(Member { name, longest_day: 12_000, hardest_climb: 1000 })
+  }
+
+  var outing = walk(gate, saddle, [ann], day: 2)
+  outing.party[bo] = Attendance { left_at: pine }
+  book.add_outing(outing, today)
+  book
+}
