@@ -11,6 +11,11 @@ pub fn open_with(book: Book, address: Str) -> BrowserTab {
   tab
 }
 
+// Saves a book as another tab would. A tab that's asleep doesn't hear of it.
+pub fn save_elsewhere(tab: BrowserTab, book: Book, is_heard: Bool = true) {
+  tab.store(:unsent, "book", json.encode(Saved { book }), is_heard)
+}
+
 // The title and the details of what the page is asking, if it's asking anything.
 pub fn question(tab: BrowserTab) -> Text? {
   parts = tab.texts(css("dialog.confirm :is(h2, p)"))
