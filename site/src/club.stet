@@ -76,7 +76,7 @@ pub fn standing_of(id: MemberId) -> Standing? {
 }
 
 // Changes the book as one step that can be undone, and tells the secretary what was done.
-pub fn change(summary: Str, make_change: pure fn(edit Book) fails Refusal) {
+pub fn change<E>(summary: Str, make_change: pure fn(edit Book) fails E) fails E {
   save(summary, saved => make_change(edit saved.book))
 }
 

@@ -1,7 +1,11 @@
+import locale
 import unicode
+import widgets/dialog
 import ../club
 import ../rules/refusal { Refusal }
 import ../rules/ridge { Ridge, Waypoint, WaypointId }
+import ../rules/shortening { Shortening, remove_as_agreed }
+import ../words
 import ./entries { Altitude, RidgeKm, in_km, in_meters }
 import ./form_dialog { FormDialog }
 
@@ -29,13 +33,15 @@ pub view WaypointForm(on.close, id: WaypointId? = none) {
     on.close()
   }
 
-  fn remove() {
-    remove_waypoint(id else return, @before else return) catch reason {
+  action remove() {
+    skip if running
+
+    is_removed = await remove_waypoint(id else return, @before else return) catch reason {
       @refusal = reason
       return
     }
 
-    on.close()
+    if is_removed { await on.close() }
   }
 
   <FormDialog
@@ -83,9 +89,33 @@ fn save_waypoint(id: WaypointId?, before: Waypoint?, waypoint: Waypoint) {
   }
 }
 
-fn remove_waypoint(id: WaypointId, before: Waypoint) {
-  club.change("Removed {before.name}.", book => {
-    club.check_unchanged(before, book.ridge.waypoints.get(id))
-    book.remove_waypoint(id)
-  })
+// Returns false if the secretary declines. Another tab may change what the removal would do while
+// the question is open, and then it's asked again.
+fn remove_waypoint(id: WaypointId, before: Waypoint) -> Bool {
+  var agreed: Shortening? = none
+  loop {
+    club.change("Removed {before.name}.", book => {
+      club.check_unchanged(before, book.ridge.waypoints.get(id))
+      remove_as_agreed(edit book, id, agreed)
+    }) catch Shortening(shortening) {
+      if not await ask_to_remove(before, shortening) { return false }
+      agreed = shortening
+      continue
+    }
+
+    return true
+  }
+}
+
+fn ask_to_remove(waypoint: Waypoint, shortening: Shortening) -> Bool {
+  Shortening { from, to, finishers } = shortening
+  stretch = "{from.name} – {to.name}, {words.km(to.position - from.position)}"
+  who = if finishers.is_empty() { "Nobody" } else { locale.list(finishers) }
+  what = if finishers.size > 1 { "finishers" } else { "a finisher" }
+  await dialog.confirm(
+    "Remove {waypoint.name}?",
+    detail: "This takes {stretch}, off the ridge. {who} would become {what}.",
+    accept: "Remove",
+    is_destructive: true,
+  )
 }

@@ -101,7 +101,7 @@ fn finishers(tab: BrowserTab) -> Text {
   tab.texts(css(".finishers a")).join(" ")
 }
 
-test "a removal's finishers are just those that were agreed to, whatever another tab does" {
+test "a removal's finishers have all been agreed to, whatever another tab does" {
   set_time_limit(120s)
   (change, is_heard, is_asking) = (each(Meanwhile.all), each(true, false), each(true, false))
   tab = open_with(hill_club(), "/ridge")
@@ -109,7 +109,10 @@ test "a removal's finishers are just those that were agreed to, whatever another
   if is_asking { tab.click("Remove") }
   save_elsewhere(tab, hill_club_after(change), is_heard)
   if not is_asking { tab.click("Remove") }
-  expect agree_to_all(tab) == change.finishers
+
+  // If Temple is no longer an end, or can't be removed, the open question is the last.
+  is_last_question = is_asking and change is :add_beyond | :add_trail
+  expect agree_to_all(tab) == (if is_last_question { "Ann" } else { change.finishers })
   expect tab.is_visible("Removed Temple.") == (change != :add_trail)
   expect finishers(tab) == change.finishers
 }
