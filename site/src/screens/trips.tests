@@ -1,5 +1,6 @@
 import test_tabs { css, in_row, role }
 import ../page_helpers { open_with }
+import ../rules/hill_club { hill_club }
 import ../rules/member { Member }
 import ../rules/ridge { Waypoint }
 import ../rules/small_club { bo, club_with_gaps }
@@ -87,4 +88,20 @@ test "a day that leaves one meter isn't called a finish, on its card or in the f
   expect tab.texts(css(".credit")) == ["16.0 km 6.0 km new"]
   tab.click("Save the outing")
   expect tab.address() == "/outings" and not tab.has_text(css(".toasts"), "finished the ridge")
+}
+
+test "a trip that leaves some of a gap on both sides is said to split it, everywhere" {
+  tab = open_with(hill_club(), "/trips")
+  expect tab.texts(css(".trip h2")) == ["Pine → Saddle", "Pine → Gate"]
+  expect tab.texts(css(".score strong")) == ["Shortens 1 gap, splits 1", "Shortens 1 gap"]
+  expect tab.texts(css(".trip:first-child .gains li"))
+    == ["Bo shortens 1 gap, 8.0 km", "Cy splits 1 gap, 8.0 km"]
+  tab.click(in_row("Pine → Saddle", "Copy a notice"))
+  expect (tab.copied() else "").contains("- Bo shortens 1 gap, 8.0 km\n- Cy splits 1 gap, 8.0 km")
+  tab.click("Club")
+  expect tab.texts(css(".pick strong")) == ["Shortens 1 gap, splits 1", "Shortens 1 gap"]
+  tab.click("Cy")
+  expect tab.texts(css(".advice")) == ["One day splits it: Pine → Saddle, 10.0 km, 600 m of climb."]
+  tab.click("See all their day trips")
+  expect tab.texts(css(".score strong")).first() == "Splits 1 gap"
 }
