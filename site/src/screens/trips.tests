@@ -1,9 +1,12 @@
 import test_tabs { css, in_row, role }
 import ../page_helpers { open_with }
+import ../rules/book { Book }
 import ../rules/hill_club { hill_club }
 import ../rules/member { Member }
-import ../rules/ridge { Waypoint }
-import ../rules/small_club { bo, club_with_gaps }
+import ../rules/planner { propose }
+import ../rules/progress { progress_of }
+import ../rules/ridge { Waypoint, WaypointId }
+import ../rules/small_club { bo, club_with_gaps, small_club, today, walk }
 
 with test_tabs
 
@@ -104,4 +107,46 @@ test "a trip that leaves some of a gap on both sides is said to split it, everyw
   expect tab.texts(css(".advice")) == ["One day splits it: Pine → Saddle, 10.0 km, 600 m of climb."]
   tab.click("See all their day trips")
   expect tab.texts(css(".score strong")).first() == "Splits 1 gap"
+}
+
+// There's a member for each choice of the five stretches, and their limits vary.
+fn club_with_every_gap() -> Book {
+  var book = small_club()
+  for choice in 0..32 {
+    longest_day = 13_000 + choice % 3 * 4000
+    id = book.add_member(Member { name: "M{choice}", longest_day, hardest_climb: 1500 })
+    for i in 0..5 {
+      if (choice >> i) % 2 == 1 {
+        book.add_outing(walk(WaypointId(i + 1), WaypointId(i + 2), [id]), today)
+      }
+    }
+  }
+
+  book
+}
+
+fn gaps_promised(line: Str, had: Int) -> Int? {
+  match line.split(' ').list() {
+    [_, "finishes", ..] => 0
+    [_, "closes", count, ..] => had - (try count.to_int())
+    [_, "splits", count, ..] => had + (try count.to_int())
+    [_, "shortens", ..] => had
+    else => none
+  }
+}
+
+test "after each trip, everyone on its card has the gaps that it promised" {
+  book = club_with_every_gap()
+  tab = open_with(book, "/trips")
+  while tab.is_visible("Show more trips") { tab.click("Show more trips") }
+  for index, proposal in propose(book, book.members.keys()) {
+    var after = copy book
+    after.add_outing(walk(proposal.trip.from, proposal.trip.to, book.members.keys()), today)
+    lines = tab.texts(css(".trip:nth-child({index + 1}) .gains li"))
+    for gain in proposal.gains {
+      line = lines.first_where(it => it.starts_with("{book.members[gain.member].name} ")) else ""
+      expect gaps_promised(line, progress_of(book, gain.member).gaps.size)
+        == progress_of(after, gain.member).gaps.size
+    }
+  }
 }
