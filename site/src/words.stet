@@ -35,5 +35,11 @@ pub fn effort(day: Effort) -> Text { "{km(day.distance)}, {height(day.climb)} of
 // A club that's still breaking new ground closes no gaps, and "0 gaps" would sound like no use.
 pub fn payoff(proposal: Proposal) -> Text {
   if proposal.gaps_closed > 0 { return "Closes {gaps(proposal.gaps_closed)}" }
-  "Shortens {gaps(proposal.gains.sum(gain => gain.new_ridge.size))}"
+  split = proposal.gains.sum(gain => gain.gaps_split)
+  shortened = proposal.gains.sum(gain => gain.new_ridge.size) - split
+  match (shortened, split) {
+    (_, 0) => "Shortens {gaps(shortened)}"
+    (0, _) => "Splits {gaps(split)}"
+    else => "Shortens {gaps(shortened)}, splits {split}"
+  }
 }

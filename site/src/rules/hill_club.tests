@@ -24,7 +24,8 @@ pub const cy = MemberId(3)
 pub fn hill_club() -> Book {
   var book = Book("Hill Club")
   for (name, km, height) in [
-    ("Gate", 0, 500), ("Pine", 4, 900), ("Summit", 7, 1400), ("Saddle", 12, 800), ("Temple", 15, 400),
+    ("Gate", 0, 500), ("Pine", 4, 900), ("Summit", 7, 1400), ("Saddle", 12, 800),
+    ("Temple", 15, 400),
   ] {
     book.add_waypoint(Waypoint { name, position: km * 1000, height })
   }

@@ -1,11 +1,13 @@
 // Ranks day trips by what they'd do for the members who can manage them.
-import ./book { Book }
-import ./coverage { closes_every_gap, is_covered, meters_inside, parts_inside, shared_meters }
+import ./book { Book, has_same_ridge }
+import ./coverage {
+  are_apart, closes_every_gap, is_covered, meters_inside, parts_inside, shared_meters,
+}
 import ./member { Member, MemberId }
 import ./planner_spec {
-  gaps_closed_by, gaps_inside, gives_as_much, has_none_outdone, have_own_ids, helps, helps_someone,
-  is_as_in_book, is_best_first, is_gain_of, is_offered, is_true_account, is_true_of_book,
-  is_within_limits, needs_some_of, new_meters_on, ranks_as_high, serves_as_well,
+  gaps_around, gaps_closed_by, gaps_inside, gives_as_much, has_none_outdone, have_own_ids, helps,
+  helps_someone, is_as_in_book, is_best_first, is_gain_of, is_offered, is_true_account,
+  is_true_of_book, is_within_limits, needs_some_of, new_meters_on, ranks_as_high, serves_as_well,
 }
 import ./progress { progress_of }
 import ./span { Span, total_length }
@@ -16,8 +18,15 @@ part proofs/planner
 // Someone to plan for.
 pub data Walker { id: MemberId, member: Member, gaps: List<Span> }
 
-// What a trip would give one member. A gap is closed only if all of it is walked.
-pub data Gain { member: MemberId, gaps_closed: Int, new_ridge: List<Span>, is_finishing: Bool }
+// What a trip would give one member. A gap is closed only if all of it is walked, and it's split if
+// some is left on both sides.
+pub data Gain {
+  member: MemberId,
+  gaps_closed: Int,
+  gaps_split: Int,
+  new_ridge: List<Span>,
+  is_finishing: Bool,
+}
 
 // `gains` are for those who are comfortable with the trip, and the totals count only them.
 // `too_hard_for` has the others who need some of its ridge.
@@ -157,6 +166,31 @@ pub proof fn no_trip_beats_the_advice(book: Book, member: MemberId, gap: Span, t
   }
 }
 
+// After a trip, a member has the gaps that they had, less those that it was said to close, plus
+// those that it was said to split. The condition is what the book claims when it adds the outing.
+pub proof fn promised_gaps_are_real(
+  before: Book,
+  after: Book,
+  walker: Walker,
+  route: Span,
+  gain: Gain,
+) {
+  require is_as_in_book(walker, before) and is_gain_of(gain, walker, route)
+  require has_same_ridge(before, after) and every meter: Int {
+    after.has_walked(walker.id, meter)
+      == (before.has_walked(walker.id, meter) or route.covers(meter))
+  }
+
+  claim progress_of(after, walker.id).gaps.size
+    == progress_of(before, walker.id).gaps.size - gain.gaps_closed + gain.gaps_split
+
+  coverage.same_meters_make_same_spans(progress_of(before, walker.id).gaps, walker.gaps)
+  coverage.same_meters_make_same_spans(
+    progress_of(after, walker.id).gaps,
+    gaps_left(route, walker.gaps),
+  )
+}
+
 fn rank(trips: [Trip], walkers: [Walker], aim: Aim) -> List<Proposal> {
   proved require have_own_ids(walkers)
   claim every proposal in result {
@@ -247,6 +281,7 @@ fn gain_of(walker: Walker, route: Span) -> Gain {
   Gain {
     member: walker.id,
     gaps_closed: walker.gaps.count(gap => route.contains(gap)),
+    gaps_split: walker.gaps.count(gap => route.splits(gap)),
     new_ridge: parts_inside(route, walker.gaps),
     is_finishing: closes_every_gap(route, walker.gaps),
   }

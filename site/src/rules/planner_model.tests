@@ -29,7 +29,13 @@ data Club {
 }
 
 // Trails and members go by their places in the club's lists.
-data Share { member: Int, gaps_closed: Int, new_stretches: List<Int>, is_finishing: Bool }
+data Share {
+  member: Int,
+  gaps_closed: Int,
+  gaps_split: Int,
+  new_stretches: List<Int>,
+  is_finishing: Bool,
+}
 
 data Day {
   up: Int,
@@ -43,10 +49,12 @@ data Day {
 }
 
 fn share_of(member: Int, has_walked: [Bool], low: Int, high: Int) -> Share {
-  var share = Share { member, gaps_closed: 0, new_stretches: [], is_finishing: true }, gap_start = 0
+  var share = Share { member, gaps_closed: 0, gaps_split: 0, new_stretches: [], is_finishing: true }
+  var gap_start = 0
   for i in 0..=stretches {
     if i == stretches or has_walked[i] {
       if low <= gap_start < i <= high { share.gaps_closed += 1 }
+      if gap_start < low and high < i { share.gaps_split += 1 }
       gap_start = i + 1
     } else if low <= i < high {
       share.new_stretches.push(i)
@@ -168,6 +176,7 @@ fn Club.read(self, proposal: Proposal, trails: [TrailId], members: [MemberId]) -
     shares: proposal.gains.map(gain => Share {
       member: members.find(gain.member) else -1,
       gaps_closed: gain.gaps_closed,
+      gaps_split: gain.gaps_split,
       new_stretches: List
         .filled_by(stretches, i => i)
         .filter(i => gain.new_ridge.any(span => span.covers(@position(i)))),

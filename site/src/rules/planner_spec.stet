@@ -36,6 +36,10 @@ pub spec fn gaps_inside(route: Span, gaps: [Span]) -> Int {
   gaps.count(gap => route.start <= gap.start and gap.end <= route.end)
 }
 
+pub spec fn gaps_around(route: Span, gaps: [Span]) -> Int {
+  gaps.count(gap => gap.start < route.start and route.end < gap.end)
+}
+
 pub spec fn gaps_closed_by(trip: Trip, walkers: [Walker]) -> Int {
   walkers.sum(it => if is_within_limits(trip, it.member) {
     gaps_inside(trip.route, it.gaps)
@@ -56,6 +60,7 @@ pub spec fn new_meters_on(trip: Trip, walkers: [Walker]) -> Int {
 pub spec fn is_gain_of(gain: Gain, walker: Walker, route: Span) -> Bool {
   gain.member == walker.id
     and gain.gaps_closed == gaps_inside(route, walker.gaps)
+    and gain.gaps_split == gaps_around(route, walker.gaps)
     and gain.is_finishing
       == (walker.gaps.size > 0 and every meter: Int {
         if is_covered(walker.gaps, meter) { route.covers(meter) }

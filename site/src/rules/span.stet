@@ -25,6 +25,9 @@ pub fn Span.covers(self, meter: Int) -> Bool { @start <= meter < @end }
 
 pub fn Span.contains(self, other: Span) -> Bool { @start <= other.start and other.end <= @end }
 
+// Whether some of `other` lies on each side of this span.
+pub fn Span.splits(self, other: Span) -> Bool { other.start < @start and @end < other.end }
+
 // The part that both have. Spans that only touch have none.
 pub fn Span.overlap(self, other: Span) -> Span? {
   claim every meter: Int {

@@ -104,7 +104,13 @@ view Gap(gap: Span, trip: Trip?) {
     <p class="advice muted">
       match trip {
         some(best) => {
-          if best.route.contains(gap) { "One day closes it: " } else { "One day shortens it: " }
+          if best.route.contains(gap) {
+            "One day closes it: "
+          } else if best.route.splits(gap) {
+            "One day splits it: "
+          } else {
+            "One day shortens it: "
+          }
           "{words.route_name(club.ridge, best.from, best.to)}, {words.effort(best.effort)}."
         }
         none => "No day trip within their limits reaches it."

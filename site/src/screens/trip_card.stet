@@ -76,6 +76,8 @@ fn describe(gain: Gain) -> Text {
     "finishes the ridge"
   } else if gain.gaps_closed > 0 {
     "closes {words.gaps(gain.gaps_closed)}"
+  } else if gain.gaps_split > 0 {
+    "splits {words.gaps(gain.gaps_split)}"
   } else {
     "shortens {words.gaps(gain.new_ridge.size)}"
   }

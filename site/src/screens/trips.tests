@@ -6,7 +6,7 @@ import ../rules/member { Member }
 import ../rules/planner { propose }
 import ../rules/progress { progress_of }
 import ../rules/ridge { Waypoint, WaypointId }
-import ../rules/small_club { bo, club_with_gaps, small_club, today, walk }
+import ../rules/small_club { bo, club_with_gaps, gate, pine, small_club, today, walk }
 
 with test_tabs
 
@@ -149,4 +149,21 @@ test "after each trip, everyone on its card has the gaps that it promised" {
         == progress_of(after, gain.member).gaps.size
     }
   }
+}
+
+test "a heading adds up the gaps that everyone shortens and splits" {
+  var book = small_club()
+  expect heading_of_middle_trip(book) == ["Splits 1 gap"]
+  book.correct_member(bo, Member { ..book.members[bo], longest_day: 13_000 })
+  expect heading_of_middle_trip(book) == ["Splits 2 gaps"]
+  for name in ["Cy", "Di", "Ed"] {
+    id = book.add_member(Member { ..book.members[bo], name })
+    book.add_outing(walk(gate, pine, [id]), today)
+  }
+
+  expect heading_of_middle_trip(book) == ["Shortens 3 gaps, splits 2"]
+}
+
+fn heading_of_middle_trip(book: Book) -> List<Text> {
+  open_with(book, "/trips").texts(in_row("Pine → Saddle", css(".score strong")))
 }

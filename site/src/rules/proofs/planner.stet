@@ -86,3 +86,27 @@ proof fn gains_agree_with_book(proposal: Proposal, walkers: [Walker], book: Book
 
   gains_go_to_those_helped(proposal, walkers)
 }
+
+// What's left of each gap before the route and after it.
+spec fn gaps_left(route: Span, gaps: [Span]) -> [Span] {
+  claim result.size == gaps.size - gaps_inside(route, gaps) + gaps_around(route, gaps)
+  claim every meter: Int {
+    is_covered(result, meter) == (is_covered(gaps, meter) and not route.covers(meter))
+  }
+
+  claim every part in result {
+    any gap in gaps { part.end <= gap.end }
+  }
+
+  claim if are_apart(gaps) { are_apart(result) }
+
+  Span { start, end } = gaps.last() else return []
+  before: [Span] = if start < route.start {
+    [Span { start, end: min(end, route.start) }]
+  } else {
+    []
+  }
+
+  after: [Span] = if route.end < end { [Span { start: max(start, route.end), end }] } else { [] }
+  gaps_left(route, gaps[..gaps.size - 1]) + before + after
+}
