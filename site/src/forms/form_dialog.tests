@@ -1,4 +1,4 @@
-import test_tabs { BrowserTab, css }
+import test_tabs { BrowserTab, css, role }
 import ../page_helpers { agree, decline, open_with, question }
 import ../rules/hill_club { hill_club }
 
@@ -22,4 +22,100 @@ test "Escape and Back ask before they throw away a typed list" {
   expect question(tab) == "Discard what you've entered?"
   decline(tab)
   expect tab.value(list_field) == "Spring, 5, 1000\nCairn, 7, 1200" and tab.address() == "/ridge"
+}
+
+// The clicks that open each small form from the Outings screen.
+const forms: List<List<Text>> = [
+  ["Members", "Add a member"],
+  ["Members", "Cy", "Edit"],
+  ["Ridge", "Add a waypoint"],
+  ["Ridge", "Edit Summit"],
+  ["Ridge", "Paste a list"],
+  ["Ridge", "Side trails", "Add a side trail"],
+  ["Ridge", "Side trails", "Edit Pine path"],
+  ["Trips", "Book", "Rename the club"],
+  ["Trips", "Book", "Start a new book"],
+]
+
+fn open_form(clicks: [Text]) -> BrowserTab {
+  tab = open_with(hill_club(), "/outings")
+  for target in clicks { tab.click(target) }
+  tab
+}
+
+// Every field that they have, with something to enter. A checkbox has none, and some aren't valid.
+const entries: List<(Text, Text?)> = [
+  ("Name", "Di"),
+  ("The club's name", "Dale Club"),
+  (list_field, "Spring"),
+  ("Longest day (km)", "9"),
+  ("Most climb (m)", ""),
+  ("Resting, so don't plan trips for them", none),
+  ("Along the ridge (km)", "five"),
+  ("Height (m)", "99999"),
+  ("Joins the ridge at", "Summit (km 7.0)"),
+  ("Length (km)", "2"),
+  ("Climb (m)", "-1"),
+  ("Closed, so don't plan trips on it", none),
+]
+
+fn leave(tab: BrowserTab, is_by_back: Bool) {
+  if is_by_back { tab.back() } else { tab.press("escape") }
+}
+
+test "no entry in any small form is lost to Escape or Back, unless that's agreed to" {
+  set_time_limit(120s)
+  clicks = each(forms)
+  tab = open_form(clicks)
+  fields = entries.filter(
+    ((label, _)) => tab.count(role(:field, label)) + tab.count(role(:checkbox, label)) > 0
+  )
+  expect fields.size == tab.count(css("dialog :is(input, select, textarea)"))
+
+  (label, text) = each(fields)
+  field = role(if text is none { :checkbox } else { :field }, label)
+  if text is some(typed) { tab.type(field, typed) } else { tab.click(field) }
+  (address, entered) = (tab.address(), tab.value(field))
+  for is_by_back in [false, true] {
+    leave(tab, is_by_back)
+    expect question(tab) == "Discard what you've entered?"
+    decline(tab)
+    expect tab.address() == address and tab.value(field) == entered
+    if text is none { expect tab.is_checked(field) }
+  }
+}
+
+test "agreeing closes the form and saves nothing, and Back then goes back" {
+  set_time_limit(120s)
+  (clicks, field) = each((forms[3], "Name"), (forms[7], "The club's name"))
+  is_by_back = each(true, false)
+  tab = open_form(clicks)
+  tab.type(field, "Dale")
+  leave(tab, is_by_back)
+  agree(tab)
+  expect tab.count(css("dialog")) == 0 and tab.is_disabled("Undo")
+  expect (tab.address() == "/outings") == is_by_back
+}
+
+test "nothing is asked once the entries are again as they opened" {
+  tab = open_form(["Ridge", "Edit Summit"])
+  tab.type("Name", "Top")
+  tab.type("Name", "Summit")
+  leave(tab, is_by_back: each(true, false))
+  expect tab.count(css("dialog")) == 0
+}
+
+test "entries that Save has refused are still asked about" {
+  tab = open_form(["Ridge", "Edit Summit"])
+  tab.type("Along the ridge (km)", "13")
+  tab.click("Save")
+  leave(tab, is_by_back: each(true, false))
+  expect question(tab) == "Discard what you've entered?"
+}
+
+test "Cancel, Save and Remove don't ask" {
+  tab = open_form(["Members", "Cy", "Edit"])
+  tab.type("Name", "Di")
+  tab.click(each("Cancel", "Save", "Remove"))
+  expect tab.count(css("dialog")) == 0 and tab.browser_messages() == []
 }
