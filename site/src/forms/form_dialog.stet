@@ -1,7 +1,14 @@
+import browser
+import form_state
+import router
 import widgets/dialog
 import ../rules/refusal { Refusal }
 
-// A small form over the screen. A click outside does nothing, so a stray one can't lose an entry.
+const form_id = "small-form"
+const discard_question = "Discard what you've entered?"
+
+// A small form over the screen. A click outside does nothing, and Escape and Back ask first, so a
+// stray one can't lose an entry. Give each field a `name`, or a change to it isn't noticed.
 pub view FormDialog(
   title: Str,
   refusal: Refusal?,
@@ -11,9 +18,30 @@ pub view FormDialog(
   on.remove,
   can_remove: Bool = false,
 ) {
-  <dialog.AlertDialog aria-label={title} on.close={on.close()}>
+  var opened_at = router.url
+  live has_entries = form_state.is_dirty(form_id)
+
+  // This is the browser's pop-up, since a click in the page's own would clear a half-typed number.
+  fn escape() {
+    if not @has_entries or window.confirm(discard_question) { on.close() }
+  }
+
+  task protect_entries {
+    run while @has_entries
+
+    await router.ask_before_leaving(discard_question)
+  }
+
+  // The Book menu's forms belong to no screen, so they wouldn't go with one.
+  task close_once_left {
+    run while router.url != @opened_at
+
+    on.close()
+  }
+
+  <dialog.AlertDialog aria-label={title} on.close={escape()}>
     <h2>{title}</h2>
-    <form on.submit={on.save()}>
+    <form id={form_id} autocomplete="off" on.submit={on.save()}>
       children()
       if refusal is some(reason) { <p class="alert danger" role="alert">{reason.message}</p> }
       <footer>

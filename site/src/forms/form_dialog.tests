@@ -1,8 +1,11 @@
 import test_tabs { BrowserTab, css, role }
-import ../page_helpers { agree, decline, open_with, question }
+import ../page_helpers { open_with }
 import ../rules/hill_club { hill_club }
 
 with test_tabs
+
+// A test's tab declines the browser's questions, until it's told to allow them.
+const question = "Discard what you've entered?"
 
 const list_field = "Name, km and height, one waypoint to a line"
 
@@ -11,16 +14,14 @@ test "Escape and Back ask before they throw away a typed list" {
   tab.click("Ridge")
   tab.click("Paste a list")
   tab.press("escape")
-  expect tab.count(css("dialog")) == 0
+  expect tab.count(css("dialog")) == 0 and tab.browser_messages() == []
 
   tab.click("Paste a list")
   tab.type(list_field, "Spring, 5, 1000\nCairn, 7, 1200")
   tab.press("escape")
-  expect question(tab) == "Discard what you've entered?"
-  decline(tab)
+  expect tab.browser_messages() == [question]
   tab.back()
-  expect question(tab) == "Discard what you've entered?"
-  decline(tab)
+  expect tab.browser_messages() == [question, question]
   expect tab.value(list_field) == "Spring, 5, 1000\nCairn, 7, 1200" and tab.address() == "/ridge"
 }
 
@@ -31,8 +32,8 @@ const forms: List<List<Text>> = [
   ["Ridge", "Add a waypoint"],
   ["Ridge", "Edit Summit"],
   ["Ridge", "Paste a list"],
-  ["Ridge", "Side trails", "Add a side trail"],
-  ["Ridge", "Side trails", "Edit Pine path"],
+  ["Ridge", role(:tab, "Side trails"), "Add a side trail"],
+  ["Ridge", role(:tab, "Side trails"), "Edit Pine path"],
   ["Trips", "Book", "Rename the club"],
   ["Trips", "Book", "Start a new book"],
 ]
@@ -78,23 +79,24 @@ test "no entry in any small form is lost to Escape or Back, unless that's agreed
   (address, entered) = (tab.address(), tab.value(field))
   for is_by_back in [false, true] {
     leave(tab, is_by_back)
-    expect question(tab) == "Discard what you've entered?"
-    decline(tab)
     expect tab.address() == address and tab.value(field) == entered
     if text is none { expect tab.is_checked(field) }
   }
+
+  expect tab.browser_messages() == [question, question]
 }
 
 test "agreeing closes the form and saves nothing, and Back then goes back" {
   set_time_limit(120s)
-  (clicks, field) = each((forms[3], "Name"), (forms[7], "The club's name"))
   is_by_back = each(true, false)
-  tab = open_form(clicks)
-  tab.type(field, "Dale")
+  tab = open_form(each(forms))
+  address = tab.address()
+  tab.type(css("dialog form > label:first-child > *"), "Dale")
+  tab.set_allowed(:dialogs, true)
   leave(tab, is_by_back)
-  agree(tab)
+  expect tab.browser_messages() == [question]
   expect tab.count(css("dialog")) == 0 and tab.is_disabled("Undo")
-  expect (tab.address() == "/outings") == is_by_back
+  expect (tab.address() != address) == is_by_back
 }
 
 test "nothing is asked once the entries are again as they opened" {
@@ -102,7 +104,7 @@ test "nothing is asked once the entries are again as they opened" {
   tab.type("Name", "Top")
   tab.type("Name", "Summit")
   leave(tab, is_by_back: each(true, false))
-  expect tab.count(css("dialog")) == 0
+  expect tab.count(css("dialog")) == 0 and tab.browser_messages() == []
 }
 
 test "entries that Save has refused are still asked about" {
@@ -110,7 +112,7 @@ test "entries that Save has refused are still asked about" {
   tab.type("Along the ridge (km)", "13")
   tab.click("Save")
   leave(tab, is_by_back: each(true, false))
-  expect question(tab) == "Discard what you've entered?"
+  expect tab.browser_messages() == [question]
 }
 
 test "Cancel, Save and Remove don't ask" {
@@ -118,4 +120,16 @@ test "Cancel, Save and Remove don't ask" {
   tab.type("Name", "Di")
   tab.click(each("Cancel", "Save", "Remove"))
   expect tab.count(css("dialog")) == 0 and tab.browser_messages() == []
+}
+
+test "pressing Escape or Back again and again loses nothing" {
+  set_time_limit(120s)
+  tab = open_form(["Ridge", "Paste a list"])
+  tab.type(list_field, "Spring")
+  for _ in 0..3 { leave(tab, is_by_back: each(true, false)) }
+  expect tab.browser_messages().size == 3 and tab.is_visible(list_field)
+  expect tab.value(list_field) == "Spring" and tab.address() == "/ridge"
+  tab.set_allowed(:dialogs, true)
+  tab.back()
+  expect tab.address() == "/outings"
 }

@@ -51,18 +51,21 @@ pub view MemberForm(on.close, on.removed, id: MemberId? = none) {
     on.remove={remove()}
     on.close={on.close()}
   >
-    <label>"Name" <input required autocomplete="off" value={edit @name}/></label>
+    <label>"Name" <input required autocomplete="off" name="name" value={edit @name}/></label>
     <div class="pair">
       <label>
-        "Longest day (km)" <input required inputmode="decimal" value={edit @longest_day}/>
+        "Longest day (km)"
+        <input required inputmode="decimal" name="longest_day" value={edit @longest_day}/>
       </label>
       <label>
-        "Most climb (m)" <input required inputmode="numeric" value={edit @hardest_climb}/>
+        "Most climb (m)"
+        <input required inputmode="numeric" name="hardest_climb" value={edit @hardest_climb}/>
       </label>
     </div>
     <small>"What they're comfortable with from road to road, including the side trails."</small>
     <label>
-      <input type="checkbox" checked={edit @is_resting}/>"Resting, so don't plan trips for them"
+      <input type="checkbox" name="is_resting" checked={edit @is_resting}/>
+      "Resting, so don't plan trips for them"
     </label>
   </FormDialog>
 }

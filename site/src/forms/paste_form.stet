@@ -34,6 +34,7 @@ pub view PasteForm(on.close) {
       "Name, km and height, one waypoint to a line"
       <textarea
         required
+        name="list"
         rows="8"
         placeholder={"Cheonwangbong, 0, 1915\nJangteomok, 1.7, 1653"}
         value={edit @text}

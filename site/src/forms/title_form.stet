@@ -19,7 +19,9 @@ pub view TitleForm(heading: Str, title: Str, children: view(), on.save: Text, on
   }
 
   <FormDialog title={heading} refusal={@refusal} on.save={save()} on.close={on.close()}>
-    <label>"The club's name" <input required autocomplete="off" value={edit @typed}/></label>
+    <label>
+      "The club's name" <input required autocomplete="off" name="name" value={edit @typed}/>
+    </label>
     children()
   </FormDialog>
 }

@@ -57,19 +57,26 @@ pub view TrailForm(on.close, id: TrailId? = none) {
         required
         autocomplete="off"
         placeholder="The village or temple at its foot"
+        name="name"
         value={edit @name}
       />
     </label>
     <label>
-      "Joins the ridge at" <select required value={edit @junction}><WaypointOptions/></select>
+      "Joins the ridge at"
+      <select required name="junction" value={edit @junction}><WaypointOptions/></select>
     </label>
     <div class="pair">
-      <label>"Length (km)" <input required inputmode="decimal" value={edit @length}/></label>
-      <label>"Climb (m)" <input required inputmode="numeric" value={edit @climb}/></label>
+      <label>
+        "Length (km)" <input required inputmode="decimal" name="km" value={edit @length}/>
+      </label>
+      <label>
+        "Climb (m)" <input required inputmode="numeric" name="climb" value={edit @climb}/>
+      </label>
     </div>
     <small>"From the road up to the ridge. Where a road crosses the ridge, both are 0."</small>
     <label>
-      <input type="checkbox" checked={edit @is_closed}/>"Closed, so don't plan trips on it"
+      <input type="checkbox" name="is_closed" checked={edit @is_closed}/>
+      "Closed, so don't plan trips on it"
     </label>
   </FormDialog>
 }

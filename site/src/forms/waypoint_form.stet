@@ -52,10 +52,12 @@ pub view WaypointForm(on.close, id: WaypointId? = none) {
     on.remove={remove()}
     on.close={on.close()}
   >
-    <label>"Name" <input required autocomplete="off" value={edit @name}/></label>
+    <label>"Name" <input required autocomplete="off" name="name" value={edit @name}/></label>
     <div class="pair">
-      <label>"Along the ridge (km)" <input required value={edit @km}/></label>
-      <label>"Height (m)" <input required inputmode="numeric" value={edit @height}/></label>
+      <label>"Along the ridge (km)" <input required name="km" value={edit @km}/></label>
+      <label>
+        "Height (m)" <input required inputmode="numeric" name="height" value={edit @height}/>
+      </label>
     </div>
     if id is none {
       <small role="status">
