@@ -1,6 +1,7 @@
 import json
 import test_tabs { BrowserTab, css, open_tab }
 import ./page_helpers { open_with }
+import ./rules/hill_club { hill_club }
 import ./rules/small_club { club_with_gaps }
 
 with test_tabs
@@ -176,4 +177,30 @@ test "a book that was set aside is discarded only once that's been agreed to" {
   expect not tab.is_visible("Save a copy")
   tab.reload()
   expect tab.title() == "Night Owls" and not tab.is_visible("Save a copy")
+}
+
+test "a refused backup or stored book says what's wrong, and what that's about" {
+  (sound, damaged, reason) = each(
+    (`"Bo"`, `"ann"`, "Two members share the name “Ann”."),
+    (
+      `]],"trails"`,
+      `],[9,{"name":"Cairn","position":7000,"height":1200}]],"trails"`,
+      "The waypoints “Summit” and “Cairn” are both at km 7.0.",
+    ),
+    (
+      `"party":[[1,`,
+      `"party":[[99,`,
+      "The outing of May 2, 2026 names someone who isn't a member.",
+    ),
+  )
+  tab = open_with(hill_club(), "/")
+  choose(tab, "Back up or restore")
+  restore(tab, json.encode(hill_club()).replace(sound, damaged).bytes)
+  expect tab.texts(css("dialog .alert"))
+    == ["That backup can't be restored. {reason} Nothing was changed."]
+  tab.click("Close")
+
+  stored = (tab.stored(:unsent, "book") else "").replace(sound, damaged)
+  tab.store(:unsent, "book", stored)
+  expect tab.has_text(css(".notice"), reason) and rescued(tab) == stored
 }
