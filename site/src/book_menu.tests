@@ -1,8 +1,9 @@
 import json
 import test_tabs { BrowserTab, css, open_tab }
 import ./page_helpers { open_with }
-import ./rules/hill_club { hill_club }
-import ./rules/small_club { club_with_gaps }
+import ./rules/hill_club { ann, cy, gate, hill_club, pine }
+import ./rules/member { Member }
+import ./rules/small_club { club_with_gaps, today, walk }
 
 with test_tabs
 
@@ -203,4 +204,60 @@ test "a refused backup or stored book says what's wrong, and what that's about" 
   stored = (tab.stored(:unsent, "book") else "").replace(sound, damaged)
   tab.store(:unsent, "book", stored)
   expect tab.has_text(css(".notice"), reason) and rescued(tab) == stored
+}
+
+// Each way to break one of the book's rules: the text that's changed, what to, and the reason.
+const damages: List<(Text, Text, Text)> = [
+  (`"Cy"`, `" BO "`, "Two members share the name “Bo”."),
+  (`"position":15000`, `"position":4000`, "The waypoints “Pine” and “Temple” are both at km 4.0."),
+  (`"junction":2`, `"junction":99`, "The side trail “Pine path” has no junction on the ridge."),
+  (`"junction":4,`, "", "The side trail “Saddle path” has no junction on the ridge."),
+  (`"to":4`, `"to":99`, "The outing of May 2, 2026 names a waypoint that isn't on the ridge."),
+  (`"to":4`, `"to":1`, "The outing of May 2, 2026 starts and finishes at the same waypoint."),
+  (
+    `"to":4`,
+    `"to":4,"way_down":7`,
+    "The outing of May 2, 2026 has a side trail that doesn't fit its route.",
+  ),
+  (
+    `"left_at":2`,
+    `"left_at":5`,
+    "The outing of May 2, 2026 has someone whose part doesn't fit its route.",
+  ),
+  (`"party":[[3,{}]]`, `"party":[]`, "The outing of May 9, 2026 has nobody on it."),
+  (`"party":[[3,`, `"party":[[99,`, "The outing of May 9, 2026 names someone who isn't a member."),
+]
+
+// It has things that look wrong but are allowed, and so mustn't be blamed.
+fn sound_backup() -> Text {
+  var book = hill_club()
+  book.add_outing(walk(gate, pine, [ann], day: 1), today)
+  book.add_outing(walk(gate, pine, [cy], day: 9), today)
+  for name in ["Di Lee", "Ed"] { book.add_member(Member { ..book.members[ann], name }) }
+  json.encode(book).replace(`"Ed"`, `"Di  Lee"`).replace("2026-05-01", "2096-05-01")
+}
+
+test "whichever rule a book breaks, that's the reason given, wherever the book turns up" {
+  set_time_limit(120s)
+  tab = open_tab("/")
+  for (sound, damaged, reason) in damages {
+    backup = sound_backup().replace(sound, damaged)
+    stored = `{"book":` + backup + "}"
+    tab.store(:unsent, "book", stored)
+    expect tab.has_text(css(".notice.danger"), reason)
+
+    choose(tab, "Back up or restore")
+    for file in [backup, stored] {
+      restore(tab, file.bytes)
+      expect tab.has_text(css("dialog .alert"), reason)
+      restore(tab, file.bytes[..file.size - 1])
+      expect tab.texts(css("dialog .alert"))
+        == ["That file isn't a backup of a section book, or it's damaged. Nothing was changed."]
+    }
+
+    // Restoring a sound book sets the stored one aside.
+    restore(tab, sound_backup().bytes)
+    tab.click("Replace")
+    expect tab.has_text(css(".notice.warning"), reason)
+  }
 }
