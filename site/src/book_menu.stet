@@ -37,12 +37,16 @@ pub view BookNotices() {
     <div class="alert danger notice" role="alert">
       <span>
         "The book in this browser can't be read, and isn't the one shown here. A copy of it can be mended and restored."
+        if club.why_unreadable is some(reason) { " {reason}" }
       </span>
       <button on.click={download_unreadable()}>"Save a copy"</button>
     </div>
   } else if club.has_set_aside {
     <div class="alert warning notice screen-only">
-      <span>"A book that couldn't be read has been set aside."</span>
+      <span>
+        "A book that couldn't be read has been set aside."
+        if club.why_unreadable is some(reason) { " {reason}" }
+      </span>
       <div class="row">
         <button on.click={download_unreadable()}>"Save a copy"</button>
         <button on.click={discard_set_aside()}>"Discard it"</button>

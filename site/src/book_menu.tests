@@ -244,6 +244,7 @@ test "whichever rule a book breaks, that's the reason given, wherever the book t
     backup = sound_backup().replace(sound, damaged)
     stored = `{"book":` + backup + "}"
     tab.store(:unsent, "book", stored)
+    tab.reload()
     expect tab.has_text(css(".notice.danger"), reason)
 
     choose(tab, "Back up or restore")
@@ -259,5 +260,18 @@ test "whichever rule a book breaks, that's the reason given, wherever the book t
     restore(tab, sound_backup().bytes)
     tab.click("Replace")
     expect tab.has_text(css(".notice.warning"), reason)
+    tab.click("Discard it")
+    tab.click("Discard")
+  }
+}
+
+test "a tab that slept while the book was damaged gives the reason once it finds out" {
+  tab = open_with(hill_club(), "/members/1")
+  tab.click("Edit")
+  stored = tab.stored(:unsent, "book") else ""
+  for (sound, damaged, reason) in damages[..2] {
+    tab.store(:unsent, "book", stored.replace(sound, damaged), is_heard: false)
+    tab.click("Remove")
+    expect tab.has_text(css(".notice.danger"), reason)
   }
 }

@@ -5,6 +5,7 @@ import storage
 import time
 import extra/undo
 import widgets/toasts
+import ./damage
 import ./rules/book { Book }
 import ./rules/member { Member, MemberId }
 import ./rules/progress { Progress, finished_on, progress_of }
@@ -30,6 +31,7 @@ live store = storage.slot(
   on.outside_change: @history.clear(),
 )
 
+live stored_text = storage.slot(storage_key, "", from_text: as_it_is, area: :unsent)
 live set_aside = storage.slot(set_aside_key, "", from_text: as_it_is, area: :unsent)
 
 fn as_it_is(text: Str) -> Text? { text }
@@ -48,6 +50,10 @@ pub live is_sample = @store.value.is_sample
 pub live has_entries = @store.found is not none
 pub live is_unreadable = @store.is_unreadable
 pub live has_set_aside = @set_aside.found is not none
+
+pub live why_unreadable =
+  damage.reason_for(if @is_unreadable { @stored_text.value } else { @set_aside.value })
+
 pub live is_unsaved = @store.has_failed
 pub live ridge = @book.ridge
 pub live extent = @ridge.extent()
@@ -100,9 +106,14 @@ pub fn discard_set_aside() { _ = Storage.set(:unsent, set_aside_key, none) }
 
 pub fn today() -> time.Date { locale.local_date(Clock.now()) else time.date(Clock.now()) }
 
+fn read_again() {
+  @store.read_again()
+  @stored_text.read_again()
+}
+
 // The change is made to the newest saved book, so it can't erase what another tab has just written.
 fn save<E>(summary: Str, make_change: pure fn(edit Saved) fails E) fails E {
-  @store.read_again()
+  read_again()
   before = copy @store.value
   @store.change(saved => make_change(edit saved))
   @history.record(Version { saved: before, summary: @latest_summary })
@@ -132,7 +143,7 @@ pub fn redo_change() {
 
 // A tab that was asleep may have missed another's work, and reading that clears the history.
 fn newest_version() -> Version {
-  @store.read_again()
+  read_again()
   Version { saved: @store.value, summary: @latest_summary }
 }
 

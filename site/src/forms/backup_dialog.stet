@@ -5,16 +5,18 @@ import router
 import uploads
 import widgets/dialog
 import ../club { Saved }
+import ../damage
 import ../rules/book { Book }
 
 pub view BackupDialog(on.close) {
-  var is_bad_file = false
+  var refusal: Text? = none
 
   action restore(file: File) {
     skip if running
 
-    backup = read_backup((await Files.read_text(file)) else "")
-    @is_bad_file = backup is none
+    text = (await Files.read_text(file)) else ""
+    backup = read_backup(text)
+    @refusal = if backup is none { why_refused(text) } else { none }
     book = backup else return
     if await dialog.confirm(
       "Replace this book with the backup?",
@@ -46,10 +48,8 @@ pub view BackupDialog(on.close) {
           <Icon name={icons.upload}/>"Restore one"
         </uploads.FileButton>
       </div>
-      if @is_bad_file {
-        <p class="alert danger" role="alert">
-          "That file isn't a backup of a section book, or it's damaged. Nothing was changed."
-        </p>
+      if @refusal is some(reason) {
+        <p class="alert danger" role="alert">"{reason} Nothing was changed."</p>
       }
     </div>
     <footer><button on.click={on.close()}>"Close"</button></footer>
@@ -59,6 +59,13 @@ pub view BackupDialog(on.close) {
 // The copy that's rescued from an unreadable book can be restored too, once it has been mended.
 fn read_backup(text: Str) -> Book? {
   json.try_decode<Book>(text) else json.try_decode<Saved>(text)?.book
+}
+
+fn why_refused(text: Str) -> Text {
+  match damage.reason_for(text) {
+    some(reason) => "That backup can't be restored. {reason}"
+    none => "That file isn't a backup of a section book, or it's damaged."
+  }
 }
 
 pub fn download_backup() {
