@@ -1,5 +1,6 @@
 import test_tabs { BrowserTab, css }
-import ../page_helpers { open_with }
+import ../page_helpers { open_with, save_elsewhere }
+import ../rules/book { Book }
 import ../rules/hill_club { hill_club }
 
 with test_tabs
@@ -21,4 +22,29 @@ test "a list is refused by the line whose distance is taken, in the book or by a
 
   tab.click("Cancel")
   expect tab.count(css("tbody tr")) == 5
+}
+
+test "a list goes in unless a distance is taken, and then the first such line is named" {
+  set_time_limit(120s)
+
+  // The tab hasn't heard of the book's five waypoints, one of which is at km 7.
+  tab = open_with(Book("Hill Club"), "/ridge")
+  save_elsewhere(tab, hill_club(), is_heard: false)
+
+  // Line 2 is blank.
+  var lines: List<Text> = ["", "", "", ""], taken: List<Int> = [7], clashes = List<Text>()
+  for number in [1, 3, 4] {
+    km = each(5, 6, 7, 8)
+    line = "Cairn {number}, {km}, 900"
+    lines[number - 1] = line
+    if taken.has(km) {
+      clashes.push("Line {number} is at a distance where there's already a waypoint: “{line}”")
+    }
+
+    taken.push(km)
+  }
+
+  tab.click("Paste a list")
+  expect save_list(tab, lines.join("\n")) == clashes.first_items(1)
+  expect tab.count(css("tbody tr")) == (if clashes.is_empty() { 8 } else { 5 })
 }
