@@ -1,27 +1,28 @@
+import unicode
 import ../club
-import ../rules/refusal { Refusal }
 import ./form_dialog { FormDialog }
-import ./pasted_waypoints { BadLine, read_waypoints }
+import ./pasted_waypoints { Line, filled_lines, read_waypoints }
 
 // Adds many waypoints at once. If any one is refused, none is added.
 pub view PasteForm(on.close) {
   var text = ""
-  var bad_line: BadLine? = none
-  var refusal: Refusal? = none
+  var complaint: Text? = none
 
   fn save() {
-    (@bad_line, @refusal) = (none, none)
+    lines = filled_lines(@text)
     waypoints = read_waypoints(@text) catch line {
-      @bad_line = line
+      @complaint = complain(line, "isn't a name, a distance and a height")
       return
     }
 
     if not waypoints.is_empty() {
       summary = "Added {waypoints.size.with_noun("waypoint", "waypoints")}."
       club.change(summary, book => {
-        for waypoint in waypoints { book.add_waypoint(waypoint) }
-      }) catch reason {
-        @refusal = reason
+        for i, waypoint in waypoints {
+          book.add_waypoint(waypoint) catch _ { fail lines[i] }
+        }
+      }) catch line {
+        @complaint = complain(line, "is at a distance where there's already a waypoint")
         return
       }
     }
@@ -29,7 +30,7 @@ pub view PasteForm(on.close) {
     on.close()
   }
 
-  <FormDialog title="Paste waypoints" refusal={@refusal} on.save={save()} on.close={on.close()}>
+  <FormDialog title="Paste waypoints" refusal={none} on.save={save()} on.close={on.close()}>
     <label>
       "Name, km and height, one waypoint to a line"
       <textarea
@@ -41,10 +42,10 @@ pub view PasteForm(on.close) {
       ></textarea>
     </label>
     <small>"Three columns copied from a spreadsheet work too."</small>
-    if @bad_line is some(line) {
-      <p class="alert danger" role="alert">
-        "Line {line.number} isn't a name, a distance and a height: “{line.text}”"
-      </p>
-    }
+    if @complaint is some(complaint) { <p class="alert danger" role="alert">{complaint}</p> }
   </FormDialog>
+}
+
+fn complain(line: Line, fault: Str) -> Text {
+  "Line {line.number} {fault}: “{unicode.trim(line.text)}”"
 }

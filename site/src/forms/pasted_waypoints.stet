@@ -3,17 +3,22 @@ import unicode
 import ../rules/ridge { Waypoint }
 import ./entries { Altitude, RidgeKm, in_meters }
 
-pub data BadLine { number: Int, text: Text }
+pub data Line { number: Int, text: Text }
 
-// Each line has a name, a distance in km and a height in meters. Blank lines are skipped.
-pub fn read_waypoints(text: Str) -> List<Waypoint> {
-  var waypoints = List<Waypoint>()
+// Blank lines are skipped, but they count in the numbering.
+pub fn filled_lines(text: Str) -> List<Line> {
+  var lines = List<Line>()
   for index, line in text.lines() {
-    if unicode.trim(line).is_empty() { continue }
-    waypoints.push(read_line(line)
-      else fail BadLine { number: index + 1, text: unicode.trim(line) })
+    if not unicode.trim(line).is_empty() { lines.push(Line { number: index + 1, text: line }) }
   }
 
+  lines
+}
+
+// Each filled line has a name, a distance in km and a height in meters, or it fails with that line.
+pub fn read_waypoints(text: Str) -> List<Waypoint> {
+  var waypoints = List<Waypoint>()
+  for line in filled_lines(text) { waypoints.push(read_line(line.text) else fail line) }
   waypoints
 }
 
@@ -47,12 +52,12 @@ test "cells may be separated by tabs or by commas" {
 
 test "a line that could be misread is refused" {
   for line in ["A, 1", "A, 1, 1,915", "A\t1,5\t900", ", 1, 900", "A, nan, 900", "A, 1, 90000"] {
-    expect read_waypoints("Gate, 0, 500\n{line}") fails BadLine { number: 2, .. }
+    expect read_waypoints("Gate, 0, 500\n{line}") fails Line { number: 2, .. }
   }
 }
 
 test "a height with a decimal comma isn't read as ten times as high" {
-  expect read_waypoints("Spring\t5\t850,5") fails BadLine { number: 1, .. }
+  expect read_waypoints("Spring\t5\t850,5") fails Line { number: 1, .. }
 }
 
 test "a comma is taken only where it marks a height's thousands" (height: Altitude) {
@@ -63,7 +68,7 @@ test "a comma is taken only where it marks a height's thousands" (height: Altitu
     if height >= 1000 and at == 1 {
       expect read_waypoints(line)[0].height == height
     } else {
-      expect read_waypoints(line) fails BadLine { .. }
+      expect read_waypoints(line) fails Line { .. }
     }
   }
 }

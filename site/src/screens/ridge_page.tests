@@ -106,7 +106,8 @@ test "a pasted list goes in whole or not at all" {
     == ["Line 2 isn't a name, a distance and a height: “Cairn, 9”"]
   tab.type(field, "Spring, 5, 1000\nCairn, 7, 1200")
   tab.click("Save")
-  expect tab.texts(css("form .alert")) == ["There's already a waypoint at that distance."]
+  expect tab.texts(css("form .alert"))
+    == ["Line 2 is at a distance where there's already a waypoint: “Cairn, 7, 1200”"]
   tab.type(field, "Spring, 5, 1000\nCairn, 9, 1200")
   tab.click("Save")
   expect tab.is_visible("Added 2 waypoints.") and tab.texts(css("tbody tr")).size == 8
