@@ -1,5 +1,6 @@
 import test_tabs { css }
 import ../page_helpers { open_with }
+import ../rules/hill_club { hill_club }
 import ../rules/small_club { ann, club_with_gaps, gate, pine, small_club, temple, today, walk }
 
 with test_tabs
@@ -66,4 +67,23 @@ test "the profile is cut away over each gap" {
     == "20.00,100 20.00,44.44 35.00,0.00 35.00,100"
   expect tab.attribute(css("polygon:nth-of-type(3)"), "points")
     == "60.00,100 60.00,53.33 75.00,26.67 75.00,100"
+}
+
+const no_trip = "No trip between open side trails reaches it."
+const beyond_limits = "No day trip within their limits reaches it."
+
+test "a member's limits aren't blamed for a gap that no trip reaches" {
+  tab = open_with(hill_club(), "/members/1")
+  expect tab.texts(css(".advice")) == [no_trip]
+  tab.visit("/members/2")
+  tab.click("Edit")
+  tab.type("Longest day (km)", "5")
+  tab.click("Save")
+  expect tab.texts(css(".advice")) == [beyond_limits]
+  tab.visit("/ridge?show=trails")
+  tab.click("Edit Saddle path")
+  tab.click("Closed, so don't plan trips on it")
+  tab.click("Save")
+  tab.visit("/members/2")
+  expect tab.texts(css(".advice")) == [no_trip]
 }
