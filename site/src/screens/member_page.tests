@@ -1,7 +1,9 @@
 import test_tabs { css }
-import ../page_helpers { open_with }
+import ../page_helpers { open_with, save_elsewhere }
 import ../rules/hill_club { hill_club }
-import ../rules/small_club { ann, club_with_gaps, gate, pine, small_club, temple, today, walk }
+import ../rules/member { Member }
+import ../rules/ridge { Trail }
+import ../rules/small_club { ann, bo, club_with_gaps, gate, pine, small_club, temple, today, walk }
 
 with test_tabs
 
@@ -86,4 +88,26 @@ test "a member's limits aren't blamed for a gap that no trip reaches" {
   tab.click("Save")
   tab.visit("/members/2")
   expect tab.texts(css(".advice")) == [no_trip]
+}
+
+test "limits are blamed just where lifting them would bring a trip, whichever trails are open" {
+  set_time_limit(120s)
+  var book = club_with_gaps()
+  book.add_trail(Trail { name: "Pine steps", junction: pine, length: 500, climb: 300 })
+  member = each(ann, bo)
+  tab = open_with(book, "/members/{Int(member)}")
+  for choice in 0..32 {
+    for i, id in book.ridge.trails.keys() {
+      book.correct_trail(id, Trail { ..book.ridge.trails[id], is_closed: (choice >> i) % 2 == 1 })
+    }
+
+    book.correct_member(member, Member { name: "Di", longest_day: 100_000, hardest_climb: 10_000 })
+    save_elsewhere(tab, book)
+    is_reached = tab.texts(css(".advice")).map(advice => advice.starts_with("One day"))
+    book.correct_member(member, Member { name: "Di", longest_day: 0, hardest_climb: 0 })
+    save_elsewhere(tab, book)
+    expect is_reached.size == 2
+    expect tab.texts(css(".advice"))
+      == is_reached.map(it => Text(if it { beyond_limits } else { no_trip }))
+  }
 }
