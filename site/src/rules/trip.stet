@@ -1,4 +1,5 @@
 // The day trips that the side trails make possible, and how hard each one is.
+import ./coverage { shared_meters }
 import ./ridge { Ridge, Trail, TrailId, Waypoint, WaypointId }
 import ./span { Position, Span }
 
@@ -141,6 +142,32 @@ pub fn trips_on(ridge: Ridge, longest: Int) -> List<Trip> {
   }
 
   trips
+}
+
+// Whether any trip would cover some of a gap, however long or steep its day.
+pub fn has_trip_over(ridge: Ridge, gap: Span) -> Bool {
+  claim every trip: Trip {
+    if is_day_trip(trip, ridge) and shared_meters(trip.route, gap) > 0 { result }
+  }
+
+  claim if result {
+    any _, up in ridge.trails {
+      any _, down in ridge.trails {
+        not up.is_closed
+          and not down.is_closed
+          and route_between(ridge, up, down) is some(route)
+          and shared_meters(route, gap) > 0
+      }
+    }
+  }
+
+  // The longest trip runs from the first open trail to the last.
+  junctions = ridge.trails.filter_map((_, trail) => {
+    if trail.is_closed { none } else { ridge.position_of(trail.junction) }
+  })
+
+  (some(first), some(last)) = (junctions.min(), junctions.max()) else return false
+  max(first, gap.start) < min(last, gap.end)
 }
 
 fn route_between(ridge: Ridge, up: Trail, down: Trail) -> Span? {

@@ -8,7 +8,7 @@ import ../layout { Layout, Missing }
 import ../rules/member { MemberId }
 import ../rules/planner { best_trip_for, propose }
 import ../rules/span { Span }
-import ../rules/trip { Trip }
+import ../rules/trip { Trip, has_trip_over }
 import ../words
 import ./certificate { Certificate }
 import ./member_history { History }
@@ -113,7 +113,8 @@ view Gap(gap: Span, trip: Trip?) {
           }
           "{words.route_name(club.ridge, best.from, best.to)}, {words.effort(best.effort)}."
         }
-        none => "No day trip within their limits reaches it."
+        none if has_trip_over(club.ridge, gap) => "No day trip within their limits reaches it."
+        none => "No trip between open side trails reaches it."
       }
     </p>
   </li>
