@@ -167,3 +167,14 @@ test "a heading adds up the gaps that everyone shortens and splits" {
 fn heading_of_middle_trip(book: Book) -> List<Text> {
   open_with(book, "/trips").texts(in_row("Pine → Saddle", css(".score strong")))
 }
+
+test "Trips says once that the real climb may be more, and so does each notice" {
+  caveat = "Climb is counted from waypoint to waypoint, so the real climb may be more."
+  tab = open_with(hill_club(), each("/trips", "/trips?who=3&aim=most_new_ridge"))
+  expect tab.screen().split_text(caveat).list().size == 2
+  for trip in ["Pine → Saddle", "Pine → Gate"] {
+    tab.click(in_row(trip, "Copy a notice"))
+    notice = tab.copied() else ""
+    expect notice.starts_with(trip) and notice.ends_with("\n{caveat}")
+  }
+}
