@@ -32,6 +32,9 @@ pub fn route_name(ridge: Ridge, from: WaypointId, to: WaypointId) -> Text {
 
 pub fn effort(day: Effort) -> Text { "{km(day.distance)}, {height(day.climb)} of climb" }
 
+pub const climb_caveat =
+  "Climb is counted from waypoint to waypoint, so the real climb may be more."
+
 // A club that's still breaking new ground closes no gaps, and "0 gaps" would sound like no use.
 pub fn payoff(proposal: Proposal) -> Text {
   if proposal.gaps_closed > 0 { return "Closes {gaps(proposal.gaps_closed)}" }

@@ -96,6 +96,7 @@ action copy_notice(proposal: Proposal) {
     words.effort(trip.effort),
   ]
   for gain in proposal.gains { lines.push("- {name_of(gain.member)} {describe(gain)}") }
+  lines.push(words.climb_caveat)
   if await Clipboard.write(lines.join("\n")) {
     toasts.show("Copied. Paste it into the club's chat.")
   } else {

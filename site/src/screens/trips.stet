@@ -5,6 +5,7 @@ import ../club
 import ../layout { Layout }
 import ../rules/member { MemberId }
 import ../rules/planner { Aim, propose }
+import ../words
 import ./trip_card { TripCard }
 
 const trips_at_a_time = 5
@@ -24,6 +25,7 @@ view Trips(edit who: Text = "", edit aim: Aim = :most_gaps) at "/trips" in Layou
     <p>
       "Each runs from one side trail to another, and counts only the members who are comfortable with its distance and climb."
     </p>
+    <p>{words.climb_caveat}</p>
   </hgroup>
   <div class="controls screen-only">
     <MemberPicker chosen={@chosen} on.choose={@who = value}/>

@@ -54,6 +54,7 @@ test "a trip can be copied as a notice" {
     Start at Pine path (2.0 km side trail), finish at Gate road
     6.0 km, 300 m of climb
     - Bo closes 1 gap, 4.0 km
+    Climb is counted from waypoint to waypoint, so the real climb may be more.
     """
 }
 
