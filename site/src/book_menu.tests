@@ -1,8 +1,10 @@
 import json
 import test_tabs { BrowserTab, css, open_tab }
-import ./page_helpers { open_with }
-import ./rules/hill_club { ann, cy, gate, hill_club, pine }
+import time
+import ./page_helpers { agree, decline, open_with, question }
+import ./rules/hill_club { ann, cy, gate, hill_club, pine, saddle, temple }
 import ./rules/member { Member }
+import ./rules/outing { Outing }
 import ./rules/small_club { club_with_gaps, today, walk }
 
 with test_tabs
@@ -274,4 +276,32 @@ test "a tab that slept while the book was damaged gives the reason once it finds
     tab.click("Remove")
     expect tab.has_text(css(".notice.danger"), reason)
   }
+}
+
+// Offers the hill club with Ann's last stretch walked on each date, and returns any warning.
+fn warning_for(tab: BrowserTab, dates: [Str]) -> Text {
+  var book = hill_club()
+  for text in dates {
+    date = time.Date.parse(text) else panic("it isn't a date")
+    book.add_outing(Outing { ..walk(saddle, temple, [ann]), date }, date)
+  }
+
+  restore(tab, json.encode(book).bytes)
+  (question(tab) else "").cut_text("{dates.size + 1} outings.").1?.trim() else "no question"
+}
+
+test "restoring outings that are dated after today warns first" {
+  tab = open_with(hill_club(), "/")
+  choose(tab, "Back up or restore")
+  expect warning_for(tab, ["2027-03-01"]) == ""
+  decline(tab)
+  expect warning_for(tab, ["2096-05-09"])
+    == "In the backup, 1 outing is dated after today: May 9, 2096."
+  decline(tab)
+  expect tab.texts(css("hgroup p")) == ["Gate – Temple · 15.0 km · 1 outing"]
+  _ = warning_for(tab, ["2096-05-09"])
+  agree(tab)
+  tab.reload()
+  expect tab.texts(css("hgroup p")) == ["Gate – Temple · 15.0 km · 2 outings"]
+  expect tab.texts(css(".finishers li")) == ["Ann May 9, 2096"]
 }
