@@ -1,5 +1,5 @@
 import json
-import test_tabs { BrowserTab, css, open_tab }
+import test_tabs { BrowserTab, css, open_blank_tab, open_tab, wait }
 import time
 import ./page_helpers { agree, decline, open_with, question }
 import ./rules/hill_club { ann, cy, gate, hill_club, pine, saddle, temple }
@@ -279,7 +279,7 @@ test "a tab that slept while the book was damaged gives the reason once it finds
 }
 
 // Offers the hill club with Ann's last stretch walked on each date, and returns any warning.
-fn warning_for(tab: BrowserTab, dates: [Str]) -> Text {
+fn warning_for(tab: BrowserTab, dates: [Text]) -> Text {
   var book = hill_club()
   for text in dates {
     date = time.Date.parse(text) else panic("it isn't a date")
@@ -287,7 +287,7 @@ fn warning_for(tab: BrowserTab, dates: [Str]) -> Text {
   }
 
   restore(tab, json.encode(book).bytes)
-  (question(tab) else "").cut_text("{dates.size + 1} outings.").1?.trim() else "no question"
+  (question(tab) else "").cut_text("and {dates.size + 1} outings.").1?.trim() else "no question"
 }
 
 test "restoring outings that are dated after today warns first" {
@@ -304,4 +304,23 @@ test "restoring outings that are dated after today warns first" {
   tab.reload()
   expect tab.texts(css("hgroup p")) == ["Gate – Temple · 15.0 km · 2 outings"]
   expect tab.texts(css(".finishers li")) == ["Ann May 9, 2096"]
+}
+
+test "the warning counts from the secretary's own tomorrow, and finds the latest in any order" {
+  set_time_limit(120s)
+
+  // At 16:00 UTC on March 1, it's already March 2 in Korea.
+  tab = open_blank_tab()
+  tab.set_time_zone("Asia/Seoul")
+  wait(7h)
+  tab.visit("/")
+  choose(tab, "Back up or restore")
+  days = [each(1..5), each(1..5), each(2..4)]
+  dates = days.map(day => "2027-03-0{day}")
+  latest = "March {days.sorted()[2]}, 2027"
+  expect warning_for(tab, dates) == match days.count(day => day > 2) {
+    0 => ""
+    1 => "In the backup, 1 outing is dated after today: {latest}."
+    count => "In the backup, {count} outings are dated after today. The latest is {latest}."
+  }
 }
