@@ -1,6 +1,7 @@
 import browser
 import icons { Icon }
 import json
+import locale
 import router
 import uploads
 import widgets/dialog
@@ -20,7 +21,7 @@ pub view BackupDialog(on.close) {
     book = backup else return
     if await dialog.confirm(
       "Replace this book with the backup?",
-      detail: "This book is {contents(club.book)}. The backup is {contents(book)}.",
+      detail: "This book is {contents(club.book)}. The backup is {contents(book)}.{warning_of_dates(book)}",
       accept: "Replace",
       is_destructive: true,
     ) {
@@ -75,4 +76,16 @@ pub fn download_backup() {
 fn contents(book: Book) -> Text {
   members = book.members.size.with_noun("member", "members")
   "“{book.title}”, with {members} and {book.outings.size.with_noun("outing", "outings")}"
+}
+
+// They aren't refused, since a wrong clock mustn't lock the club out of its book.
+fn warning_of_dates(book: Book) -> Text {
+  today = club.today()
+  dates = book.outings.map((_, outing) => outing.date).filter(date => today < date)
+  latest = locale.date(dates.max() else return "", :long)
+  if dates.size == 1 {
+    return " In the backup, 1 outing is dated after today: {latest}."
+  }
+
+  " In the backup, {dates.size} outings are dated after today. The latest is {latest}."
 }
