@@ -1,5 +1,7 @@
 import test_tabs { BrowserTab, css }
 import ./page_helpers { open_with }
+import ./rules/hill_club { cy, hill_club }
+import ./rules/member { Member }
 import ./rules/small_club { club_with_gaps }
 
 with test_tabs
@@ -36,4 +38,21 @@ test "toasts keep off the forms' buttons and Undo, from a small phone to a wide 
   tab.scroll_by(css("h1"), 0.0, 5000.0)
   expect is_clear_of_toasts(tab, "Save the outing")
   expect is_clear_of_toasts(tab, "Cancel") and is_clear_of_toasts(tab, "Undo")
+}
+
+const long_word = "Wolfeschlegelsteinhausenbergerdorffsenio"
+
+test "a name with a 40-letter word shows whole on a phone's Trips and outing form" {
+  set_time_limit(120s)
+  var book = hill_club()
+  book.correct_member(cy, Member { ..book.members[cy], name: long_word })
+  tab = open_with(book, "/")
+  tab.resize(360, 740)
+  for (address, holder) in [
+    ("/trips", ".gains li"), ("/trips?who=3", ".chip"), ("/outings/new", "form li"),
+  ] {
+    tab.visit(address)
+    expect tab.has_text(css(holder), long_word) and not tab.overflows_horizontally(css("html"))
+    expect not tab.overflows_horizontally(css("{holder}, {holder} > *"))
+  }
 }
