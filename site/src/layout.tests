@@ -1,8 +1,10 @@
+import json
 import test_tabs { BrowserTab, css }
 import ./page_helpers { open_with }
-import ./rules/hill_club { cy, hill_club }
+import ./rules/book { Book }
+import ./rules/hill_club { ann, bo, cy, hill_club, saddle, temple }
 import ./rules/member { Member }
-import ./rules/small_club { club_with_gaps }
+import ./rules/small_club { club_with_gaps, today, walk }
 
 with test_tabs
 
@@ -55,4 +57,30 @@ test "a name with a 40-letter word shows whole on a phone's Trips and outing for
     expect tab.has_text(css(holder), long_word) and not tab.overflows_horizontally(css("html"))
     expect not tab.overflows_horizontally(css("{holder}, {holder} > *"))
   }
+}
+
+// Ann is a finisher, one trip is too hard for Bo, and every name starts with the long word.
+fn club_with_long_names() -> Book {
+  var book = hill_club()
+  book.rename(long_word)
+  book.add_outing(walk(saddle, temple, [ann]), today)
+  book.correct_member(bo, Member { ..book.members[bo], longest_day: 7000 })
+  json.try_decode<Book>(json.encode(book).replace(`"name":"`, `"name":"` + "{long_word} "))
+    else panic("only its names have changed")
+}
+
+test "every screen fits a phone, whichever names have a long word" {
+  set_time_limit(120s)
+  tab = open_with(club_with_long_names(), "/")
+  tab.resize(360, 740)
+  var too_wide = List<Text>()
+  for address in [
+    "/", "/trips", "/trips?who=2,3", "/members", "/members/1", "/members/3", "/outings",
+    "/outings/4", "/outings/new?up=7&down=8", "/ridge", "/ridge?show=trails",
+  ] {
+    tab.visit(address)
+    if tab.overflows_horizontally(css("html")) { too_wide.push(address) }
+  }
+
+  expect too_wide == []
 }
