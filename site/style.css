@@ -16,7 +16,10 @@
   --missing-fill: light-dark(#fdeee6, #3b221c);
 }
 
-h1, h2, h3 { overflow-wrap: anywhere }
+/* A name may have a word that's wider than a phone. */
+h1, h2, h3, p, .alert, .card, .certificate, .chip, [role="option"] { overflow-wrap: anywhere }
+.chip, .chip > * { white-space: normal }
+
 h1 { font-size: 2rem }
 h2 { font-family: var(--font-heading); font-size: 1.45rem }
 main > section { border-top-color: var(--border) }

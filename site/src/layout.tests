@@ -83,4 +83,6 @@ test "every screen fits a phone, whichever names have a long word" {
   }
 
   expect too_wide == []
+  tab.store(:unsent, "book", (tab.stored(:unsent, "book") else "").replace(" Bo", " Ann"))
+  expect tab.has_text(css(".notice"), long_word) and not tab.overflows_horizontally(css("html"))
 }
