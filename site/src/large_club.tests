@@ -1,7 +1,7 @@
 // The page at the size of a club that has walked the whole Baekdu-daegan several times.
 import test_tabs { css }
 import time
-import ./page_helpers { open_with }
+import ./page_helpers { agree, open_with, question }
 import ./rules/book { Book }
 import ./rules/member { Member, MemberId }
 import ./rules/outing { Attendance, Outing }
@@ -66,4 +66,20 @@ test "a large club's screens all draw" with test_tabs {
   tab.click("Save the outing")
   tab.click("Club")
   expect tab.texts(css("hgroup p")) == ["Peak 0 – Peak 350 · 700.0 km · 351 outings"]
+}
+
+test "a large club is asked about an end of its ridge, and told of damage" with test_tabs {
+  set_time_limit(120s)
+  var book = large_club()
+  book.add_waypoint(Waypoint { name: "Gate", position: -500, height: 500 })
+  tab = open_with(book, "/members/1")
+  expect tab.texts(css(".advice")) == ["No trip between open side trails reaches it."]
+  tab.click("Ridge")
+  tab.click("Edit Gate")
+  tab.click("Remove")
+  expect (question(tab) else "").contains("Gate – Peak 0, 0.5 km, off the ridge. Member 1")
+  agree(tab)
+  expect tab.is_visible("Removed Gate.")
+  tab.store(:unsent, "book", (tab.stored(:unsent, "book") else "").replace(`"to":351`, `"to":999`))
+  expect tab.has_text(css(".notice"), "The outing of January 1, 2026 names a waypoint that isn't")
 }
