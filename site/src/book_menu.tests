@@ -214,6 +214,11 @@ const damages: List<(Text, Text, Text)> = [
   (`"position":15000`, `"position":4000`, "The waypoints “Pine” and “Temple” are both at km 4.0."),
   (`"junction":2`, `"junction":99`, "The side trail “Pine path” has no junction on the ridge."),
   (`"junction":4,`, "", "The side trail “Saddle path” has no junction on the ridge."),
+  (
+    `"closed_seasons":[]}]]`,
+    `"closed_seasons":[{"from":{"month":2,"day":1},"to":{"month":4,"day":31}}]}]]`,
+    "The side trail “Saddle path” has a season with a day that no year has.",
+  ),
   (`"to":4`, `"to":99`, "The outing of May 2, 2026 names a waypoint that isn't on the ridge."),
   (`"to":4`, `"to":1`, "The outing of May 2, 2026 starts and finishes at the same waypoint."),
   (

@@ -7,13 +7,21 @@ import ./rules/member { MemberId }
 import ./rules/outing { Outing, OutingId }
 import ./rules/refusal { Refusal }
 import ./rules/ridge { Ridge, TrailId, Waypoint, WaypointId }
+import ./rules/season { MonthDay }
 import ./words
 
 // These are the parts of a book that each check needs, without the rule that it's checking.
 data Named { name: Text }
 data Roll is Json { members: Map<MemberId, Named> }
 
-data UncheckedTrail { name: Text, junction: WaypointId? = none }
+data UncheckedMonthDay { month: Int, day: Int }
+data UncheckedSeason { from: UncheckedMonthDay, to: UncheckedMonthDay }
+
+data UncheckedTrail {
+  name: Text,
+  junction: WaypointId? = none,
+  closed_seasons: List<UncheckedSeason> = [],
+}
 
 data UncheckedRidge {
   waypoints: Map<WaypointId, Waypoint> = Map(),
@@ -62,6 +70,11 @@ fn fault_in_ridge(text: Str) -> Text? {
   }
 
   for _, trail in ridge.trails {
+    ends = trail.closed_seasons.flat_map(season => [season.from, season.to])
+    if ends.any(end => MonthDay.of(end.month, end.day) is none) {
+      return "The side trail “{trail.name}” has a season with a day that no year has."
+    }
+
     if trail.junction is some(id) and ridge.waypoints.has(id) { continue }
     return "The side trail “{trail.name}” has no junction on the ridge."
   }

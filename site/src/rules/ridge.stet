@@ -1,6 +1,8 @@
 // The ridge's waypoints, and the side trails that lead up to them.
 import json { Json }
+import time
 import ./refusal { Refusal }
+import ./season { Season }
 import ./span { Position, Span, longest_ridge }
 
 pub const lowest_height = -500
@@ -23,6 +25,13 @@ pub data Trail {
   length: Distance,
   climb: Distance,
   is_closed: Bool = false,
+  closed_seasons: List<Season> = [],
+}
+
+pub fn Trail.is_shut_on(self, date: time.Date) -> Bool {
+  claim result == (@is_closed or any season in @closed_seasons { season.covers(date) })
+
+  @is_closed or @closed_seasons.any(season => season.covers(date))
 }
 
 pub type Ridge {
