@@ -2,6 +2,7 @@
 import locale
 import ./rules/planner { Proposal }
 import ./rules/ridge { Ridge, WaypointId }
+import ./rules/season { MonthDay, Season }
 import ./rules/span { Span }
 import ./rules/trip { Effort }
 
@@ -31,6 +32,12 @@ pub fn route_name(ridge: Ridge, from: WaypointId, to: WaypointId) -> Text {
 }
 
 pub fn effort(day: Effort) -> Text { "{km(day.distance)}, {height(day.climb)} of climb" }
+
+pub fn seasons(closed: [Season]) -> Text {
+  locale.list(closed.map(season => "{month_day(season.from)} to {month_day(season.to)}"))
+}
+
+fn month_day(end: MonthDay) -> Text { "{locale.month_name(end.month)} {end.day}" }
 
 pub const climb_caveat =
   "Climb is counted from waypoint to waypoint, so the real climb may be more."

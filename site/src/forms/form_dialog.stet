@@ -2,24 +2,25 @@ import browser
 import form_state
 import router
 import widgets/dialog
-import ../rules/refusal { Refusal }
 
 const form_id = "small-form"
 const discard_question = "Discard what you've entered?"
 
 // A small form over the screen. A click outside does nothing, and Escape and Back ask first, so a
-// stray one can't lose an entry. Give each field a `name`, or a change to it isn't noticed.
+// stray one can't lose an entry. Give each field a `name`, or else report a change to it, as to a
+// list of rows, by `has_other_entries`.
 pub view FormDialog(
   title: Str,
-  refusal: Refusal?,
+  refusal: Text?,
   children: view(),
   on.save,
   on.close,
   on.remove,
   can_remove: Bool = false,
+  has_other_entries: Bool = false,
 ) {
   var opened_at = router.url
-  live has_entries = form_state.is_dirty(form_id)
+  live has_entries = form_state.is_dirty(form_id) or has_other_entries
 
   // This is the browser's pop-up, since a click in the page's own would clear a half-typed number.
   fn escape() {
@@ -43,7 +44,7 @@ pub view FormDialog(
     <h2>{title}</h2>
     <form id={form_id} autocomplete="off" on.submit={on.save()}>
       children()
-      if refusal is some(reason) { <p class="alert danger" role="alert">{reason.message}</p> }
+      if refusal is some(reason) { <p class="alert danger" role="alert">{reason}</p> }
       <footer>
         if can_remove {
           <button type="button" class="ghost danger" on.click={on.remove()}>"Remove"</button>

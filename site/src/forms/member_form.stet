@@ -45,7 +45,7 @@ pub view MemberForm(on.close, on.removed, id: MemberId? = none) {
 
   <FormDialog
     title={if id is none { "New member" } else { "Edit member" }}
-    refusal={@refusal}
+    refusal={@refusal?.message}
     can_remove={id is not none}
     on.save={save()}
     on.remove={remove()}

@@ -4,6 +4,7 @@ import ../rules/refusal { Refusal }
 import ../rules/ridge { Trail, TrailId, WaypointId }
 import ./entries { Climb, Km, in_km, in_meters }
 import ./form_dialog { FormDialog }
+import ./season_fields { SeasonDraft, SeasonFields }
 import ./waypoint_options { WaypointOptions }
 
 // Edits the trail with this id, or adds one if there's no id.
@@ -15,19 +16,27 @@ pub view TrailForm(on.close, id: TrailId? = none) {
   var length: Km? = if @before is some(it) { Km.of(in_km(it.length)) } else { none }
   var climb: Climb? = if @before is some(it) { Climb.of(it.climb) } else { none }
   var is_closed = @before?.is_closed else false
-  var refusal: Refusal? = none
+  live saved_seasons = @before.map(it => it.closed_seasons.map(SeasonDraft.of)) else []
+  var seasons = @saved_seasons
+  var refusal: Text? = none
 
   fn save() {
+    if @seasons.find_where(draft => draft.season() is none) is some(index) {
+      @refusal = "Season {index + 1} has a day that its month never has."
+      return
+    }
+
     trail = Trail {
       name: unicode.trim(@name),
       junction: @junction else return,
       length: in_meters(@length else return),
       climb: @climb else return,
       is_closed: @is_closed,
+      closed_seasons: @seasons.filter_map(draft => draft.season()),
     }
 
     save_trail(id, @before, trail) catch reason {
-      @refusal = reason
+      @refusal = reason.message
       return
     }
 
@@ -36,7 +45,7 @@ pub view TrailForm(on.close, id: TrailId? = none) {
 
   fn remove() {
     remove_trail(id else return, @before else return) catch reason {
-      @refusal = reason
+      @refusal = reason.message
       return
     }
 
@@ -47,6 +56,7 @@ pub view TrailForm(on.close, id: TrailId? = none) {
     title={if id is none { "New side trail" } else { "Edit side trail" }}
     refusal={@refusal}
     can_remove={id is not none}
+    has_other_entries={@seasons != @saved_seasons}
     on.save={save()}
     on.remove={remove()}
     on.close={on.close()}
@@ -78,6 +88,7 @@ pub view TrailForm(on.close, id: TrailId? = none) {
       <input type="checkbox" name="is_closed" checked={edit @is_closed}/>
       "Closed, so don't plan trips on it"
     </label>
+    <SeasonFields seasons={edit @seasons}/>
   </FormDialog>
 }
 

@@ -46,7 +46,7 @@ pub view WaypointForm(on.close, id: WaypointId? = none) {
 
   <FormDialog
     title={if id is none { "New waypoint" } else { "Edit waypoint" }}
-    refusal={@refusal}
+    refusal={@refusal?.message}
     can_remove={id is not none}
     on.save={save()}
     on.remove={remove()}

@@ -10,12 +10,18 @@ import ./book { Book }
 import ./member { Member, MemberId }
 import ./outing { Attendance }
 import ./ridge { Trail, TrailId, Waypoint, WaypointId }
+import ./season { Season }
 import ./small_club { today, walk }
 
 pub const gate = WaypointId(1)
 pub const pine = WaypointId(2)
 pub const saddle = WaypointId(4)
 pub const temple = WaypointId(5)
+
+pub const gate_road = TrailId(6)
+pub const pine_path = TrailId(7)
+pub const saddle_path = TrailId(8)
+pub const temple_steps = TrailId(9)
 
 pub const ann = MemberId(1)
 pub const bo = MemberId(2)
@@ -42,4 +48,15 @@ pub fn hill_club() -> Book {
   outing.party[bo] = Attendance { left_at: pine }
   book.add_outing(outing, today)
   book
+}
+
+// With one more trail, day trips reach all of the ridge.
+pub fn club_with_steps() -> Book {
+  var book = hill_club()
+  book.add_trail(Trail { name: "Temple steps", junction: temple, length: 1000, climb: 100 })
+  book
+}
+
+pub fn set_seasons(edit book: Book, id: TrailId, closed_seasons: List<Season>) {
+  book.correct_trail(id, Trail { ..book.ridge.trails[id], closed_seasons })
 }

@@ -14,6 +14,7 @@ data Row {
   length: Int,
   climb: Int,
   is_closed: Bool,
+  seasons: Text,
 }
 
 Row is fields.Fields
@@ -29,6 +30,7 @@ fn row_for(id: TrailId, trail: Trail) -> Row {
     length,
     climb,
     is_closed,
+    seasons: words.seasons(trail.closed_seasons),
   }
 }
 
@@ -68,6 +70,7 @@ pub view TrailTable() {
       match field {
         "name" => <span>
           "{row.name} " if row.is_closed { <span class="badge warning">"Closed"</span> }
+          if not row.seasons.is_empty() { <small class="seasons">"Shut {row.seasons}"</small> }
         </span>
         "position" => "{row.junction}"
         "length" => "{words.km(row.length)}"

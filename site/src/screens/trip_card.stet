@@ -20,6 +20,8 @@ pub view TripCard(rank: Int, proposal: Proposal) {
       <hgroup>
         <h2>{words.route_name(club.ridge, trip.from, trip.to)}</h2>
         <p>{access(trip)}</p>
+        <Seasons id={trip.way_up}/>
+        <Seasons id={trip.way_down}/>
       </hgroup>
       <div class="score">
         <strong>{words.payoff(proposal)}</strong>
@@ -58,6 +60,12 @@ pub view TripCard(rank: Int, proposal: Proposal) {
       </a>
     </footer>
   </li>
+}
+
+view Seasons(id: TrailId) {
+  if club.ridge.trails.get(id) is some(trail) and not trail.closed_seasons.is_empty() {
+    <p class="seasons warning">"{trail.name} is shut {words.seasons(trail.closed_seasons)}."</p>
+  }
 }
 
 fn name_of(member: MemberId) -> Text { club.book.members.get(member)?.name else "" }

@@ -1,0 +1,12 @@
+fieldset { min-width: 0 }
+.season {
+  display: grid;
+  grid-template-columns: auto minmax(0, 1fr) auto auto;
+  align-items: center;
+  gap: 0.4rem;
+  padding-bottom: 0.6rem;
+  border-bottom: 1px solid var(--border);
+}
+.season > button { grid-area: 1 / 4 / span 2 }
+select { width: 100%; min-width: 0 }
+.add { justify-self: start; align-self: start }
