@@ -2,9 +2,13 @@ import json
 import test_tabs { BrowserTab, css, open_blank_tab, open_tab, wait }
 import time
 import ./page_helpers { agree, decline, open_with, question }
-import ./rules/hill_club { ann, cy, gate, hill_club, pine, saddle, temple }
+import ./rules/hill_club {
+  ann, cy, gate, gate_road, hill_club, in_2027, pine, pine_path, plan, saddle, saddle_path,
+  set_closed, temple,
+}
 import ./rules/member { Member }
 import ./rules/outing { Outing }
+import ./rules/planned_day { PlannedDay }
 import ./rules/small_club { club_with_gaps, today, walk }
 
 with test_tabs
@@ -233,6 +237,23 @@ const damages: List<(Text, Text, Text)> = [
   ),
   (`"party":[[3,{}]]`, `"party":[]`, "The outing of May 9, 2026 has nobody on it."),
   (`"party":[[3,`, `"party":[[99,`, "The outing of May 9, 2026 names someone who isn't a member."),
+  ("2027-04-10", "2027-05-08", "The day planned for May 8, 2027 shares its date with another."),
+  ("2027-04-10", "2027-04-31", "A day is planned for “2027-04-31”, which isn't a date."),
+  (
+    `"way_down":8`,
+    `"way_down":99`,
+    "The day planned for April 10, 2027 names a side trail that isn't in the book.",
+  ),
+  (
+    `"way_down":6`,
+    `"way_down":7`,
+    "The day planned for May 8, 2027 goes up and down at the same junction.",
+  ),
+  (
+    `"away":[3]`,
+    `"away":[99]`,
+    "The day planned for May 8, 2027 names someone who isn't a member.",
+  ),
 ]
 
 // It has things that look wrong but are allowed, and so mustn't be blamed.
@@ -241,6 +262,10 @@ fn sound_backup() -> Text {
   book.add_outing(walk(gate, pine, [ann], day: 1), today)
   book.add_outing(walk(gate, pine, [cy], day: 9), today)
   for name in ["Di Lee", "Ed"] { book.add_member(Member { ..book.members[ann], name }) }
+  book.add_day(plan(in_2027(1, 9), gate_road, pine_path), in_2027(1, 1))
+  book.add_day(plan(in_2027(4, 10), pine_path, saddle_path), today)
+  book.add_day(PlannedDay { ..plan(in_2027(5, 8), pine_path, gate_road), away: [cy] }, today)
+  set_closed(edit book, pine_path, true)
   json.encode(book).replace(`"Ed"`, `"Di  Lee"`).replace("2026-05-01", "2096-05-01")
 }
 

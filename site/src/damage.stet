@@ -2,6 +2,7 @@
 // books are refused. The claims on Book and Ridge decide that.
 import json { Json }
 import locale
+import time
 import unicode
 import ./rules/member { MemberId }
 import ./rules/outing { Outing, OutingId }
@@ -32,13 +33,22 @@ data Places is Json { ridge: UncheckedRidge }
 
 data Walks is Json { ridge: Ridge, members: Map<MemberId, Named>, outings: Map<OutingId, Outing> }
 
+data UncheckedDay {
+  date: Text,
+  way_up: TrailId? = none,
+  way_down: TrailId? = none,
+  away: List<MemberId> = [],
+}
+
+data Plans is Json { ridge: Ridge, members: Map<MemberId, Named>, days: List<UncheckedDay> }
+
 data Stored<T> { book: T }
 
 Stored<T: Json> is Json
 
 // One reason, as a sentence. It's none for any other damage, such as a file that's cut off.
 pub fn reason_for(text: Str) -> Text? {
-  fault_in_roll(text) else fault_in_ridge(text) else fault_in_outings(text)
+  fault_in_roll(text) else fault_in_ridge(text) else fault_in_outings(text) else fault_in_days(text)
 }
 
 // The text may be a backup, or a book as the browser stores it.
@@ -104,4 +114,32 @@ table misfit(problem: Refusal) -> Str {
   :nobody_came   => "has nobody on it"
   :off_the_route => "has someone whose part doesn't fit its route"
   else           => "doesn't fit the ridge"
+}
+
+fn fault_in_days(text: Str) -> Text? {
+  plans = try read_part<Plans>(text)
+  for day in plans.days {
+    date =
+      time.Date.parse(day.date) else return "A day is planned for “{day.date}”, which isn't a date."
+    (up, down) = (junction_of(day.way_up, plans.ridge), junction_of(day.way_down, plans.ridge))
+    fault = if plans.days.count(other => other.date == day.date) > 1 {
+      "shares its date with another"
+    } else if up is none or down is none {
+      "names a side trail that isn't in the book"
+    } else if up == down {
+      "goes up and down at the same junction"
+    } else if not day.away.all(member => plans.members.has(member)) {
+      "names someone who isn't a member"
+    } else {
+      continue
+    }
+
+    return "The day planned for {words.date(date)} {fault}."
+  }
+
+  none
+}
+
+fn junction_of(trail: TrailId?, ridge: Ridge) -> WaypointId? {
+  ridge.trails.get(try trail)?.junction
 }

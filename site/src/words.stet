@@ -1,5 +1,7 @@
 // How distances and places are written, so that every screen writes them alike.
 import locale
+import time
+import ./rules/planned_day { PlanRefusal }
 import ./rules/planner { Proposal }
 import ./rules/ridge { Ridge, WaypointId }
 import ./rules/season { MonthDay, Season }
@@ -38,6 +40,23 @@ pub fn seasons(closed: [Season]) -> Text {
 }
 
 fn month_day(end: MonthDay) -> Text { "{locale.month_name(end.month)} {end.day}" }
+
+pub fn date(day: time.Date) -> Text { locale.date(day, :long) }
+
+pub fn are_shut(trails: [Text]) -> Text {
+  "{locale.list(trails)} {if trails.size == 1 { "is" } else { "are" }} shut"
+}
+
+pub fn plan_refusal(reason: PlanRefusal) -> Text {
+  match reason {
+    :date_passed => "That date has passed. Choose today or a later date."
+    :date_taken => "Another day is already planned for that date."
+    :same_junction => "The way up and the way down have to join the ridge at different waypoints."
+    :shut(trails, day) => "{are_shut(trails)} on {date(day)}."
+    :trail_in_use(earliest) =>
+      "The day planned for {date(earliest)} uses this trail. Change the programme first."
+  }
+}
 
 pub const climb_caveat =
   "Climb is counted from waypoint to waypoint, so the real climb may be more."

@@ -1,7 +1,9 @@
 import unicode
 import ../club
+import ../rules/planned_day { PlanRefusal }
 import ../rules/refusal { Refusal }
 import ../rules/ridge { Trail, TrailId, WaypointId }
+import ../words
 import ./entries { Climb, Km, in_km, in_meters }
 import ./form_dialog { FormDialog }
 import ./season_fields { SeasonDraft, SeasonFields }
@@ -36,7 +38,11 @@ pub view TrailForm(on.close, id: TrailId? = none) {
     }
 
     save_trail(id, @before, trail) catch reason {
-      @refusal = reason.message
+      @refusal = match reason {
+        Refusal(it) => it.message
+        PlanRefusal(it) => words.plan_refusal(it)
+      }
+
       return
     }
 
@@ -45,7 +51,11 @@ pub view TrailForm(on.close, id: TrailId? = none) {
 
   fn remove() {
     remove_trail(id else return, @before else return) catch reason {
-      @refusal = reason.message
+      @refusal = match reason {
+        Refusal(it) => it.message
+        PlanRefusal(it) => words.plan_refusal(it)
+      }
+
       return
     }
 

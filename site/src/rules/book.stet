@@ -4,6 +4,7 @@ import time
 import unicode
 import ./member { Member, MemberId }
 import ./outing { Outing, OutingId }
+import ./planned_day { PlanRefusal, PlannedDay, are_open }
 import ./refusal { Refusal }
 import ./ridge { Ridge, Trail, TrailId, Waypoint, WaypointId }
 import ./span { Span }
@@ -13,6 +14,7 @@ pub type Book {
   pub readonly ridge: Ridge,
   pub readonly members: Map<MemberId, Member>,
   pub readonly outings: Map<OutingId, Outing>,
+  pub readonly days: List<PlannedDay> = [],
   next_id: Int,
 }
   claim every _, outing in @outings { outing.problem(@ridge) is none }
@@ -27,8 +29,16 @@ pub type Book {
   }
   claim every id, _ in @members { Int(id) < @next_id }
   claim every id, _ in @outings { Int(id) < @next_id }
-  // Side trails and members' details have no say in progress, and nor has any method that's added
-  // later, unless it's listed here.
+  // A planned day may be past or shut, since time goes by and trails close.
+  claim every day in @days {
+    day.fits(@ridge) and every member in day.away { @members.has(member) }
+  }
+  // allow(slow-guard): Even years of weekly trips are only a few hundred days.
+  claim every later in 0..@days.size {
+    every earlier in 0..later { @days[earlier].date != @days[later].date }
+  }
+  // Side trails, planned days and members' details have no say in progress, and nor has any method
+  // that's added later, unless it's listed here.
   claim every method except [add_outing, correct_outing, remove_outing, correct_waypoint] {
     has_same_walks(self, old self)
   }
@@ -43,6 +53,9 @@ pub type Book {
   }
   claim every method except [add_member, correct_member, remove_member] {
     identical(@members, old @members)
+  }
+  claim every method except [add_day, correct_day, remove_day, remove_member] {
+    identical(@days, old @days)
   }
   claim every method {
     if fails { identical(self, old self) }
@@ -147,22 +160,25 @@ pub fn Book.add_trail(edit self, trail: Trail) -> ignorable TrailId {
 }
 
 pub fn Book.correct_trail(edit self, id: TrailId, corrected: Trail) {
-  // A trail can always be closed or measured again. It can be moved only if no outing took it.
+  // A trail can always be closed, given seasons or measured again. It can be moved only if no
+  // outing or planned day names it.
   claim succeeds
     == ((old self).ridge.trails.get(id) is some(was)
       and (old self).ridge.waypoints.has(corrected.junction)
-      and (was.junction == corrected.junction or not (old self).has_outing_by(id)))
+      and (was.junction == corrected.junction or not (old self).names_trail(id)))
   claim if succeeds { @ridge.trails.get(id) == corrected }
   claim has_same_trails_but(id, self, old self)
 
+  if @ridge.trails.get(id)?.junction != corrected.junction { @check_unplanned(id) }
   @ridge = @ridge_after(ridge => ridge.correct_trail(id, corrected))
 }
 
 pub fn Book.remove_trail(edit self, id: TrailId) {
-  claim succeeds == ((old self).ridge.trails.has(id) and not (old self).has_outing_by(id))
+  claim succeeds == ((old self).ridge.trails.has(id) and not (old self).names_trail(id))
   claim if succeeds { not @ridge.trails.has(id) }
   claim has_same_trails_but(id, self, old self)
 
+  @check_unplanned(id)
   @ridge = @ridge_after(ridge => ridge.remove_trail(id))
 }
 
@@ -178,8 +194,15 @@ spec fn has_same_trails_but(id: TrailId, a: Book, b: Book) -> Bool {
   }
 }
 
-spec fn Book.has_outing_by(self, trail: TrailId) -> Bool {
-  any _, outing in @outings { outing.way_up == trail or outing.way_down == trail }
+spec fn Book.names_trail(self, trail: TrailId) -> Bool {
+  (any _, outing in @outings { outing.way_up == trail or outing.way_down == trail })
+    or any day in @days { day.way_up == trail or day.way_down == trail }
+}
+
+fn Book.check_unplanned(self, trail: TrailId) {
+  if @days.filter(day => day.uses(trail)).min_by(day => day.date) is some(earliest) {
+    fail PlanRefusal.trail_in_use(earliest.date)
+  }
 }
 
 // The ridge as a change would leave it, if every outing would still make sense there.
@@ -234,8 +257,17 @@ pub fn Book.remove_member(edit self, id: MemberId) {
     other == id or @members.get(other) == (old @members).get(other)
   }
 
+  // The days stay, and just stop listing them as away.
+  claim @days.size == (old @days).size
+  claim every at, was in old @days {
+    if succeeds {
+      @days[at] == PlannedDay { ..was, away: was.away.filter(other => other != id) }
+    }
+  }
+
   if @outings.any((_, outing) => outing.party.has(id)) { fail Refusal.has_outings }
   _ = @members.swap_remove(id) else fail Refusal.gone
+  @days = @days.map(day => PlannedDay { ..day, away: day.away.filter(other => other != id) })
 }
 
 // Names with the same words can't be told apart on a roll, whatever their case or their spaces.
@@ -330,4 +362,66 @@ fn Book.check_outing(self, outing: Outing, today: time.Date) {
   if outing.problem(@ridge) is some(problem) { fail problem }
   if not outing.party.all((member, _) => @members.has(member)) { fail Refusal.gone }
   if today < outing.date { fail Refusal.not_yet_walked }
+}
+
+pub fn Book.day_on(self, date: time.Date) -> PlannedDay? {
+  @days.first_where(day => day.date == date)
+}
+
+// Its date hasn't passed, its trails are apart and open then, and only members are away.
+pub spec fn Book.can_plan(self, day: PlannedDay, today: time.Date) -> Bool {
+  not day.date < today
+    and @ridge.trails.get(day.way_up) is some(up)
+    and @ridge.trails.get(day.way_down) is some(down)
+    and up.junction != down.junction
+    and are_open(day.way_up, day.way_down, day.date, @ridge)
+    and every member in day.away { @members.has(member) }
+}
+
+pub spec fn Book.is_free(self, date: time.Date) -> Bool {
+  every day in @days { day.date != date }
+}
+
+pub fn Book.add_day(edit self, day: PlannedDay, today: time.Date) {
+  claim succeeds == ((old self).can_plan(day, today) and (old self).is_free(day.date))
+  claim if succeeds { @days == old @days + [day] }
+
+  @check_day(day, today)
+  @days.push(day)
+}
+
+// Puts `corrected` in place of the day that's on `date`, which needn't be its own date.
+pub fn Book.correct_day(edit self, date: time.Date, corrected: PlannedDay, today: time.Date) {
+  claim succeeds
+    == (not (old self).is_free(date)
+      and (old self).can_plan(corrected, today)
+      and (corrected.date == date or (old self).is_free(corrected.date)))
+  claim @days.size == (old @days).size
+  claim every at, was in old @days {
+    if succeeds {
+      @days[at] == if was.date == date { corrected } else { was }
+    }
+  }
+
+  at = @days.find_where(day => day.date == date) else fail Refusal.gone
+  @check_day(corrected, today, replacing: date)
+  @days[at] = corrected
+}
+
+pub fn Book.remove_day(edit self, date: time.Date) {
+  claim fails == (old self).is_free(date)
+  claim if succeeds { @days == (old @days).filter(day => day.date != date) }
+
+  if @day_on(date) is none { fail Refusal.gone }
+  @days.retain(day => day.date != date)
+}
+
+fn Book.check_day(self, day: PlannedDay, today: time.Date, replacing: time.Date? = none) {
+  if day.date < today { fail PlanRefusal.date_passed }
+  if day.date != replacing and @day_on(day.date) is not none { fail PlanRefusal.date_taken }
+  if not @ridge.trails.has(day.way_up) or not @ridge.trails.has(day.way_down) { fail Refusal.gone }
+  if not day.away.all(member => @members.has(member)) { fail Refusal.gone }
+  if not day.fits(@ridge) { fail PlanRefusal.same_junction }
+  shut = day.shut_trails(@ridge)
+  if not shut.is_empty() { fail PlanRefusal.shut(trails: shut, date: day.date) }
 }
