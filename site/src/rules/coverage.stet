@@ -76,6 +76,17 @@ pub fn parts_inside(walk: Span, gaps: [Span]) -> List<Span> {
   parts
 }
 
+// What's left of the gaps after a walk.
+pub fn parts_outside(walk: Span, gaps: [Span]) -> List<Span> {
+  var parts = List<Span>()
+  for gap in gaps {
+    if gap.start < walk.start { parts.push(Span { ..gap, end: min(gap.end, walk.start) }) }
+    if walk.end < gap.end { parts.push(Span { ..gap, start: max(gap.start, walk.end) }) }
+  }
+
+  parts
+}
+
 pub spec fn meters_beyond(earlier: [Span], walk: Span) -> Int {
   range_list(walk.start, walk.end).count(meter => not is_covered(earlier, meter))
 }

@@ -87,7 +87,7 @@ pub fn propose(book: Book, members: [MemberId], aim: Aim = :most_gaps) -> List<P
 }
 
 // An id that isn't a member's is left out.
-fn walkers_in(book: Book, members: [MemberId]) -> List<Walker> {
+pub fn walkers_in(book: Book, members: [MemberId]) -> List<Walker> {
   claim result.map(walker => walker.id) == members.filter(id => book.members.has(id))
   claim every walker in result { is_as_in_book(walker, book) }
 
@@ -253,7 +253,7 @@ fn sort_key(proposal: Proposal, aim: Aim) -> (Int, Int, Int, Int) {
   }
 }
 
-fn assess(trip: Trip, walkers: [Walker]) -> Proposal {
+pub fn assess(trip: Trip, walkers: [Walker]) -> Proposal {
   claim result.trip == trip and is_true_account(result, walkers)
   claim result.gains.is_empty() == not helps_someone(trip, walkers)
 
@@ -287,7 +287,7 @@ fn gain_of(walker: Walker, route: Span) -> Gain {
   }
 }
 
-fn is_comfortable(member: Member, effort: Effort) -> Bool {
+pub fn is_comfortable(member: Member, effort: Effort) -> Bool {
   effort.distance <= member.longest_day and effort.climb <= member.hardest_climb
 }
 

@@ -8,7 +8,7 @@ import ./small_club { today, walk }
 
 // Stretch 0 runs from stop 0 to stop 1. The ranges are small, so that trips often tie and members
 // are often right at their limits.
-const stretches = 6
+pub const stretches = 6
 
 type Stop = Int where 0 <= it <= stretches
 type StretchKm = Int where 1 <= it <= 3
@@ -17,10 +17,10 @@ type Hundreds = Int where 0 <= it <= 3
 type DayKm = Int where 3 <= it <= 16
 type DayHundreds = Int where 1 <= it <= 8
 
-data ModelTrail { stop: Stop, km: TrailKm, climb: Hundreds, is_closed: Bool }
-data ModelMember { has_walked: [Bool; stretches], km: DayKm, climb: DayHundreds }
+pub data ModelTrail { stop: Stop, km: TrailKm, climb: Hundreds, is_closed: Bool }
+pub data ModelMember { has_walked: [Bool; stretches], km: DayKm, climb: DayHundreds }
 
-data Club {
+pub data Club {
   lengths: [StretchKm; stretches],
   heights: [Hundreds; stretches + 1],
   first_written: Stop,
@@ -29,7 +29,7 @@ data Club {
 }
 
 // Trails and members go by their places in the club's lists.
-data Share {
+pub data Share {
   member: Int,
   gaps_closed: Int,
   gaps_split: Int,
@@ -37,7 +37,7 @@ data Share {
   is_finishing: Bool,
 }
 
-data Day {
+pub data Day {
   up: Int,
   down: Int,
   distance: Int,
@@ -66,7 +66,7 @@ fn share_of(member: Int, has_walked: [Bool], low: Int, high: Int) -> Share {
   share
 }
 
-fn Club.day(self, up: Int, down: Int) -> Day {
+pub fn Club.day(self, up: Int, down: Int) -> Day {
   (start, finish) = (@trails[up], @trails[down])
   var km = start.km + finish.km, climb: Int = start.climb, at: Int = start.stop
   while at != finish.stop {
@@ -125,10 +125,10 @@ fn adds_nothing(day: Day, better: Day) -> Bool {
 }
 
 // The ridge starts before km 0.
-fn Club.position(self, stop: Int) -> Int { (@lengths[..stop].sum(km => km) - 2) * 1000 }
+pub fn Club.position(self, stop: Int) -> Int { (@lengths[..stop].sum(km => km) - 2) * 1000 }
 
 // The waypoints aren't written down in the ridge's order, and every other outing goes backward.
-fn Club.book(self) -> Book {
+pub fn Club.book(self) -> Book {
   var book = Book("Generated"), ids = [WaypointId(0); stretches + 1]
   for i in 0..=stretches {
     stop = (@first_written + i * 3) % (stretches + 1)
@@ -165,7 +165,7 @@ fn Club.book(self) -> Book {
   book
 }
 
-fn Club.read(self, proposal: Proposal, trails: [TrailId], members: [MemberId]) -> Day {
+pub fn Club.read(self, proposal: Proposal, trails: [TrailId], members: [MemberId]) -> Day {
   Day {
     up: trails.find(proposal.trip.way_up) else -1,
     down: trails.find(proposal.trip.way_down) else -1,

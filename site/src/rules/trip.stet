@@ -101,6 +101,14 @@ pub fn climb_over(waypoints: [Waypoint]) -> Int {
   climb
 }
 
+// The day up one trail and down another, open or not. It's none unless there's ridge between them.
+pub fn trip_between(ridge: Ridge, way_up: TrailId, way_down: TrailId) -> Trip? {
+  (up, down) = (try ridge.trails.get(way_up), try ridge.trails.get(way_down))
+  (from, to) = (up.junction, down.junction)
+  route = try route_between(ridge, up, down)
+  Trip { way_up, from, to, way_down, route, effort: try effort_of(ridge, way_up, from, to, way_down) }
+}
+
 // Every trip between two open trails that's no longer than `longest`, in both directions.
 pub fn trips_on(ridge: Ridge, longest: Int) -> List<Trip> {
   claim every trip in result { is_day_trip(trip, ridge) and trip.effort.distance <= longest }
