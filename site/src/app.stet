@@ -5,6 +5,7 @@ import ./screens/members
 import ./screens/outing_page
 import ./screens/outings
 import ./screens/overview
+import ./screens/programme
 import ./screens/ridge_page
 import ./screens/trips
 

@@ -7,6 +7,7 @@ import extra/undo
 import widgets/toasts
 import ./damage
 import ./rules/book { Book }
+import ./rules/forecast { forecast_of }
 import ./rules/member { Member, MemberId }
 import ./rules/progress { Progress, finished_on, progress_of }
 import ./rules/refusal { Refusal }
@@ -64,6 +65,19 @@ pub live can_record = @extent is not none and not @book.members.is_empty()
 pub live standings = standings_in(@book)
 
 pub live active_members = @standings.filter(it => not it.member.is_resting).map(it => it.id)
+
+// Today's date, for what's drawn. A change goes by `today()`, which can't be behind.
+pub var current_date = today()
+
+pub live forecast = forecast_of(@book, @current_date)
+
+// A timer that was set for midnight would be late if the device slept meanwhile.
+task follow_the_calendar {
+  loop {
+    await sleep(1m)
+    @current_date = today()
+  }
+}
 
 fn standings_in(club: Book) -> List<Standing> {
   var all = club.members.map((id, member) => Standing {

@@ -14,6 +14,9 @@ pub view Layout(children: view()) {
       <nav>
         <a href="/" aria-current={current_if("")}><Icon name={icons.chart_no_axes_gantt}/>"Club"</a>
         <a href="/trips" aria-current={current_if("trips")}><Icon name={icons.signpost}/>"Trips"</a>
+        <a href="/programme" aria-current={current_if("programme")}>
+          <Icon name={icons.calendar_days}/>"Programme"
+        </a>
         <a href="/members" aria-current={current_if("members")}>
           <Icon name={icons.users}/>"Members"
         </a>

@@ -25,3 +25,13 @@ pub fn question(tab: BrowserTab) -> Text? {
 pub fn agree(tab: BrowserTab) { tab.click(css(".confirm-buttons .danger")) }
 
 pub fn decline(tab: BrowserTab) { tab.click(css(".confirm-buttons button:not(.danger)")) }
+
+pub fn stored_book(tab: BrowserTab) -> Book {
+  json.try_decode<Saved>(tab.stored(:unsent, "book") else "")?.book else panic("no book is stored")
+}
+
+// Each planned day's date, route and heading.
+pub fn days(tab: BrowserTab) -> List<Text> {
+  parts = tab.texts(css(".trip :is(.date, h2, .score strong)"))
+  parts.chunks(3).map(day => day.join(" | ").cut_text(", ").1 else "")
+}

@@ -72,3 +72,5 @@ pub fn payoff(proposal: Proposal) -> Text {
     else => "Shortens {gaps(shortened)}, splits {split}"
   }
 }
+
+pub fn new_ridge(proposal: Proposal) -> Text { "{km(proposal.new_meters)} of new ridge in all" }

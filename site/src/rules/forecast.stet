@@ -47,10 +47,12 @@ pub fn Forecast.counting_days(self) -> List<ForecastDay> {
 
 // The date of the day that would close the member's last gap.
 pub fn Forecast.finish_of(self, member: MemberId) -> time.Date? {
-  finishing = @days.first_where(it => {
-    it.prospect is :counts(proposal)
-      and proposal.gains.any(gain => gain.member == member and gain.is_finishing)
-  })
+  for it in @days {
+    :counts(proposal) = it.prospect else continue
+    if proposal.gains.any(gain => gain.member == member and gain.is_finishing) {
+      return it.day.date
+    }
+  }
 
-  finishing?.day.date
+  none
 }

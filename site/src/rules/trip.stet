@@ -106,7 +106,14 @@ pub fn trip_between(ridge: Ridge, way_up: TrailId, way_down: TrailId) -> Trip? {
   (up, down) = (try ridge.trails.get(way_up), try ridge.trails.get(way_down))
   (from, to) = (up.junction, down.junction)
   route = try route_between(ridge, up, down)
-  Trip { way_up, from, to, way_down, route, effort: try effort_of(ridge, way_up, from, to, way_down) }
+  Trip {
+    way_up,
+    from,
+    to,
+    way_down,
+    route,
+    effort: try effort_of(ridge, way_up, from, to, way_down),
+  }
 }
 
 // Every trip between two open trails that's no longer than `longest`, in both directions.

@@ -14,9 +14,35 @@ import ../words
 pub view TripCard(rank: Int, proposal: Proposal) {
   trip = proposal.trip
 
+  <Card
+    trip={trip}
+    proposal={proposal}
+    heading={words.payoff(proposal)}
+    detail={words.new_ridge(proposal)}
+  >
+    view lead() { <span class="rank">"{rank}"</span> }
+    <button on.click={copy_notice(proposal)}>
+      <Icon name={icons.clipboard_copy}/>"Copy a notice"
+    </button>
+    <a class="button" href="/outings/new?up={Int(trip.way_up)}&down={Int(trip.way_down)}">
+      <Icon name={icons.footprints}/>"We walked this"
+    </a>
+  </Card>
+}
+
+// What a proposed trip and a planned day both show. The children are its buttons.
+pub view Card(
+  trip: Trip,
+  proposal: read Proposal?,
+  heading: Str,
+  detail: Str,
+  lead: view(),
+  notes: view(),
+  children: view(),
+) {
   <li class="card trip">
     <header>
-      <span class="rank">"{rank}"</span>
+      lead()
       <hgroup>
         <h2>{words.route_name(club.ridge, trip.from, trip.to)}</h2>
         <p>{access(trip)}</p>
@@ -24,8 +50,8 @@ pub view TripCard(rank: Int, proposal: Proposal) {
         <Seasons id={trip.way_down}/>
       </hgroup>
       <div class="score">
-        <strong>{words.payoff(proposal)}</strong>
-        <small>"{words.km(proposal.new_meters)} of new ridge in all"</small>
+        <strong>{heading}</strong>
+        if not detail.is_empty() { <small>{detail}</small> }
       </div>
     </header>
     <div class="day">
@@ -37,29 +63,29 @@ pub view TripCard(rank: Int, proposal: Proposal) {
       </dl>
     </div>
     <div class="people">
-      <ul class="gains">
-        for gain in proposal.gains key gain.member {
-          <li>
-            <a href="/members/{Int(gain.member)}">{name_of(gain.member)}</a>
-            " " <span class.finishes={gain.is_finishing}>{describe(gain)}</span>
-          </li>
-        }
-      </ul>
-      if not proposal.too_hard_for.is_empty() {
-        <p class="too-hard">
-          "Too long or steep for {locale.list(proposal.too_hard_for.map(name_of))}."
-        </p>
-      }
+      if proposal is some(counted) { <Gains proposal={counted}/> }
+      notes()
     </div>
-    <footer class="row screen-only">
-      <button on.click={copy_notice(proposal)}>
-        <Icon name={icons.clipboard_copy}/>"Copy a notice"
-      </button>
-      <a class="button" href="/outings/new?up={Int(trip.way_up)}&down={Int(trip.way_down)}">
-        <Icon name={icons.footprints}/>"We walked this"
-      </a>
-    </footer>
+    <footer class="row screen-only">children()</footer>
   </li>
+}
+
+view Gains(proposal: Proposal) {
+  roll = club.standings.map(it => it.id)
+  too_hard_for = roll.filter(member => proposal.too_hard_for.has(member))
+
+  <ul class="gains">
+    for member in roll {
+      gain = proposal.gains.first_where(it => it.member == member) else continue
+      <li>
+        <a href="/members/{Int(member)}">{name_of(member)}</a>
+        " " <span class.finishes={gain.is_finishing}>{describe(gain)}</span>
+      </li>
+    }
+  </ul>
+  if not too_hard_for.is_empty() {
+    <p class="too-hard">"Too long or steep for {locale.list(too_hard_for.map(name_of))}."</p>
+  }
 }
 
 view Seasons(id: TrailId) {

@@ -1,9 +1,7 @@
 // The day trips that are worth making, best first.
-import text_search
-import widgets/combobox
 import ../club
+import ../forms/member_picker { MemberPicker }
 import ../layout { Layout }
-import ../rules/member { MemberId }
 import ../rules/planner { Aim, propose }
 import ../words
 import ./trip_card { TripCard }
@@ -28,7 +26,15 @@ view Trips(edit who: Text = "", edit aim: Aim = :most_gaps) at "/trips" in Layou
     <p>{words.climb_caveat}</p>
   </hgroup>
   <div class="controls screen-only">
-    <MemberPicker chosen={@chosen} on.choose={@who = value}/>
+    <div class="who">
+      <MemberPicker
+        id="who"
+        label="Plan for"
+        if_none="Everyone who isn't resting"
+        chosen={@chosen}
+        on.choose={@who = value.map(id => "{Int(id)}").join(",")}
+      />
+    </div>
     <div class="segmented" role="group" aria-label="Rank by">
       <button aria-pressed={@aim == :most_gaps} on.click={@aim = :most_gaps}>
         "Most gaps closed"
@@ -52,22 +58,4 @@ view Trips(edit who: Text = "", edit aim: Aim = :most_gaps) at "/trips" in Layou
   if @proposals.size > @shown {
     <button class="more screen-only" on.click={@shown += trips_at_a_time}>"Show more trips"</button>
   }
-}
-
-view MemberPicker(chosen: [MemberId], on.choose: Text) {
-  var search = ""
-  live everyone =
-    club.standings.map(it => combobox.Option { value: "{Int(it.id)}", label: it.member.name })
-
-  <div class="picker">
-    <label for="who">"Plan for"</label>
-    <combobox.MultiSelect
-      id="who"
-      placeholder={if chosen.is_empty() { "Everyone who isn't resting" } else { "" }}
-      chosen={@everyone.filter(option => chosen.any(id => "{Int(id)}" == option.value))}
-      options={@everyone.filter(option => text_search.contains(option.label, @search))}
-      on.search={@search = value}
-      on.change={on.choose(value.map(option => option.value).join(","))}
-    />
-  </div>
 }

@@ -1,0 +1,151 @@
+import test_tabs { BrowserTab, css, role }
+import ../page_helpers { days, open_with, save_elsewhere, stored_book }
+import ../rules/hill_club {
+  bo, club_with_programme, club_with_steps, cy, gate_road, in_2027, pine_path, plan, set_closed,
+  set_seasons,
+}
+import ../rules/season { season }
+import ../rules/small_club { today }
+
+with test_tabs
+
+const gate = "Gate road (at Gate)"
+const pine = "Pine path (at Pine)"
+const saddle = "Saddle path (at Saddle)"
+const temple = "Temple steps (at Temple)"
+
+fn start_a_day(tab: BrowserTab, date: Str, way_up: Str, way_down: Str) {
+  tab.click("Add a day")
+  tab.type("Date", date)
+  tab.type("Way up", way_up)
+  tab.type("Way down", way_down)
+}
+
+// Returns the refusal, if there is one.
+fn add_day(tab: BrowserTab, date: Str, way_up: Str, way_down: Str) -> Text? {
+  start_a_day(tab, date, way_up, way_down)
+  tab.click("Save")
+  refusal = tab.texts(css("form .alert")).first()
+  if refusal is not none { tab.click("Cancel") }
+  refusal
+}
+
+pub fn choose_away(tab: BrowserTab, name: Str) {
+  tab.type("Who'll be away", name)
+  tab.click(role(:option, name))
+  tab.focus("Date")
+}
+
+test "a day is refused if it's shut, past or taken, or if it goes nowhere" {
+  set_time_limit(120s)
+  var book = club_with_steps()
+  set_seasons(edit book, pine_path, [season((11, 15), (3, 13)), season((7, 1), (7, 1))])
+  tab = open_with(book, "/programme")
+  expect tab.is_visible("No days are planned yet.")
+  for (date, in_words) in [
+    ("2027-03-13", "March 13, 2027"), ("2027-07-01", "July 1, 2027"),
+    ("2027-11-15", "November 15, 2027"), ("2028-02-29", "February 29, 2028"),
+  ] {
+    expect add_day(tab, date, pine, gate) == "Pine path is shut on {in_words}."
+  }
+
+  for date in ["2027-03-14", "2027-07-02", "2027-11-14"] {
+    expect add_day(tab, date, pine, gate) is none
+  }
+
+  expect add_day(tab, "2027-02-28", saddle, temple)
+    == "That date has passed. Choose today or a later date."
+  expect add_day(tab, "2027-03-14", saddle, temple)
+    == "Another day is already planned for that date."
+  expect add_day(tab, "2027-03-01", saddle, temple) is none
+  expect add_day(tab, "2027-08-01", gate, gate)
+    == "The way up and the way down have to join the ridge at different waypoints."
+  expect days(tab) == [
+    "March 1, 2027 | Saddle → Temple | Closes 1 gap",
+    "March 14, 2027 | Pine → Gate | Shortens 1 gap",
+    "July 2, 2027 | Pine → Gate | Adds no new ridge",
+    "November 14, 2027 | Pine → Gate | Adds no new ridge",
+  ]
+}
+
+test "a day can be moved and removed, and each can be undone" {
+  tab = open_with(club_with_programme(), "/programme")
+  planned = days(tab)
+  tab.click("Edit March 13, 2027")
+  tab.type("Date", "2027-06-05")
+  tab.click("Save")
+  tab.click("Edit April 10, 2027")
+  tab.click("Remove")
+  expect days(tab) == [
+    "May 8, 2027 | Pine → Gate | Shortens 1 gap",
+    "June 5, 2027 | Saddle → Temple | Closes 1 gap",
+  ]
+  for _ in 0..2 { tab.click("Undo") }
+  expect days(tab) == planned
+}
+
+test "Escape and Back ask about any entry for a day, and only then" {
+  set_time_limit(120s)
+  tab = open_with(club_with_programme(), "/")
+  tab.click("Programme")
+  tab.click("Edit May 8, 2027")
+  tab.press("escape")
+  tab.click("Edit May 8, 2027")
+  match each("Date", "Way up", "Way down", "away") {
+    "away" => choose_away(tab, "Bo")
+    "Date" => tab.type("Date", "2027-05-09")
+    way => tab.type(way, temple)
+  }
+
+  tab.press("escape")
+  tab.back()
+  expect tab.browser_messages().size == 2 and tab.count(css("dialog")) == 1
+}
+
+test "a form doesn't save over, or remove, a day that another tab has changed or removed" {
+  set_time_limit(120s)
+  var book = club_with_programme()
+  tab = open_with(book, "/programme")
+  tab.click("Edit May 8, 2027")
+  tab.type("Date", "2027-05-09")
+  is_removed = each(true, false)
+  book.remove_day(in_2027(5, 8))
+  if not is_removed {
+    book.add_day(plan(in_2027(5, 8), gate_road, pine_path), today)
+  }
+
+  save_elsewhere(tab, book, is_heard: each(true, false))
+  for button in ["Save", "Remove"] {
+    tab.click(button)
+    expect tab.has_text(css("form .alert"), if is_removed { "no longer" } else { "has changed" })
+    expect stored_book(tab) == book and tab.value("Date") == "2027-05-09"
+  }
+}
+
+test "a new day is checked against what another tab has just done" {
+  set_time_limit(120s)
+  var book = club_with_steps()
+  tab = open_with(book, "/programme")
+  start_a_day(tab, "2027-05-08", pine, gate)
+  reason = each("already planned", "Gate road is shut", "no longer in the book")
+  match reason {
+    "already planned" => book = club_with_programme()
+    "Gate road is shut" => set_closed(edit book, gate_road, true)
+    else => book.remove_trail(gate_road)
+  }
+
+  save_elsewhere(tab, book, is_heard: false)
+  tab.click("Save")
+  expect tab.has_text(css("form .alert"), reason) and stored_book(tab) == book
+}
+
+test "a member who's removed in another tab is dropped from a new day's list" {
+  var book = club_with_steps()
+  tab = open_with(book, "/programme")
+  start_a_day(tab, "2027-05-08", pine, gate)
+  for name in ["Cy", "Bo"] { choose_away(tab, name) }
+  book.remove_member(cy)
+  save_elsewhere(tab, book)
+  tab.click("Save")
+  expect stored_book(tab).days[0].away == [bo] and tab.texts(css(".away")) == ["Away: Bo."]
+}

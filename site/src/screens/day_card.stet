@@ -1,0 +1,35 @@
+// One planned day, and what it would do for each member.
+import icons { Icon }
+import locale
+import ../club
+import ../rules/forecast { ForecastDay }
+import ../words
+import ./trip_card { Card }
+
+pub view DayCard(planned: ForecastDay, on.edit) {
+  day = planned.day
+  away = club.standings.filter(it => day.away.has(it.id)).map(it => it.member.name)
+  (heading, detail) = match planned.prospect {
+    :not_recorded => ("Not recorded", "Its date has passed, so it doesn't count.")
+    :shut(trails) => ("Shut", "{words.are_shut(trails)}, so it doesn't count.")
+    :counts(proposal) if proposal.gains.is_empty() => ("Adds no new ridge", "")
+    :counts(proposal) => (words.payoff(proposal), words.new_ridge(proposal))
+  }
+
+  <Card
+    trip={planned.trip}
+    proposal={if planned.prospect is :counts(proposal) { proposal } else { none }}
+    heading={heading}
+    detail={detail}
+  >
+    view lead() {
+      <strong class="date">{locale.date(day.date, :full)}</strong>
+    }
+    view notes() {
+      if not away.is_empty() { <p class="away muted">"Away: {locale.list(away)}."</p> }
+    }
+    <button aria-label="Edit {words.date(day.date)}" on.click={on.edit()}>
+      <Icon name={icons.pencil}/>"Edit"
+    </button>
+  </Card>
+}
