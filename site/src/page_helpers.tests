@@ -1,6 +1,6 @@
 // Helpers for tests of the page.
 import json
-import test_tabs { BrowserTab, css, open_tab }
+import test_tabs { BrowserTab, css, in_row, open_tab }
 import ./club { Saved }
 import ./rules/book { Book }
 
@@ -34,4 +34,11 @@ pub fn stored_book(tab: BrowserTab) -> Book {
 pub fn days(tab: BrowserTab) -> List<Text> {
   parts = tab.texts(css(".trip :is(.date, h2, .score strong)"))
   parts.chunks(3).map(day => day.join(" | ").cut_text(", ").1 else "")
+}
+
+pub fn outlooks(tab: BrowserTab) -> List<Text> { tab.texts(css(".outlooks li")) }
+
+// What the day on this route says of each member.
+pub fn people(tab: BrowserTab, route: Str) -> List<Text> {
+  tab.texts(in_row(route, css(".people :is(li, p)")))
 }

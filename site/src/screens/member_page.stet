@@ -12,6 +12,7 @@ import ../rules/trip { Trip, has_trip_over }
 import ../words
 import ./certificate { Certificate }
 import ./member_history { History }
+import ./outlook { outlook_of }
 
 view MemberPage(id: Int) at "/members/{id}" in Layout {
   if club.standing_of(MemberId(id)) is some(standing) {
@@ -43,6 +44,11 @@ view Details(standing: Standing) {
   </header>
   if standing.finished_on is some(day) { <Certificate name={member.name} day={day}/> }
   if club.extent is some(whole) { <Summary standing={standing} whole={whole}/> }
+  if outlook_of(standing) is some(outlook) {
+    <p class="outlook alert">
+      <span>"{outlook}, if " <a href="/programme">"the programme"</a> " goes to plan."</span>
+    </p>
+  }
   if not standing.progress.gaps.is_empty() {
     <section>
       <header>

@@ -6,6 +6,7 @@ import ../layout { Layout }
 import ../rules/planned_day { PlannedDay }
 import ../words
 import ./day_card { DayCard }
+import ./outlook { Outlooks }
 
 view Programme() at "/programme" in Layout {
   var is_adding = false
@@ -32,6 +33,7 @@ view Programme() at "/programme" in Layout {
       <DayCard planned={planned} on.edit={@editing = planned.day}/>
     }
   </ol>
+  <Outlooks/>
   if @is_adding { <DayForm on.close={@is_adding = false}/> }
   if @editing is some(day) {
     <DayForm key={day.date} before={day} on.close={@editing = none}/>

@@ -11,7 +11,7 @@ import ../rules/span { total_length }
 import ../rules/trip { Trip }
 import ../words
 
-pub view TripCard(rank: Int, proposal: Proposal) {
+pub view TripCard(rank: Int, proposal: Proposal, on.plan) {
   trip = proposal.trip
 
   <Card
@@ -24,6 +24,7 @@ pub view TripCard(rank: Int, proposal: Proposal) {
     <button on.click={copy_notice(proposal)}>
       <Icon name={icons.clipboard_copy}/>"Copy a notice"
     </button>
+    <button on.click={on.plan()}><Icon name={icons.calendar_plus}/>"Plan this"</button>
     <a class="button" href="/outings/new?up={Int(trip.way_up)}&down={Int(trip.way_down)}">
       <Icon name={icons.footprints}/>"We walked this"
     </a>

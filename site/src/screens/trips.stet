@@ -1,8 +1,10 @@
 // The day trips that are worth making, best first.
 import ../club
+import ../forms/day_form { DayForm }
 import ../forms/member_picker { MemberPicker }
 import ../layout { Layout }
 import ../rules/planner { Aim, propose }
+import ../rules/trip { Trip }
 import ../words
 import ./trip_card { TripCard }
 
@@ -11,6 +13,7 @@ const trips_at_a_time = 5
 // `who` has the chosen members' ids, with commas between them. It's empty for the whole club.
 view Trips(edit who: Text = "", edit aim: Aim = :most_gaps) at "/trips" in Layout {
   var shown: Size = trips_at_a_time
+  var planning: Trip? = none
   live chosen = club.standings
     .map(it => it.id)
     .filter(id => @who.split(',').any(word => word.to_int() == Int(id)))
@@ -52,10 +55,13 @@ view Trips(edit who: Text = "", edit aim: Aim = :most_gaps) at "/trips" in Layou
   <ol class="trips">
     for index, proposal in @proposals.first_items(@shown)
         key (proposal.trip.way_up, proposal.trip.way_down) {
-      <TripCard rank={index + 1} proposal={proposal}/>
+      <TripCard rank={index + 1} proposal={proposal} on.plan={@planning = proposal.trip}/>
     }
   </ol>
   if @proposals.size > @shown {
     <button class="more screen-only" on.click={@shown += trips_at_a_time}>"Show more trips"</button>
+  }
+  if @planning is some(trip) {
+    <DayForm key={(trip.way_up, trip.way_down)} trip={trip} on.close={@planning = none}/>
   }
 }
