@@ -51,6 +51,7 @@ pub fn plan_refusal(reason: PlanRefusal) -> Text {
   match reason {
     :date_passed => "That date has passed. Choose today or a later date."
     :date_taken => "Another day is already planned for that date."
+    :too_far_ahead => "Those dates run past the year 9999."
     :same_junction => "The way up and the way down have to join the ridge at different waypoints."
     :shut(trails, day) => "{are_shut(trails)} on {date(day)}."
     :trail_in_use(earliest) =>

@@ -1,12 +1,14 @@
-// Checks the forecast against a plain model, on generated programmes. The model ticks off stretches
-// by number, as planner_model.tests does, and looks each date up in a list of the dates that are
-// shut.
+// Checks forecasts and fills against a plain model, on generated programmes. The model ticks off
+// stretches by number, as planner_model.tests does, and looks each date up in a list of the dates
+// that are shut.
 import time
 import ./book { Book }
+import ./filling { Dates, fill }
 import ./forecast { forecast_of }
 import ./member { Member, MemberId }
 import ./outing { Outing }
 import ./planned_day { PlannedDay }
+import ./planner { Aim }
 import ./planner_model { Club, Day, stretches }
 import ./progress { finished_on, progress_of }
 import ./ridge { Trail }
@@ -164,4 +166,44 @@ test "recording the days as forecast leaves the gaps and the finishes that were 
 
   for walker in forecast.walkers { expect progress_of(book, walker.id).gaps == walker.gaps }
   for id in unfinished { expect finished_on(book, id) == forecast.finish_of(id) }
+}
+
+type FewWeeks = Int where 1 <= it <= 3
+
+test "a fill adds the days that a plain model does, and changes nothing else" (
+  year: Year,
+  weeks_apart: FewWeeks,
+) {
+  var book = year.book()
+  (before, trails) = (copy book, book.ridge.trails.keys())
+  count = (weeks - 1 - year.this_week) / weeks_apart + 1
+  today = date_of(year.this_week)
+  fill(edit book, Dates { first: today, weeks_apart, count }, today)
+
+  var club = copy year.club, days = copy before.days
+  for day in year.planned() {
+    if year.counts(day) { _ = year.walk(edit club, day) }
+  }
+
+  for i in 0..count {
+    week = year.this_week + i * weeks_apart
+    if year.planned().any(day => day.week == week) { continue }
+    var that_week = without(club, [year.resting])
+    for trail in 0..6 {
+      that_week.trails[trail].is_closed = year.is_shut(trail, week)
+    }
+
+    if that_week.ranked_days(Aim.most_gaps).first() is some(best) {
+      days.push(PlannedDay {
+        date: date_of(week),
+        way_up: trails[best.up],
+        way_down: trails[best.down],
+      })
+
+      _ = year.walk(edit club, ModelDay { week, up: best.up, down: best.down, away: none })
+    }
+  }
+
+  expect book.days == days
+  for id, _ in book.members { expect progress_of(book, id) == progress_of(before, id) }
 }

@@ -15,6 +15,7 @@ pub data PlannedDay {
 pub type PlanRefusal =
   | date_passed
   | date_taken
+  | too_far_ahead
   | same_junction
   | shut(trails: List<Text>, date: time.Date)
   | trail_in_use(earliest: time.Date)

@@ -191,7 +191,7 @@ pub proof fn promised_gaps_are_real(
   )
 }
 
-fn rank(trips: [Trip], walkers: [Walker], aim: Aim) -> List<Proposal> {
+pub fn rank(trips: [Trip], walkers: [Walker], aim: Aim) -> List<Proposal> {
   proved require have_own_ids(walkers)
   claim every proposal in result {
     trips.has(proposal.trip)

@@ -93,7 +93,7 @@ pub fn Club.day(self, up: Int, down: Int) -> Day {
   day
 }
 
-fn Club.ranked_days(self, aim: Aim) -> List<Day> {
+pub fn Club.ranked_days(self, aim: Aim) -> List<Day> {
   var days = List<Day>()
   for up, start in @trails {
     for down, finish in @trails {

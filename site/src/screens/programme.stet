@@ -2,6 +2,7 @@
 import icons { Icon }
 import ../club
 import ../forms/day_form { DayForm }
+import ../forms/fill_form { FillForm, Filled }
 import ../layout { Layout }
 import ../rules/planned_day { PlannedDay }
 import ../words
@@ -11,16 +12,22 @@ import ./outlook { Outlooks }
 view Programme() at "/programme" in Layout {
   var is_adding = false
   var editing: PlannedDay? = none
+  var is_filling = false
+
+  // The latest fill is reported for as long as the days are as it left them.
+  var last_fill: (Filled, List<PlannedDay>)? = none
 
   <title>"Programme · {club.book.title}"</title>
   <header>
     <h1>"Programme"</h1>
     <div class="row screen-only">
+      <button on.click={@is_filling = true}><Icon name={icons.calendar_range}/>"Fill dates"</button>
       <button class="primary" on.click={@is_adding = true}>
         <Icon name={icons.plus}/>"Add a day"
       </button>
     </div>
   </header>
+  if @last_fill is some((filled, days)) and days == club.book.days { <FillReport filled={filled}/> }
   if club.forecast.days.is_empty() {
     <p class="empty">"No days are planned yet."</p>
   } else {
@@ -34,8 +41,24 @@ view Programme() at "/programme" in Layout {
     }
   </ol>
   <Outlooks/>
+  if @is_filling {
+    <FillForm on.filled={@last_fill = (value, club.book.days)} on.close={@is_filling = false}/>
+  }
   if @is_adding { <DayForm on.close={@is_adding = false}/> }
   if @editing is some(day) {
     <DayForm key={day.date} before={day} on.close={@editing = none}/>
+  }
+}
+
+view FillReport(filled: Filled) {
+  if not filled.left_free.is_empty() {
+    <p class="alert screen-only" role="status">
+      if not filled.has_added { "No day was added. " }
+      "Left free, as no trip would help anyone: {filled.left_free.map(words.date).join("; ")}."
+    </p>
+  } else if not filled.has_added {
+    <p class="alert screen-only" role="status">
+      "No day was added, as each of those dates has one."
+    </p>
   }
 }
