@@ -70,6 +70,7 @@ pub live active_members = @standings.filter(it => not it.member.is_resting).map(
 pub var current_date = today()
 
 pub live forecast = forecast_of(@book, @current_date)
+pub live has_counting_day = not @book.days.is_empty() and not @forecast.counting_days().is_empty()
 
 // A timer that was set for midnight would be late if the device slept meanwhile.
 task follow_the_calendar {
@@ -120,7 +121,9 @@ pub fn discard_set_aside() { _ = Storage.set(:unsent, set_aside_key, none) }
 
 pub fn today() -> time.Date { locale.local_date(Clock.now()) else time.date(Clock.now()) }
 
-fn read_again() {
+// Takes in whatever happened while this tab was asleep.
+pub fn read_again() {
+  @current_date = today()
   @store.read_again()
   @stored_text.read_again()
 }

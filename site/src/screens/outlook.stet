@@ -3,12 +3,9 @@ import ../club { Standing }
 import ../rules/span { total_length }
 import ../words
 
-live has_counting_day = club.forecast.days.any(it => it.prospect is :counts(_))
-
 // It's none for a finisher or someone who's resting, and for everyone until a day counts.
 pub fn outlook_of(standing: Standing) -> Text? {
-  if club.book.days.is_empty() or not @has_counting_day { return none }
-  if standing.progress.is_finished() { return none }
+  if not club.has_counting_day or standing.progress.is_finished() { return none }
   gaps = (try club.forecast.walkers.first_where(it => it.id == standing.id)).gaps
   match club.forecast.finish_of(standing.id) {
     some(date) => "Would finish on {words.date(date)}"

@@ -1,5 +1,7 @@
 // The days that the club means to walk, and where they'd leave everyone.
 import icons { Icon }
+import locale
+import widgets/toasts
 import ../club
 import ../forms/day_form { DayForm }
 import ../forms/fill_form { FillForm, Filled }
@@ -8,6 +10,7 @@ import ../rules/planned_day { PlannedDay }
 import ../words
 import ./day_card { DayCard }
 import ./outlook { Outlooks }
+import ./trip_card { copy_for_chat, notice_lines }
 
 view Programme() at "/programme" in Layout {
   var is_adding = false
@@ -21,6 +24,9 @@ view Programme() at "/programme" in Layout {
   <header>
     <h1>"Programme"</h1>
     <div class="row screen-only">
+      <button disabled={not club.has_counting_day} on.click={copy_programme()}>
+        <Icon name={icons.clipboard_copy}/>"Copy the programme"
+      </button>
       <button on.click={@is_filling = true}><Icon name={icons.calendar_range}/>"Fill dates"</button>
       <button class="primary" on.click={@is_adding = true}>
         <Icon name={icons.plus}/>"Add a day"
@@ -61,4 +67,24 @@ view FillReport(filled: Filled) {
       "No day was added, as each of those dates has one."
     </p>
   }
+}
+
+action copy_programme() {
+  skip if running
+
+  // Another tab may have closed a trail that this one would announce.
+  club.read_again()
+  if not club.has_counting_day {
+    toasts.show("No day counts any more, so nothing was copied.", kind: :error)
+    return
+  }
+
+  var lines = List<Text>()
+  for planned in club.forecast.counting_days() {
+    lines.push(locale.date(planned.day.date, :full))
+    lines.append(notice_lines(planned.trip))
+    lines.push("")
+  }
+
+  await copy_for_chat(lines)
 }

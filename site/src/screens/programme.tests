@@ -171,3 +171,35 @@ test "a trip is planned from its card, and its form outlasts the card" {
   tab.click("Programme")
   expect days(tab) == ["April 10, 2027 | Saddle → Temple | Adds no new ridge"]
 }
+
+test "the copied programme has just the days that count, even if a closure wasn't heard of" {
+  var book = club_with_programme()
+  book.add_day(plan(in_2027(2, 27), gate_road, pine_path), in_2027(2, 1))
+  tab = open_with(book, "/programme")
+  set_closed(edit book, temple_steps, true)
+  save_elsewhere(tab, book, is_heard: each(true, false))
+  tab.click("Copy the programme")
+  expect tab.copied() == """
+    Saturday, April 10, 2027
+    Pine → Saddle
+    Start at Pine path (1.0 km side trail), finish at Saddle path (1.0 km side trail)
+    10.0 km, 600 m of climb
+
+    Saturday, May 8, 2027
+    Pine → Gate
+    Start at Pine path (1.0 km side trail), finish at Gate road (1.0 km side trail)
+    6.0 km, 100 m of climb
+
+    Climb is counted from waypoint to waypoint, so the real climb may be more.
+    """
+}
+
+test "nothing is copied once no day counts" {
+  var book = club_with_programme()
+  tab = open_with(book, "/programme")
+  for trail in [saddle_path, gate_road] { set_closed(edit book, trail, true) }
+  save_elsewhere(tab, book, is_heard: false)
+  tab.click("Copy the programme")
+  expect tab.is_visible("No day counts any more, so nothing was copied.")
+  expect tab.copied() is none and tab.is_disabled("Copy the programme")
+}

@@ -124,13 +124,16 @@ fn describe(gain: Gain) -> Text {
 action copy_notice(proposal: Proposal) {
   skip if running
 
-  trip = proposal.trip
-  var lines: List<Text> = [
-    words.route_name(club.ridge, trip.from, trip.to),
-    access(trip),
-    words.effort(trip.effort),
-  ]
+  var lines = notice_lines(proposal.trip)
   for gain in proposal.gains { lines.push("- {name_of(gain.member)} {describe(gain)}") }
+  await copy_for_chat(lines)
+}
+
+pub fn notice_lines(trip: Trip) -> List<Text> {
+  [words.route_name(club.ridge, trip.from, trip.to), access(trip), words.effort(trip.effort)]
+}
+
+pub fn copy_for_chat(take lines: List<Text>) {
   lines.push(words.climb_caveat)
   if await Clipboard.write(lines.join("\n")) {
     toasts.show("Copied. Paste it into the club's chat.")
