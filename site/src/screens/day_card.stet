@@ -31,5 +31,10 @@ pub view DayCard(planned: ForecastDay, on.edit) {
     <button aria-label="Edit {words.date(day.date)}" on.click={on.edit()}>
       <Icon name={icons.pencil}/>"Edit"
     </button>
+    if not club.current_date < day.date {
+      <a class="button" href="/outings/planned/{day.date}">
+        <Icon name={icons.footprints}/>"We walked this"
+      </a>
+    }
   </Card>
 }

@@ -1,6 +1,7 @@
 // Where an outing is recorded, or corrected later.
 import locale
 import router
+import time
 import widgets/toasts
 import ../club
 import ../forms/outing_draft { OutingDraft }
@@ -8,6 +9,8 @@ import ../forms/party_fields { PartyFields }
 import ../forms/route_fields { RouteFields }
 import ../layout { Layout, Missing }
 import ../rules/outing { Outing, OutingId }
+import ../rules/planned_day { PlannedDay }
+import ../rules/recording { record_day }
 import ../rules/refusal { Refusal }
 import ../rules/ridge { TrailId }
 import ./first_steps { FirstSteps }
@@ -25,6 +28,21 @@ view NewOuting(up: Int? = none, down: Int? = none) at "/outings/new" in Layout {
   }
 }
 
+// The day is kept as it was when the form opened, since that's the one that may be removed.
+view PlannedOuting(date: time.Date) at "/outings/planned/{date}" in Layout {
+  var planned = club.book.day_on(date)
+
+  match @planned {
+    some(day) if club.can_record => <OutingForm
+      title="Record a planned day"
+      start={OutingDraft.between(day.way_up, day.way_down, day.date, club.ridge)}
+      planned={day}
+    />
+    some(_) => <FirstSteps/>
+    none => <Missing/>
+  }
+}
+
 view SavedOuting(id: Int) at "/outings/{id}" in Layout {
   match club.book.outings.get(OutingId(id)) {
     some(outing) => <OutingForm
@@ -36,7 +54,7 @@ view SavedOuting(id: Int) at "/outings/{id}" in Layout {
   }
 }
 
-view OutingForm(title: Str, start: OutingDraft, id: OutingId? = none) {
+view OutingForm(title: Str, start: OutingDraft, id: OutingId? = none, planned: PlannedDay? = none) {
   var before = start
   var draft = start
   var refusal: Refusal? = none
@@ -55,7 +73,7 @@ view OutingForm(title: Str, start: OutingDraft, id: OutingId? = none) {
   }
 
   fn save() {
-    save_outing(id, @before, @draft.outing() else return) catch reason {
+    save_outing(id, planned, @before, @draft.outing() else return) catch reason {
       @refusal = reason
       return
     }
@@ -74,6 +92,11 @@ view OutingForm(title: Str, start: OutingDraft, id: OutingId? = none) {
 
   <title>"{title} · {club.book.title}"</title>
   <header><h1>{title}</h1></header>
+  if planned is some(day) and club.book.day_on(day.date) != day {
+    <p class="alert warning" role="status">
+      "This day has changed or gone since the form was opened, so it can't be saved. Cancel, and look for it on the programme."
+    </p>
+  }
   <form on.submit={save()} on.change={@refusal = none}>
     <div class="card stack">
       <div class="pair">
@@ -92,13 +115,15 @@ view OutingForm(title: Str, start: OutingDraft, id: OutingId? = none) {
           "Remove this outing"
         </button>
       }
-      <a class="button" href="/outings">"Cancel"</a>
+      <a class="button" href={if planned is none { "/outings" } else { "/programme" }}>
+        "Cancel"
+      </a>
       <button class="primary">"Save the outing"</button>
     </footer>
   </form>
 }
 
-fn save_outing(id: OutingId?, before: OutingDraft, outing: Outing) {
+fn save_outing(id: OutingId?, planned: PlannedDay?, before: OutingDraft, outing: Outing) {
   unfinished = club.standings.filter(it => not it.progress.is_finished()).map(it => it.id)
   (day, summary) = (club.today(), "Saved the outing of {locale.date(outing.date)}.")
   match id {
@@ -106,6 +131,8 @@ fn save_outing(id: OutingId?, before: OutingDraft, outing: Outing) {
       club.check_unchanged(before, book.outings.get(known).map(OutingDraft.of))
       book.correct_outing(known, outing, day)
     })
+    none if planned is some(walked) =>
+      club.change(summary, book => record_day(edit book, walked, outing, day))
     none => club.change(summary, book => book.add_outing(outing, day))
   }
 

@@ -1,0 +1,103 @@
+// What becomes of a planned day once its date has come.
+import test_tabs { BrowserTab, css, in_row, open_tab, wait }
+import ../page_helpers { days, open_with, outlooks, people, save_elsewhere, stored_book }
+import ../rules/book { Book }
+import ../rules/hill_club {
+  bo, club_with_programme, club_with_steps, gate_road, pine_path, plan, set_seasons,
+}
+import ../rules/planned_day { PlannedDay }
+import ../rules/season { season }
+import ../rules/small_club { today }
+import ./programme { everyone_left_with, three_days, three_finishes }
+
+with test_tabs
+
+pub fn come_back_after(tab: BrowserTab, absence: Duration) -> BrowserTab {
+  tab.close()
+  wait(absence)
+  open_tab("/programme")
+}
+
+test "a day can be recorded from its date on, and its outing takes its place as one change" {
+  set_time_limit(120s)
+  var tab = open_with(club_with_programme(), "/programme")
+  expect tab.count("We walked this") == 0
+  tab = come_back_after(tab, 24h * 12)
+  expect tab.count("We walked this") == 1 and days(tab) == three_days
+  expect outlooks(tab) == three_finishes
+  tab = come_back_after(tab, 24h)
+  expect days(tab)[0] == "March 13, 2027 | Saddle → Temple | Not recorded"
+  expect outlooks(tab) == everyone_left_with("1 gap, 3.0 km")
+
+  tab.click("We walked this")
+  expect tab.value("Date") == "2027-03-13" and tab.is_visible("0 of 3")
+  expect tab.texts(css("form [role=status]"))
+    == ["3.0 km of ridge counts. The whole day is 5.0 km, with 100 m of climb."]
+  for target in ["Ann", "Bo", "Save the outing"] { tab.click(target) }
+  expect tab.is_visible("Ann has finished the ridge!")
+  expect tab.texts(css("tbody tr"))[0] == "Mar 13, 2027 Saddle → Temple 3.0 km 2"
+  tab.click("Club")
+  expect tab.texts(css(".finishers li")) == ["Ann March 13, 2027"]
+  tab.click("Programme")
+  expect tab.texts(css(".trip h2")) == ["Pine → Saddle", "Pine → Gate"]
+  expect people(tab, "Pine → Saddle")
+    == ["Bo finishes the ridge, 8.0 km", "Cy splits 1 gap, 8.0 km"]
+  expect outlooks(tab) == [three_finishes[1], "Cy Would be left with 1 gap, 3.0 km"]
+  tab.click("Undo")
+  expect stored_book(tab) == club_with_programme() and tab.is_disabled("Undo")
+}
+
+fn club_walking_today() -> Book {
+  var book = club_with_steps()
+  book.add_day(plan(today, pine_path, gate_road), today)
+  book
+}
+
+test "the outing is refused if its day has changed or gone, and what's entered stays" {
+  set_time_limit(120s)
+  var book = club_walking_today()
+  tab = open_with(book, "/programme")
+  tab.click("We walked this")
+  (is_removed, is_heard, is_ticked_first) =
+    (each(true, false), each(true, false), each(true, false))
+  if is_ticked_first { tab.click("Cy") }
+  book.correct_day(today, PlannedDay { ..book.days[0], away: [bo] }, today)
+  if is_removed { book.remove_day(today) }
+  save_elsewhere(tab, book, is_heard)
+  expect tab.count(css(".alert.warning")) == if is_heard { 1 } else { 0 }
+  if not is_ticked_first { tab.click("Cy") }
+  tab.click("Save the outing")
+  expect tab.has_text(css("form .alert"), if is_removed { "no longer" } else { "has changed" })
+  expect stored_book(tab) == book and tab.is_checked("Cy")
+}
+
+test "two tabs can't both record the same day" {
+  first = open_with(club_walking_today(), "/programme")
+  second = open_tab("/programme")
+  for target in ["We walked this", "Cy", "Save the outing"] {
+    for tab in [first, second] { tab.click(target) }
+  }
+
+  expect second.has_text(css("form .alert"), "no longer") and stored_book(first).outings.size == 2
+  first.visit("/outings/planned/2027-03-01")
+  expect first.is_visible("That page isn't in the book")
+}
+
+test "an outing that's refused leaves its day, and Cancel goes back to it" {
+  tab = open_with(club_walking_today(), "/programme")
+  for target in ["We walked this", "Save the outing"] { tab.click(target) }
+  expect tab.texts(css("form .alert")) == ["Tick at least one member who came."]
+  tab.click("Cancel")
+  expect days(tab) == ["March 1, 2027 | Pine → Gate | Shortens 1 gap"]
+}
+
+test "a season refuses no outing, and only the day's own button removes the day" {
+  var book = club_walking_today()
+  set_seasons(edit book, pine_path, [season((2, 1), (3, 31))])
+  address = each("/programme", "/trips")
+  tab = open_with(book, address)
+  tab.click(in_row("Pine → Gate", "We walked this"))
+  for target in ["Cy", "Save the outing"] { tab.click(target) }
+  expect stored_book(tab).outings.size == 2
+  expect stored_book(tab).days.is_empty() == (address == "/programme")
+}
