@@ -24,6 +24,13 @@ h1 { font-size: 2rem }
 h2 { font-family: var(--font-heading); font-size: 1.45rem }
 main > section { border-top-color: var(--border) }
 
+/* Where the links are along the top, a middling window has room for just their words. */
+@media (48rem < width < 72rem) {
+  .shell > header > nav svg, .shell > header .wide-only { display: none }
+  .shell > header > nav a { padding-inline: 0.45rem }
+  .brand { line-height: 1.05 }
+}
+
 /* Two fields side by side, where there's room. */
 .pair { display: grid; grid-template-columns: repeat(auto-fit, minmax(10rem, 1fr)); gap: 1rem; align-items: start }
 

@@ -10,7 +10,7 @@ test "an unknown address leads back to the club" {
 
 const addresses: List<Text> = [
   "/", "/trips", "/members", "/members/2", "/members/6", "/outings", "/outings/new", "/outings/17",
-  "/ridge", "/ridge?show=trails",
+  "/ridge", "/ridge?show=trails", "/programme", "/outings/planned/2027-03-01",
 ]
 
 fn start_a_book(tab: BrowserTab) {

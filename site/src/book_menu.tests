@@ -1,7 +1,8 @@
 import json
 import test_tabs { BrowserTab, css, open_blank_tab, open_tab, wait }
 import time
-import ./page_helpers { agree, decline, open_with, question }
+import ./forms/fill_form { club_with_fire_season, fill_dates }
+import ./page_helpers { agree, days, decline, open_with, question, stored_book }
 import ./rules/hill_club {
   ann, cy, gate, gate_road, hill_club, in_2027, pine, pine_path, plan, saddle, saddle_path,
   set_closed, temple,
@@ -353,4 +354,37 @@ test "the warning counts from the secretary's own tomorrow, and finds the latest
     1 => "In the backup, 1 outing is dated after today: {latest}."
     count => "In the backup, {count} outings are dated after today. The latest is {latest}."
   }
+}
+
+test "a backup keeps seasons and days, and still opens once the days have passed" {
+  set_time_limit(120s)
+  tab = open_with(club_with_fire_season(), "/programme")
+  fill_dates(tab, "2027-03-13", 4, 4)
+  (book, planned) = (stored_book(tab), days(tab))
+  choose(tab, "Back up or restore")
+  for target in ["Download a backup", "Close"] { tab.click(target) }
+  backup = tab.downloads()[0].text()
+  choose(tab, "Start a new book")
+  tab.type("The club's name", "Night Owls")
+  tab.click("Save")
+  expect stored_book(tab).days == []
+
+  choose(tab, "Back up or restore")
+  restore(tab, backup.replace("2027-06-05", "2027-05-08").bytes)
+  expect tab.has_text(css("dialog .alert"), "May 8, 2027 shares its date with another.")
+  restore(tab, backup.bytes)
+  expect (question(tab) else "").ends_with("with 3 members and 1 outing.")
+  agree(tab)
+  tab.click("Programme")
+  expect stored_book(tab) == book and days(tab) == planned and planned.size == 3
+
+  // It's January 1, 2028.
+  tab.close()
+  wait(24h * 306)
+  later = open_tab("/programme")
+  expect later.texts(css(".score strong")) == ["Not recorded", "Not recorded", "Not recorded"]
+  choose(later, "Back up or restore")
+  restore(later, backup.bytes)
+  agree(later)
+  expect later.is_visible("Restored the backup.") and stored_book(later) == book
 }

@@ -1,7 +1,8 @@
 // The page at the size of a club that has walked the whole Baekdu-daegan several times.
 import test_tabs { css }
 import time
-import ./page_helpers { agree, open_with, question }
+import ./forms/fill_form { fill_dates }
+import ./page_helpers { agree, open_with, outlooks, question }
 import ./rules/book { Book }
 import ./rules/member { Member, MemberId }
 import ./rules/outing { Attendance, Outing }
@@ -82,4 +83,15 @@ test "a large club is asked about an end of its ridge, and told of damage" with 
   expect tab.is_visible("Removed Gate.")
   tab.store(:unsent, "book", (tab.stored(:unsent, "book") else "").replace(`"to":351`, `"to":999`))
   expect tab.has_text(css(".notice"), "The outing of January 1, 2026 names a waypoint that isn't")
+}
+
+test "a large club fills as many dates as it can ask for" with test_tabs {
+  set_time_limit(120s)
+  tab = open_with(large_club(), "/programme")
+  fill_dates(tab, "2027-03-01", 8, 24)
+  expect tab.count(css(".trip")) == 24
+  expect tab.texts(css(".date")).last() == "Monday, September 9, 2030"
+  expect outlooks(tab).size > 50
+  tab.click("Copy the programme")
+  expect (tab.copied() else "").lines().size == 24 * 5 + 1
 }

@@ -1,9 +1,14 @@
 import json
-import test_tabs { BrowserTab, css }
+import test_tabs { BrowserTab, css, in_row, role }
 import ./page_helpers { open_with }
 import ./rules/book { Book }
-import ./rules/hill_club { ann, bo, cy, hill_club, saddle, temple }
+import ./rules/hill_club {
+  ann, bo, cy, gate_road, hill_club, in_2027, pine_path, plan, saddle, saddle_path, set_seasons,
+  temple,
+}
 import ./rules/member { Member }
+import ./rules/planned_day { PlannedDay }
+import ./rules/season { season }
 import ./rules/small_club { club_with_gaps, today, walk }
 
 with test_tabs
@@ -59,12 +64,16 @@ test "a name with a 40-letter word shows whole on a phone's Trips and outing for
   }
 }
 
-// Ann is a finisher, one trip is too hard for Bo, and every name starts with the long word.
+// Ann is a finisher, one trip is too hard for Bo, Cy is away on one planned day, another is shut,
+// and every name starts with the long word.
 fn club_with_long_names() -> Book {
   var book = hill_club()
   book.rename(long_word)
   book.add_outing(walk(saddle, temple, [ann]), today)
   book.correct_member(bo, Member { ..book.members[bo], longest_day: 7000 })
+  book.add_day(PlannedDay { ..plan(today, pine_path, saddle_path), away: [cy] }, today)
+  book.add_day(plan(in_2027(9, 29), pine_path, gate_road), today)
+  set_seasons(edit book, gate_road, [season((9, 20), (12, 31)), season((2, 1), (2, 29))])
   json.try_decode<Book>(json.encode(book).replace(`"name":"`, `"name":"` + "{long_word} "))
     else panic("only its names have changed")
 }
@@ -76,13 +85,47 @@ test "every screen fits a phone, whichever names have a long word" {
   var too_wide = List<Text>()
   for address in [
     "/", "/trips", "/trips?who=2,3", "/members", "/members/1", "/members/3", "/outings",
-    "/outings/4", "/outings/new?up=7&down=8", "/ridge", "/ridge?show=trails",
+    "/outings/4", "/outings/new?up=7&down=8", "/ridge", "/ridge?show=trails", "/programme",
+    "/outings/planned/2027-03-01",
   ] {
     tab.visit(address)
     if tab.overflows_horizontally(css("html")) { too_wide.push(address) }
+    tab.click(css("nav a", text: "Programme"))
+    expect tab.address() == "/programme"
   }
 
   expect too_wide == []
   tab.store(:unsent, "book", (tab.stored(:unsent, "book") else "").replace(" Bo", " Ann"))
   expect tab.has_text(css(".notice"), long_word) and not tab.overflows_horizontally(css("html"))
+}
+
+test "every screen's link is in sight, from a phone to a wide screen" {
+  set_time_limit(120s)
+  tab = open_with(hill_club(), "/programme")
+  for width in [360, 600, 768, 769, 844, 1024, 1151, 1152] {
+    tab.resize(width, 740)
+    links = tab.bounding_boxes(css("nav a"))
+    expect links.size == 6
+      and links.all(link => link.x >= 0.0 and link.x + link.width <= F64(width))
+    expect not tab.overflows_horizontally(css("html, nav, nav a"))
+  }
+}
+
+test "the forms for days, fills and seasons fit a phone, whichever names have a long word" {
+  set_time_limit(120s)
+  tab = open_with(club_with_long_names(), "/")
+  tab.resize(360, 740)
+  for (address, opener) in [
+    ("/programme", "Add a day"),
+    ("/programme", "Edit March 1, 2027"),
+    ("/programme", "Fill dates"),
+    ("/trips", css(".trip:first-child button", text: "Plan this")),
+    ("/ridge?show=trails", "Edit {long_word} Gate road"),
+  ] {
+    tab.visit(address)
+    tab.click(opener)
+    form = tab.bounding_box(css("dialog"))
+    expect form.x >= 0.0 and form.x + form.width <= 360.0
+    expect not tab.overflows_horizontally(css("html, dialog, dialog form"))
+  }
 }

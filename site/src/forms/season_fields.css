@@ -10,3 +10,9 @@ fieldset { min-width: 0 }
 .season > button { grid-area: 1 / 4 / span 2 }
 select { width: 100%; min-width: 0 }
 .add { justify-self: start; align-self: start }
+
+/* A phone needs the whole row to spell a month out. */
+@media (width < 28rem) {
+  .season { grid-template-columns: auto minmax(0, 1fr) auto }
+  .season > button { grid-area: auto / 3; justify-self: end }
+}

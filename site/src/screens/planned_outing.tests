@@ -12,7 +12,7 @@ import ./programme { everyone_left_with, three_days, three_finishes }
 
 with test_tabs
 
-pub fn come_back_after(tab: BrowserTab, absence: Duration) -> BrowserTab {
+fn come_back_after(tab: BrowserTab, absence: Duration) -> BrowserTab {
   tab.close()
   wait(absence)
   open_tab("/programme")
