@@ -284,7 +284,7 @@ fn Book.is_name_taken(self, name: Str, ignoring: MemberId? = none) -> Bool {
 }
 
 // The outing fits the ridge, all of its party are members, and its day has come.
-spec fn Book.can_record(self, outing: Outing, today: time.Date) -> Bool {
+pub spec fn Book.can_record(self, outing: Outing, today: time.Date) -> Bool {
   outing.problem(@ridge) is none
     and (every member, _ in outing.party { @members.has(member) })
     and not today < outing.date

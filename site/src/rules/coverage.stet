@@ -78,8 +78,18 @@ pub fn parts_inside(walk: Span, gaps: [Span]) -> List<Span> {
 
 // What's left of the gaps after a walk.
 pub fn parts_outside(walk: Span, gaps: [Span]) -> List<Span> {
+  claim every meter: Int {
+    is_covered(result, meter) == (is_covered(gaps, meter) and not walk.covers(meter))
+  }
+
+  claim if are_apart(gaps) { are_apart(result) }
+
   var parts = List<Span>()
-  for gap in gaps {
+  for at, gap in gaps {
+    invariant every part in parts {
+      any done in 0..at { part.end <= gaps[done].end }
+    }
+
     if gap.start < walk.start { parts.push(Span { ..gap, end: min(gap.end, walk.start) }) }
     if walk.end < gap.end { parts.push(Span { ..gap, start: max(gap.start, walk.end) }) }
   }

@@ -1,11 +1,19 @@
 // What the planned days would do for each member, if they were walked in order.
 import time
-import ./book { Book }
-import ./coverage { parts_outside }
+import ./book { Book, has_same_ridge }
+import ./coverage { are_apart, is_covered, parts_outside }
+import ./forecast_spec {
+  counts, has_everyone, has_true_gains, is_as_forecast, is_planned, is_true_forecast, takes_over,
+  would_miss,
+}
 import ./member { MemberId }
 import ./planned_day { PlannedDay }
 import ./planner { Proposal, Walker, assess, is_comfortable, walkers_in }
-import ./trip { Trip, trip_between }
+import ./planner_spec { helps, is_gain_of, is_true_account, is_within_limits }
+import ./progress { progress_of }
+import ./trip { Trip, is_day_trip, trip_between }
+
+part proofs/forecast
 
 // A day that counts has what it would do for those who aren't resting or away.
 pub type Prospect = not_recorded | shut(trails: List<Text>) | counts(proposal: Proposal)
@@ -17,28 +25,81 @@ pub data ForecastDay { day: PlannedDay, trip: Trip, prospect: Prospect }
 pub data Forecast { days: List<ForecastDay>, walkers: List<Walker> }
 
 pub fn forecast_of(book: Book, today: time.Date) -> Forecast {
+  claim result.days.map(it => it.day) == book.days.sorted_by(day => day.date)
+  claim every it in result.days { is_true_forecast(it, book, today) }
+  claim has_everyone(result.walkers, book)
+  claim every walker in result.walkers { is_as_forecast(walker, book, today, none) }
+
   var walkers = walkers_in(book, book.members.keys()).filter(it => not it.member.is_resting)
   var days = List<ForecastDay>()
-  for day in book.days.sorted_by(it => it.date) {
-    trip = trip_between(book.ridge, day.way_up, day.way_down) else panic("each day fits the ridge")
-    shut = day.shut_trails(book.ridge)
-    if day.date < today {
-      days.push(ForecastDay { day, trip, prospect: :not_recorded })
-    } else if not shut.is_empty() {
-      days.push(ForecastDay { day, trip, prospect: :shut(shut) })
-    } else {
-      proposal = assess(trip, walkers.filter(it => not day.away.has(it.id)))
-      days.push(ForecastDay { day, trip, prospect: :counts(proposal) })
-      walkers = walkers.map(it => after_day(it, trip, day.away))
+  in_order = book.days.sorted_by(day => day.date)
+  for at, day in in_order {
+    invariant days.map(it => it.day) == in_order[..at]
+    invariant every it in days { is_true_forecast(it, book, today) }
+    invariant has_everyone(walkers, book)
+    invariant every walker in walkers {
+      is_as_forecast(walker, book, today, in_order.get(at)?.date)
     }
+
+    proof only_this_day_comes_between(in_order, at, book, today)
+    days.push(take_day(edit walkers, day, book, today))
   }
 
   Forecast { days, walkers }
 }
 
+// Says what the day would do, and leaves the walkers as it would.
+fn take_day(
+  edit walkers: List<Walker>,
+  day: PlannedDay,
+  book: Book,
+  today: time.Date,
+) -> ForecastDay {
+  proved require day.fits(book.ridge) and has_everyone(walkers, book)
+  proved require every walker in walkers { is_as_forecast(walker, book, today, day.date) }
+  claim result.day == day and is_true_forecast(result, book, today)
+  claim has_everyone(walkers, book)
+  claim every walker in walkers {
+    book.members.get(walker.id) == walker.member
+      and not walker.member.is_resting
+      and are_apart(walker.gaps)
+      and every meter: Int {
+        is_covered(walker.gaps, meter)
+          == (would_miss(book, today, walker.id, meter, day.date)
+            and not (counts(day, book, today) and takes_over(day, book, walker.id, meter)))
+      }
+  }
+
+  trip = trip_between(book.ridge, day.way_up, day.way_down) else panic("each day fits the ridge")
+  if day.date < today { return ForecastDay { day, trip, prospect: :not_recorded } }
+  shut = day.shut_trails(book.ridge)
+  if not shut.is_empty() { return ForecastDay { day, trip, prospect: :shut(shut) } }
+
+  present = walkers.filter(it => not day.away.has(it.id))
+  proposal = assess(trip, present)
+  proof account_is_true_of_day(proposal, present, day, book, today)
+  proof trip_is_the_day(trip, day, book)
+  walkers = walkers.map(it => after_day(it, trip, day.away))
+  ForecastDay { day, trip, prospect: :counts(proposal) }
+}
+
 fn after_day(walker: Walker, trip: Trip, away: [MemberId]) -> Walker {
   if away.has(walker.id) or not is_comfortable(walker.member, trip.effort) { return walker }
   Walker { ..walker, gaps: parts_outside(trip.route, walker.gaps) }
+}
+
+// If the outings that are recorded take a member over just what the counting days were to, they're
+// left with exactly the gaps that were forecast.
+pub proof fn forecast_gaps_are_real(before: Book, after: Book, today: time.Date, walker: Walker) {
+  require is_as_forecast(walker, before, today, none) and has_same_ridge(before, after)
+  require every meter: Int {
+    after.has_walked(walker.id, meter)
+      == (before.has_walked(walker.id, meter) or is_planned(before, today, walker.id, meter, none))
+  }
+
+  claim progress_of(after, walker.id).gaps == walker.gaps
+
+  coverage.same_meters_make_same_spans(progress_of(after, walker.id).gaps, walker.gaps)
 }
 
 pub fn Forecast.counting_days(self) -> List<ForecastDay> {

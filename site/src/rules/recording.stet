@@ -1,6 +1,6 @@
 // Turns a planned day into an outing, once it has been walked.
 import time
-import ./book { Book }
+import ./book { Book, has_same_outings_but }
 import ./outing { Outing, OutingId }
 import ./planned_day { PlannedDay }
 import ./refusal { Refusal }
@@ -12,6 +12,15 @@ pub fn record_day(
   outing: Outing,
   today: time.Date,
 ) -> ignorable OutingId {
+  claim succeeds == ((old book).days.has(day) and (old book).can_record(outing, today))
+  claim if fails { identical(book, old book) }
+  claim if succeeds {
+    book.days == (old book).days.filter(other => other.date != day.date)
+      and identical(book.outings[result], outing)
+      and not (old book).outings.has(result)
+      and has_same_outings_but(result, book, old book)
+  }
+
   planned = book.day_on(day.date) else fail Refusal.gone
   if planned != day { fail Refusal.changed }
   id = book.add_outing(outing, today)

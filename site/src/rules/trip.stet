@@ -103,6 +103,18 @@ pub fn climb_over(waypoints: [Waypoint]) -> Int {
 
 // The day up one trail and down another, open or not. It's none unless there's ridge between them.
 pub fn trip_between(ridge: Ridge, way_up: TrailId, way_down: TrailId) -> Trip? {
+  claim (result is not none)
+    == (ridge.trails.get(way_up) is some(a)
+      and ridge.trails.get(way_down) is some(b)
+      and a.junction != b.junction)
+  claim if result is some(trip) {
+    trip.way_up == way_up
+      and trip.way_down == way_down
+      and (ridge.trails[way_up].is_closed
+        or ridge.trails[way_down].is_closed
+        or is_day_trip(trip, ridge))
+  }
+
   (up, down) = (try ridge.trails.get(way_up), try ridge.trails.get(way_down))
   (from, to) = (up.junction, down.junction)
   route = try route_between(ridge, up, down)

@@ -20,7 +20,7 @@ proof fn outdoes_means_gives_as_much(better: Proposal, worse: Proposal, walkers:
   }
 }
 
-proof fn gains_go_to_those_helped(proposal: Proposal, walkers: [Walker]) {
+pub proof fn gains_go_to_those_helped(proposal: Proposal, walkers: [Walker]) {
   require is_true_account(proposal, walkers)
   claim every walker in walkers {
     if helps(proposal.trip, walker) {
