@@ -3,8 +3,8 @@ import time
 import ./book { Book, has_same_ridge }
 import ./coverage { are_apart, is_covered, parts_outside }
 import ./forecast_spec {
-  counts, has_everyone, has_true_gains, is_as_forecast, is_planned, is_true_forecast, takes_over,
-  would_miss,
+  counts, has_everyone, has_true_gains, has_walked_as_listed, is_listed_for, is_as_forecast,
+  is_planned, is_true_forecast, takes_over, would_miss,
 }
 import ./member { MemberId }
 import ./planned_day { PlannedDay }
@@ -88,21 +88,36 @@ fn after_day(walker: Walker, trip: Trip, away: [MemberId]) -> Walker {
   Walker { ..walker, gaps: parts_outside(trip.route, walker.gaps) }
 }
 
-// If the outings that are recorded take a member over just what the counting days were to, they're
-// left with exactly the gaps that were forecast.
-pub proof fn forecast_gaps_are_real(before: Book, after: Book, today: time.Date, walker: Walker) {
-  require is_as_forecast(walker, before, today, none) and has_same_ridge(before, after)
-  require every meter: Int {
-    after.has_walked(walker.id, meter)
-      == (before.has_walked(walker.id, meter) or is_planned(before, today, walker.id, meter, none))
+// If each counting day is recorded with the members that it lists, and nothing else is, they're all
+// left with exactly the gaps that were forecast. The condition is what the book claims of an
+// outing.
+pub proof fn forecast_gaps_are_real(before: Book, after: Book, today: time.Date) {
+  require has_same_ridge(before, after)
+  claim if forecast_of(before, today) returns forecast {
+    every walker in forecast.walkers {
+      if has_walked_as_listed(walker.id, before, after, forecast.days) {
+        progress_of(after, walker.id).gaps == walker.gaps
+      }
+    }
   }
 
-  claim progress_of(after, walker.id).gaps == walker.gaps
-
-  coverage.same_meters_make_same_spans(progress_of(after, walker.id).gaps, walker.gaps)
+  if forecast_of(before, today) returns forecast {
+    prove every walker in forecast.walkers {
+      if has_walked_as_listed(walker.id, before, after, forecast.days) {
+        progress_of(after, walker.id).gaps == walker.gaps
+      }
+    } by {
+      if has_walked_as_listed(walker.id, before, after, forecast.days) {
+        listed_days_leave_its_gaps(walker, forecast.days, before, after, today)
+      }
+    }
+  }
 }
 
 pub fn Forecast.counting_days(self) -> List<ForecastDay> {
+  claim every it in result { it.prospect is :counts(_) and @days.has(it) }
+  claim every it in @days { it.prospect is not :counts(_) or result.has(it) }
+
   @days.filter(it => it.prospect is :counts(_))
 }
 

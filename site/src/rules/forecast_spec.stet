@@ -117,3 +117,23 @@ pub spec fn is_true_forecast(it: ForecastDay, book: Book, today: time.Date) -> B
       and has_true_gains(proposal, it.day, book, today)
   }
 }
+
+// One of the days lists the member among those who gain, and has this meter on its route.
+pub spec fn is_listed_for(id: MemberId, meter: Int, days: [ForecastDay]) -> Bool {
+  any it in days {
+    it.prospect is :counts(proposal)
+      and it.trip.route.covers(meter)
+      and any gain in proposal.gains { gain.member == id }
+  }
+}
+
+pub spec fn has_walked_as_listed(
+  id: MemberId,
+  before: Book,
+  after: Book,
+  days: [ForecastDay],
+) -> Bool {
+  every meter: Int {
+    after.has_walked(id, meter) == (before.has_walked(id, meter) or is_listed_for(id, meter, days))
+  }
+}

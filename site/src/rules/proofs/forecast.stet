@@ -65,3 +65,51 @@ proof fn account_is_true_of_day(
   trip_is_the_day(trip, day, book)
   planner.gains_go_to_those_helped(proposal, present)
 }
+
+proof fn listed_days_leave_its_gaps(
+  walker: Walker,
+  days: [ForecastDay],
+  before: Book,
+  after: Book,
+  today: time.Date,
+) {
+  require days.map(it => it.day) == before.days.sorted_by(day => day.date)
+  require every it in days { is_true_forecast(it, before, today) }
+  require is_as_forecast(walker, before, today, none) and has_same_ridge(before, after)
+  require has_walked_as_listed(walker.id, before, after, days)
+  claim progress_of(after, walker.id).gaps == walker.gaps
+
+  prove every meter: Int {
+    if before.ridge.includes(meter) and not before.has_walked(walker.id, meter) {
+      is_listed_for(walker.id, meter, days) == is_planned(before, today, walker.id, meter, none)
+    }
+  } by {
+    planned_meter_is_listed(walker.id, meter, days, before, today)
+  }
+
+  coverage.same_meters_make_same_spans(progress_of(after, walker.id).gaps, walker.gaps)
+}
+
+proof fn planned_meter_is_listed(
+  id: MemberId,
+  meter: Int,
+  days: [ForecastDay],
+  book: Book,
+  today: time.Date,
+) {
+  require days.map(it => it.day) == book.days.sorted_by(day => day.date)
+  require every it in days { is_true_forecast(it, book, today) }
+  claim if book.ridge.includes(meter) and not book.has_walked(id, meter) {
+    is_listed_for(id, meter, days) == is_planned(book, today, id, meter, none)
+  }
+
+  in_order = book.days.sorted_by(day => day.date)
+  prove every i in 0..days.size { days[i].day == in_order[i] }
+  prove every it in days { book.days.has(it.day) }
+
+  // The first day that takes them over it is the one that lists them.
+  at = in_order.find_where(day => counts(day, book, today) and takes_over(day, book, id, meter))
+    else return
+  prove not is_planned(book, today, id, meter, in_order[at].date)
+  prove is_true_forecast(days[at], book, today)
+}
