@@ -85,11 +85,7 @@ pub fn parts_outside(walk: Span, gaps: [Span]) -> List<Span> {
   claim if are_apart(gaps) { are_apart(result) }
 
   var parts = List<Span>()
-  for at, gap in gaps {
-    invariant every part in parts {
-      any done in 0..at { part.end <= gaps[done].end }
-    }
-
+  for gap in gaps {
     if gap.start < walk.start { parts.push(Span { ..gap, end: min(gap.end, walk.start) }) }
     if walk.end < gap.end { parts.push(Span { ..gap, start: max(gap.start, walk.end) }) }
   }

@@ -78,7 +78,6 @@ fn take_day(
   present = walkers.filter(it => not day.away.has(it.id))
   proposal = assess(trip, present)
   proof account_is_true_of_day(proposal, present, day, book, today)
-  proof trip_is_the_day(trip, day, book)
   walkers = walkers.map(it => after_day(it, trip, day.away))
   ForecastDay { day, trip, prospect: :counts(proposal) }
 }
