@@ -51,9 +51,12 @@ pub fn plan_refusal(reason: PlanRefusal) -> Text {
   match reason {
     :date_passed => "That date has passed. Choose today or a later date."
     :date_taken => "Another day is already planned for that date."
+    :not_later(present) => "The new date has to be after {date(present)}."
     :too_far_ahead => "Those dates run past the year 9999."
     :same_junction => "The way up and the way down have to join the ridge at different waypoints."
     :shut(trails, day) => "{are_shut(trails)} on {date(day)}."
+    :would_be_shut(trails, from, to) =>
+      "The day of {date(from)} would move to {date(to)}, when {are_shut(trails)}."
     :trail_in_use(earliest) =>
       "The day planned for {date(earliest)} uses this trail. Change the programme first."
   }

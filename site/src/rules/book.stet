@@ -54,7 +54,7 @@ pub type Book {
   claim every method except [add_member, correct_member, remove_member] {
     identical(@members, old @members)
   }
-  claim every method except [add_day, correct_day, remove_day, remove_member] {
+  claim every method except [add_day, correct_day, postpone_day, remove_day, remove_member] {
     identical(@days, old @days)
   }
   claim every method {
@@ -406,6 +406,24 @@ pub fn Book.correct_day(edit self, date: time.Date, corrected: PlannedDay, today
   at = @days.find_where(day => day.date == date) else fail Refusal.gone
   @check_day(corrected, today, replacing: date)
   @days[at] = corrected
+}
+
+// Moves the day that's on `date` to `new_date`, and every later day by as much.
+pub fn Book.postpone_day(edit self, date: time.Date, new_date: time.Date, today: time.Date) {
+  if @day_on(date) is none { fail Refusal.gone }
+  if new_date <= date { fail PlanRefusal.not_later(date) }
+  if new_date < today { fail PlanRefusal.date_passed }
+
+  delay = time.days_between(date, new_date)
+  for day in @days.filter(it => it.date >= date).sorted_by(it => it.date) {
+    moved = day.later_by(delay)
+    shut = moved.shut_trails(@ridge)
+    if not shut.is_empty() {
+      fail PlanRefusal.would_be_shut(trails: shut, from: day.date, to: moved.date)
+    }
+  }
+
+  @days = @days.map(day => if day.date < date { day } else { day.later_by(delay) })
 }
 
 pub fn Book.remove_day(edit self, date: time.Date) {

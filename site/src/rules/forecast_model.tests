@@ -1,13 +1,13 @@
-// Checks forecasts and fills against a plain model, on generated programmes. The model ticks off
-// stretches by number, as planner_model.tests does, and looks each date up in a list of the dates
-// that are shut.
+// Checks forecasts, fills and postponements against a plain model, on generated programmes. The
+// model ticks off stretches by number, as planner_model.tests does, and looks each date up in a
+// list of the dates that are shut.
 import time
 import ./book { Book }
 import ./filling { Dates, fill }
 import ./forecast { forecast_of }
 import ./member { Member, MemberId }
 import ./outing { Outing }
-import ./planned_day { PlannedDay }
+import ./planned_day { PlanRefusal, PlannedDay }
 import ./planner { Aim }
 import ./planner_model { Club, Day, stretches }
 import ./progress { finished_on, progress_of }
@@ -45,6 +45,13 @@ fn Year.is_shut(self, trail: Int, week: Int) -> Bool {
     while shut.last() != Int(season.to) { shut.push((shut[shut.size - 1] + 1) % weeks) }
     season.trail == trail and shut.has(week)
   })
+}
+
+// A season that ends before it starts goes round the year, and so covers what follows the last
+// week.
+fn Year.is_shut_in(self, trail: Int, week: Int) -> Bool {
+  if week < weeks { return @is_shut(trail, week) }
+  @club.trails[trail].is_closed or @seasons.any(it => it.trail == trail and it.to < it.from)
 }
 
 // The days that the book takes, in the order that they're written down.
@@ -206,4 +213,48 @@ test "a fill adds the days that a plain model does, and changes nothing else" (
 
   expect book.days == days
   for id, _ in book.members { expect progress_of(book, id) == progress_of(before, id) }
+}
+
+type Delay = Int where -1 <= it <= 3
+
+test "a postponement moves the days that a plain model does, or says why not" (
+  year: Year,
+  delay: Delay,
+) {
+  planned = year.planned()
+  for rained_off in planned {
+    var book = year.book()
+    before = copy book
+    new_week = rained_off.week + delay
+    var refusal: PlanRefusal? = none
+    book.postpone_day(
+      date_of(rained_off.week),
+      date_of(new_week),
+      date_of(year.this_week),
+    ) catch PlanRefusal(reason) {
+      refusal = reason
+    }
+
+    first_shut = planned
+      .filter(day => day.week >= rained_off.week)
+      .filter(day => [day.up, day.down].any(trail => year.is_shut_in(trail, day.week + delay)))
+      .min_by(day => day.week)
+    if delay <= 0 {
+      expect refusal == PlanRefusal.not_later(date_of(rained_off.week))
+    } else if new_week < year.this_week {
+      expect refusal == PlanRefusal.date_passed
+    } else if first_shut is some(day) {
+      expect refusal is some(:would_be_shut(_, from, to))
+        and (from, to) == (date_of(day.week), date_of(day.week + delay))
+    } else {
+      var days = copy before.days
+      for i, day in planned {
+        if day.week >= rained_off.week { days[i].date = date_of(day.week + delay) }
+      }
+
+      expect refusal is none and book.days == days
+    }
+
+    if refusal is not none { expect book == before }
+  }
 }

@@ -15,12 +15,18 @@ pub data PlannedDay {
 pub type PlanRefusal =
   | date_passed
   | date_taken
+  | not_later(present: time.Date)
   | too_far_ahead
   | same_junction
   | shut(trails: List<Text>, date: time.Date)
+  | would_be_shut(trails: List<Text>, from: time.Date, to: time.Date)
   | trail_in_use(earliest: time.Date)
 
 pub fn PlannedDay.uses(self, trail: TrailId) -> Bool { @way_up == trail or @way_down == trail }
+
+pub fn PlannedDay.later_by(self, days: Int) -> PlannedDay {
+  PlannedDay { ..self, date: @date.plus_days(days) else fail PlanRefusal.too_far_ahead }
+}
 
 // Both its trails are there, with some ridge between them.
 pub fn PlannedDay.fits(self, ridge: Ridge) -> Bool {

@@ -1,4 +1,5 @@
 import json
+import time
 import ./book { Book }
 import ./hill_club {
   bo, club_with_programme, club_with_steps, cy, gate, gate_road, in_2027, pine_path, plan,
@@ -31,6 +32,28 @@ test "a day can keep its date or move to a free one, but not to a taken, past or
   book.correct_day(day.date, PlannedDay { ..day, date: today }, today)
   expect book.days.map(it => it.date) == [in_2027(3, 13), in_2027(4, 10), today]
   expect book.remove_day(day.date) fails :gone
+}
+
+test "a postponement goes by the days' dates, and not the order they were written down in" {
+  var book = club_with_programme()
+  book.add_day(plan(in_2027(3, 6), gate_road, pine_path), today)
+  book.add_day(plan(in_2027(4, 11), gate_road, saddle_path), today)
+  book.postpone_day(in_2027(4, 10), in_2027(4, 11), today)
+  expect book.days.map(it => it.date)
+    == [in_2027(3, 13), in_2027(4, 11), in_2027(5, 9), in_2027(3, 6), in_2027(4, 12)]
+  expect book.postpone_day(in_2027(4, 10), in_2027(4, 17), today) fails :gone
+}
+
+test "a postponement can reach the end of the year 9999, but can't push a day past it" {
+  var book = club_with_programme()
+  before = copy book
+  december = time.Date { year: 9999, month: 12, day: 1 }
+  expect book.postpone_day(in_2027(4, 10), december.with_day(4), today) fails :too_far_ahead
+  expect book == before
+  book.postpone_day(in_2027(4, 10), december.with_day(3), today)
+  expect book.days.map(it => it.date)
+    == [in_2027(3, 13), december.with_day(3), december.with_day(31)]
+  expect json.try_decode<Book>(json.encode(book)) == book
 }
 
 test "a trail that days use stays where it is, and the refusal has the earliest date" {
