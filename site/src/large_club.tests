@@ -2,6 +2,7 @@
 import test_tabs { css }
 import time
 import ./forms/fill_form { fill_dates }
+import ./forms/postpone_form { postpone_to }
 import ./page_helpers { agree, open_with, outlooks, question }
 import ./rules/book { Book }
 import ./rules/member { Member, MemberId }
@@ -85,7 +86,7 @@ test "a large club is asked about an end of its ridge, and told of damage" with 
   expect tab.has_text(css(".notice"), "The outing of January 1, 2026 names a waypoint that isn't")
 }
 
-test "a large club fills as many dates as it can ask for" with test_tabs {
+test "a large club fills as many dates as it can ask for, and postpones them all" with test_tabs {
   set_time_limit(120s)
   tab = open_with(large_club(), "/programme")
   fill_dates(tab, "2027-03-01", 8, 24)
@@ -94,4 +95,7 @@ test "a large club fills as many dates as it can ask for" with test_tabs {
   expect outlooks(tab).size > 50
   tab.click("Copy the programme")
   expect (tab.copied() else "").lines().size == 24 * 5 + 1
+  expect postpone_to(tab, "March 1, 2027", "2027-03-08") is none
+  expect tab.count(css(".trip")) == 24
+  expect tab.texts(css(".date")).last() == "Monday, September 16, 2030"
 }

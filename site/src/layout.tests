@@ -118,6 +118,7 @@ test "the forms for days, fills and seasons fit a phone, whichever names have a 
   for (address, opener) in [
     ("/programme", "Add a day"),
     ("/programme", "Edit March 1, 2027"),
+    ("/programme", "Postpone September 29, 2027"),
     ("/programme", "Fill dates"),
     ("/trips", css(".trip:first-child button", text: "Plan this")),
     ("/ridge?show=trails", "Edit {long_word} Gate road"),

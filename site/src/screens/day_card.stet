@@ -6,7 +6,7 @@ import ../rules/forecast { ForecastDay }
 import ../words
 import ./trip_card { Card }
 
-pub view DayCard(planned: ForecastDay, on.edit) {
+pub view DayCard(planned: ForecastDay, on.edit, on.postpone) {
   day = planned.day
   away = club.standings.filter(it => day.away.has(it.id)).map(it => it.member.name)
   (heading, detail) = match planned.prospect {
@@ -30,6 +30,9 @@ pub view DayCard(planned: ForecastDay, on.edit) {
     }
     <button aria-label="Edit {words.date(day.date)}" on.click={on.edit()}>
       <Icon name={icons.pencil}/>"Edit"
+    </button>
+    <button aria-label="Postpone {words.date(day.date)}" on.click={on.postpone()}>
+      <Icon name={icons.calendar_clock}/>"Postpone"
     </button>
     if not club.current_date < day.date {
       <a class="button" href="/outings/planned/{day.date}">

@@ -5,6 +5,7 @@ import widgets/toasts
 import ../club
 import ../forms/day_form { DayForm }
 import ../forms/fill_form { FillForm, Filled }
+import ../forms/postpone_form { PostponeForm }
 import ../layout { Layout }
 import ../rules/planned_day { PlannedDay }
 import ../words
@@ -15,6 +16,7 @@ import ./trip_card { copy_for_chat, notice_lines }
 view Programme() at "/programme" in Layout {
   var is_adding = false
   var editing: PlannedDay? = none
+  var postponing: PlannedDay? = none
   var is_filling = false
 
   // The latest fill is reported for as long as the days are as it left them.
@@ -43,7 +45,11 @@ view Programme() at "/programme" in Layout {
   }
   <ol class="days">
     for planned in club.forecast.days key planned.day.date {
-      <DayCard planned={planned} on.edit={@editing = planned.day}/>
+      <DayCard
+        planned={planned}
+        on.edit={@editing = planned.day}
+        on.postpone={@postponing = planned.day}
+      />
     }
   </ol>
   <Outlooks/>
@@ -53,6 +59,9 @@ view Programme() at "/programme" in Layout {
   if @is_adding { <DayForm on.close={@is_adding = false}/> }
   if @editing is some(day) {
     <DayForm key={day.date} before={day} on.close={@editing = none}/>
+  }
+  if @postponing is some(day) {
+    <PostponeForm key={day.date} day={day} on.close={@postponing = none}/>
   }
 }
 

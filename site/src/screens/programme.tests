@@ -27,7 +27,7 @@ pub fn everyone_left_with(gaps: Str) -> List<Text> {
   ["Ann", "Bo", "Cy"].map(name => "{name} Would be left with {gaps}")
 }
 
-fn mark_away(tab: BrowserTab, date: Str, name: Str) {
+pub fn mark_away(tab: BrowserTab, date: Str, name: Str) {
   tab.click("Edit {date}")
   choose_away(tab, name)
   tab.click("Save")
