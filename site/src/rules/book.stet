@@ -410,12 +410,45 @@ pub fn Book.correct_day(edit self, date: time.Date, corrected: PlannedDay, today
 
 // Moves the day that's on `date` to `new_date`, and every later day by as much.
 pub fn Book.postpone_day(edit self, date: time.Date, new_date: time.Date, today: time.Date) {
+  spec days_later = time.days_between(date, new_date)
+  claim succeeds
+    == (not (old self).is_free(date)
+      and date < new_date
+      and today <= new_date
+      and every was in old @days {
+        was.date < date or was.is_open_after(days_later, (old self).ridge)
+      })
+
+  claim every at, was in old @days {
+    if succeeds and was.date >= date {
+      @days[at] == PlannedDay { ..was, date: @days[at].date }
+        and time.days_between(was.date, @days[at].date) == days_later
+        and (was.date != date or @days[at].date == new_date)
+    }
+  }
+
+  // No day is lost, none overtakes another, and the earlier ones stay exactly as they were.
+  claim @days.size == (old @days).size
+  claim every a, first in old @days {
+    every b, second in old @days {
+      (first.date < second.date) == (@days[a].date < @days[b].date)
+    }
+  }
+
+  claim every at, was in old @days { was.date >= date or @days[at] == was }
+
+  // No day ends up in the past or on a shut trail, unless it was left where it was.
+  claim every at, day in @days { day == (old @days)[at] or @can_plan(day, today) }
+
   if @day_on(date) is none { fail Refusal.gone }
   if new_date <= date { fail PlanRefusal.not_later(date) }
   if new_date < today { fail PlanRefusal.date_passed }
 
   delay = time.days_between(date, new_date)
-  for day in @days.filter(it => it.date >= date).sorted_by(it => it.date) {
+  moving = @days.filter(day => day.date >= date).sorted_by(day => day.date)
+  for at, day in moving {
+    invariant every done in moving[..at] { done.is_open_after(delay, @ridge) }
+
     moved = day.later_by(delay)
     shut = moved.shut_trails(@ridge)
     if not shut.is_empty() {

@@ -44,6 +44,11 @@ pub spec fn are_open(way_up: TrailId, way_down: TrailId, date: time.Date, ridge:
   }
 }
 
+// The calendar has a date that's this many days after its own, and its trails are open then.
+pub spec fn PlannedDay.is_open_after(self, days: Int, ridge: Ridge) -> Bool {
+  @date.plus_days(days) is some(later) and are_open(@way_up, @way_down, later, ridge)
+}
+
 // The names of its trails that are shut on its date.
 pub fn PlannedDay.shut_trails(self, ridge: Ridge) -> List<Text> {
   claim result.is_empty() == are_open(@way_up, @way_down, @date, ridge)
