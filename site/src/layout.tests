@@ -130,3 +130,14 @@ test "the forms for days, fills and seasons fit a phone, whichever names have a 
     expect not tab.overflows_horizontally(css("html, dialog, dialog form"))
   }
 }
+
+test "a postponement's refusal fits a phone, though it names a trail with a long word" {
+  set_time_limit(120s)
+  tab = open_with(club_with_long_names(), "/programme")
+  tab.resize(360, 740)
+  tab.click("Postpone March 1, 2027")
+  tab.type("New date", "2027-03-08")
+  tab.click("Save")
+  expect tab.has_text(css("form .alert"), "October 6, 2027, when {long_word} Gate road is shut.")
+  expect not tab.overflows_horizontally(css("html, dialog, dialog form, form .alert"))
+}
