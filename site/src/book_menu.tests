@@ -14,12 +14,12 @@ import ./rules/small_club { club_with_gaps, today, walk }
 
 with test_tabs
 
-fn choose(tab: BrowserTab, item: Str) {
+pub fn choose(tab: BrowserTab, item: Str) {
   tab.click("Book")
   tab.click(item)
 }
 
-fn restore(tab: BrowserTab, contents: [u8]) {
+pub fn restore(tab: BrowserTab, contents: [u8]) {
   tab.add_file("backup.json", "application/json", contents)
   tab.type(css("input[type=file]"), "backup.json")
 }
