@@ -42,9 +42,10 @@ data Version { saved: Saved, summary: Text }
 
 var history = undo.History<Version>.new(max_steps: 50)
 var latest_summary = ""
+var is_history_held = false
 
-pub live can_undo = @history.can_undo()
-pub live can_redo = @history.can_redo()
+pub live can_undo = @history.can_undo() and not @is_history_held
+pub live can_redo = @history.can_redo() and not @is_history_held
 
 pub live book = @store.value.book
 pub live is_sample = @store.value.is_sample
@@ -146,6 +147,9 @@ fn report(summary: Str, kind: toasts.Kind) {
     toasts.show(summary, kind)
   }
 }
+
+// Beside unsaved entries, Undo looks as if it's for them, but it would take back a saved change.
+pub fn set_history_held(is_held: Bool) { @is_history_held = is_held }
 
 pub fn undo_change() {
   var version = newest_version()

@@ -62,6 +62,8 @@ view OutingForm(title: Str, start: OutingDraft, id: OutingId? = none, planned: P
   task protect_entries {
     run while @draft != @before
 
+    club.set_history_held(true)
+    on_exit(() => club.set_history_held(false))
     await router.ask_before_leaving("Leave without saving this outing?")
   }
 
