@@ -3,8 +3,9 @@ import test_tabs { BrowserTab, css, in_row, open_tab, wait }
 import ../page_helpers { days, open_with, outlooks, people, save_elsewhere, stored_book }
 import ../rules/book { Book }
 import ../rules/hill_club {
-  bo, club_with_programme, club_with_steps, gate_road, pine_path, plan, set_seasons,
+  ann, bo, club_with_programme, club_with_steps, gate_road, pine_path, plan, set_seasons,
 }
+import ../rules/member { Member }
 import ../rules/planned_day { PlannedDay }
 import ../rules/season { season }
 import ../rules/small_club { today }
@@ -100,4 +101,48 @@ test "a season refuses no outing, and only the day's own button removes the day"
   for target in ["Cy", "Save the outing"] { tab.click(target) }
   expect stored_book(tab).outings.size == 2
   expect stored_book(tab).days.is_empty() == (address == "/programme")
+}
+
+// Opens the form for March 13, on that date.
+fn record_without_ann(take book: Book) -> BrowserTab {
+  book.correct_day(book.days[0].date, PlannedDay { ..book.days[0], away: [ann] }, today)
+  tab = come_back_after(open_with(book, "/programme"), 24h * 12)
+  tab.click("We walked this")
+  tab
+}
+
+fn ticked(tab: BrowserTab) -> List<Text> {
+  tab.texts(css("form li label")).filter(name => tab.is_checked(name))
+}
+
+test "ticking all on a planned day passes over someone who was away" {
+  tab = record_without_ann(club_with_programme())
+  expect tab.texts(css("form li")) == ["Ann Away", "Bo", "Cy"]
+  tab.click("Tick all who aren't away")
+  expect ticked(tab) == ["Bo", "Cy"]
+  tab.click("Save the outing")
+  expect tab.texts(css(".toast")) == ["Saved the outing of Mar 13, 2027. ×"]
+  tab.click("Club")
+  expect tab.texts(css(".walkers .share")) == ["80% 1 gap", "46% 1 gap", "20% 1 gap"]
+}
+
+test "ticking all on a planned day passes over the resting too" {
+  var book = club_with_programme()
+  book.correct_member(bo, Member { ..book.members[bo], is_resting: true })
+  tab = record_without_ann(book)
+  tab.click("Tick all who aren't resting or away")
+  expect ticked(tab) == ["Cy"]
+}
+
+test "someone who came after all is ticked by hand, and a plain outing has nobody away" {
+  tab = record_without_ann(club_with_programme())
+  plain = open_tab("/outings/new")
+  plain.click("Tick everyone")
+  expect plain.value("Date") == "2027-03-13" and ticked(plain) == ["Ann", "Bo", "Cy"]
+  expect not plain.has_text(css("form"), "Away")
+
+  for target in ["Ann", "Tick all who aren't away"] { tab.click(target) }
+  expect ticked(tab) == ["Ann", "Bo", "Cy"]
+  tab.click("Save the outing")
+  expect tab.is_visible("Ann has finished the ridge!")
 }
