@@ -3,9 +3,9 @@ import test_tabs { BrowserTab, css, in_row, open_tab, wait }
 import ../page_helpers { days, open_with, outlooks, people, save_elsewhere, stored_book }
 import ../rules/book { Book }
 import ../rules/hill_club {
-  ann, bo, club_with_programme, club_with_steps, gate_road, pine_path, plan, set_seasons,
+  ann, bo, club_with_programme, club_with_steps, cy, gate_road, pine_path, plan, set_seasons,
 }
-import ../rules/member { Member }
+import ../rules/member { Member, MemberId }
 import ../rules/planned_day { PlannedDay }
 import ../rules/season { season }
 import ../rules/small_club { today }
@@ -145,4 +145,47 @@ test "someone who came after all is ticked by hand, and a plain outing has nobod
   expect ticked(tab) == ["Ann", "Bo", "Cy"]
   tab.click("Save the outing")
   expect tab.is_visible("Ann has finished the ridge!")
+}
+
+data Walker { is_away: Bool, is_resting: Bool }
+
+type Press = ann | bo | cy | tick_all
+
+test "a planned day credits those away or resting only by their own tick" (
+  walkers: [Walker; 3],
+  presses: [Press; 4],
+) {
+  set_time_limit(120s)
+  ids = [ann, bo, cy]
+  var book = club_walking_today(), away = List<MemberId>()
+  for i, id in ids {
+    book.correct_member(id, Member { ..book.members[id], is_resting: walkers[i].is_resting })
+    if walkers[i].is_away { away.push(id) }
+  }
+
+  book.correct_day(today, PlannedDay { ..book.days[0], away }, today)
+  tab = open_with(book, "/outings/planned/{today}")
+  tick_all = css("form button", showing: "Tick")
+  var came = [false; 3]
+  for press in presses {
+    if press == :tick_all {
+      tab.click(tick_all)
+      for i, walker in walkers {
+        if not walker.is_away and not walker.is_resting { came[i] = true }
+      }
+    } else {
+      tab.click(book.members[ids[Int(press)]].name)
+      came[Int(press)] = not came[Int(press)]
+    }
+  }
+
+  for i, row in tab.texts(css("form li")) { expect row.contains("Away") == walkers[i].is_away }
+  label = tab.name_of(tick_all)
+  expect label.contains("away") == walkers.any(it => it.is_away)
+  expect label.contains("resting") == walkers.any(it => it.is_resting)
+  expect label.contains("everyone") == walkers.all(it => not it.is_away and not it.is_resting)
+
+  tab.click("Save the outing")
+  party = stored_book(tab).outings.values().first_where(it => it.date == today)?.party else Map()
+  for i, id in ids { expect party.has(id) == came[i] }
 }
