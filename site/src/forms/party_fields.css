@@ -9,6 +9,9 @@ li {
   padding-block: 0.3rem;
   border-top: 1px solid var(--border);
 }
+.member { display: flex; align-items: center; gap: 0.5rem }
+.member label { flex: 1 }
+.member .badge { flex: none }
 .came label { font-weight: 600 }
 select { width: 100%; min-width: 0 }
 select.usual { color: var(--muted-foreground) }
@@ -18,5 +21,5 @@ select:not(.usual) { border-color: var(--primary); font-weight: 600 }
 @media (width < 56rem) {
   li { grid-template-columns: repeat(auto-fit, minmax(14rem, 1fr)) }
   li.came { padding-block: 0.75rem }
-  label, .credit { grid-column: 1 / -1; text-align: start }
+  .member, .credit { grid-column: 1 / -1; text-align: start }
 }

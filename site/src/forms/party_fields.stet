@@ -7,8 +7,8 @@ import ../rules/ridge { WaypointId }
 import ../words
 import ./outing_draft { OutingDraft }
 
-// `outing` is none for one that hasn't been saved yet.
-pub view PartyFields(edit draft: OutingDraft, outing: OutingId?) {
+// `outing` is none for one that hasn't been saved yet. `away` is from the day that it's recording.
+pub view PartyFields(edit draft: OutingDraft, outing: OutingId?, away: [MemberId]) {
   live stops = @draft.stops(club.ridge)
   live has_resting = club.active_members.size < club.standings.size
 
@@ -19,15 +19,17 @@ pub view PartyFields(edit draft: OutingDraft, outing: OutingId?) {
     @draft.party.retain((member, _) => club.book.members.has(member))
   }
 
-  fn tick_everyone() {
-    for member in club.active_members { @draft.set_came(member, true) }
+  fn tick_all() {
+    for member in club.active_members {
+      if not away.has(member) { @draft.set_came(member, true) }
+    }
   }
 
   <div class="row">
     <h2>"Who came"</h2>
     <span class="muted">"{@draft.party.size} of {club.standings.size}"</span>
-    <button type="button" class="end" on.click={tick_everyone()}>
-      if @has_resting { "Tick all who aren't resting" } else { "Tick everyone" }
+    <button type="button" class="end" on.click={tick_all()}>
+      {tick_all_label(@has_resting, has_away: not away.is_empty())}
     </button>
   </div>
   <ul>
@@ -36,6 +38,7 @@ pub view PartyFields(edit draft: OutingDraft, outing: OutingId?) {
         draft={edit @draft}
         id={standing.id}
         name={standing.member.name}
+        is_away={away.has(standing.id)}
         outing={outing}
         stops={@stops}
       />
@@ -43,22 +46,34 @@ pub view PartyFields(edit draft: OutingDraft, outing: OutingId?) {
   </ul>
 }
 
+table tick_all_label(has_resting: Bool, has_away: Bool) -> Str {
+  false | false => "Tick everyone"
+  true  | false => "Tick all who aren't resting"
+  false | true  => "Tick all who aren't away"
+  true  | true  => "Tick all who aren't resting or away"
+}
+
 view PartyRow(
   edit draft: OutingDraft,
   id: MemberId,
   name: Str,
+  is_away: Bool,
   outing: OutingId?,
   stops: [WaypointId],
 ) {
   <li class.came={@draft.party.has(id)}>
-    <label>
-      <input
-        type="checkbox"
-        checked={@draft.party.has(id)}
-        on.change={@draft.set_came(id, checked)}
-      />
-      {name}
-    </label>
+    <div class="member">
+      <label>
+        <input
+          type="checkbox"
+          aria-describedby={if is_away { "away-{Int(id)}" }}
+          checked={@draft.party.has(id)}
+          on.change={@draft.set_came(id, checked)}
+        />
+        {name}
+      </label>
+      if is_away { <span class="badge warning" id="away-{Int(id)}">"Away"</span> }
+    </div>
     if @draft.party.get(id) is some(attendance) {
       <StopChoice
         label="Where {name} joined"

@@ -109,7 +109,9 @@ view OutingForm(title: Str, start: OutingDraft, id: OutingId? = none, planned: P
       </div>
       <RouteFields draft={edit @draft}/>
     </div>
-    <div class="card stack"><PartyFields draft={edit @draft} outing={id}/></div>
+    <div class="card stack">
+      <PartyFields draft={edit @draft} outing={id} away={planned?.away else []}/>
+    </div>
     if @refusal is some(reason) { <p class="alert danger" role="alert">{reason.message}</p> }
     <footer>
       if id is some(known) {
