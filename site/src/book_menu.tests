@@ -4,8 +4,8 @@ import time
 import ./forms/fill_form { club_with_fire_season, fill_dates }
 import ./page_helpers { agree, days, decline, open_with, question, stored_book }
 import ./rules/hill_club {
-  ann, cy, gate, gate_road, hill_club, in_2027, pine, pine_path, plan, saddle, saddle_path,
-  set_closed, temple,
+  ann, club_with_programme, cy, gate, gate_road, hill_club, in_2027, pine, pine_path, plan, saddle,
+  saddle_path, set_closed, temple,
 }
 import ./rules/member { Member }
 import ./rules/outing { Outing }
@@ -71,6 +71,30 @@ test "a book that was stored with namesakes can be rescued, mended and restored"
   tab.click("Replace")
   expect tab.texts(css(".walkers .name")) == ["Ann", "Ann Lee"]
   expect tab.texts(css(".walkers .share")) == ["70% 2 gaps", "15% 2 gaps"]
+}
+
+test "a restored book is stored, even if it's just what the tab was showing" {
+  set_time_limit(120s)
+  tab = open_with(club_with_programme(), "/members")
+  tab.click("Add a member")
+  tab.type("Name", "Di")
+  tab.click("Save")
+  choose(tab, "Back up or restore")
+  for target in ["Download a backup", "Close"] { tab.click(target) }
+
+  is_cut_short = each(true, false)
+  sound = tab.stored(:unsent, "book") else ""
+  damaged = if is_cut_short { copy sound.first_bytes(99) } else { sound.replace(`"Di"`, `"Ann"`) }
+  tab.store(:unsent, "book", damaged)
+  mended = (rescued(tab) else "").replace(`[5,{"name":"Ann"`, `[5,{"name":"Di"`)
+  choose(tab, "Back up or restore")
+  restore(tab, (if is_cut_short { tab.downloads()[0].text() } else { mended }).bytes)
+  agree(tab)
+  expect tab.is_visible("Restored the backup.") and tab.count(css(".notice.danger")) == 0
+  expect tab.has_text(css(".notice.warning"), "set aside") and rescued(tab) == damaged
+  tab.visit("/members")
+  expect tab.texts(css("tbody a")) == ["Ann", "Bo", "Cy", "Di"]
+  expect stored_book(tab).title == "Hill Club"
 }
 
 test "starting over warns first, and can be undone" {
