@@ -1,6 +1,9 @@
 // The browser's storage comes and goes while the secretary works.
+import json
 import test_tabs { BrowserTab, css, wait }
-import ./page_helpers { open_with }
+import ./book_menu { choose, restore }
+import ./page_helpers { agree, open_with, save_elsewhere }
+import ./rules/hill_club { hill_club }
 import ./rules/small_club { small_club }
 
 with test_tabs
@@ -49,4 +52,87 @@ test "changes that weren't stored can be backed up, and are stored with the next
   expect not tab.is_visible("Back them up")
   tab.reload()
   expect tab.title() == "Small Club!!"
+}
+
+type Mishap = nothing | damaged | erased | replaced
+
+// Some of these leave the book just as it's shown, or as this tab last stored it.
+type Change = new_name | same_name | first_backup | fresh_backup | undo | redo
+
+data Turn { mishap: Mishap, is_heard: Bool, is_full: Bool, change: Change }
+
+const damaged_text = `{"book": {"title": "Cut off`
+
+fn shown_book(tab: BrowserTab) -> Text {
+  choose(tab, "Back up or restore")
+  for target in ["Download a backup", "Close"] { tab.click(target) }
+  tab.downloads().last()?.text() else panic("a backup was just downloaded")
+}
+
+// Returns some JSON that's in the stored book if the change went in.
+fn try_change(tab: BrowserTab, change: Change) -> Text {
+  match change {
+    :new_name | :same_name => {
+      title = if change == :new_name { "{tab.title()}!" } else { tab.title() }
+      choose(tab, "Rename the club")
+      tab.type("The club's name", title)
+      tab.click("Save")
+      "\"{title}\""
+    }
+    :first_backup | :fresh_backup => {
+      backup = if change == :first_backup { json.encode(small_club()) } else { shown_book(tab) }
+      choose(tab, "Back up or restore")
+      restore(tab, backup.bytes)
+      agree(tab)
+      backup
+    }
+    :undo | :redo => {
+      button = if change == :undo { "Undo" } else { "Redo" }
+      if tab.is_enabled(button) { tab.click(button) }
+      shown_book(tab)
+    }
+  }
+}
+
+fn take_turn(tab: BrowserTab, turn: Turn) {
+  tab.set_storage_full(false)
+  match turn.mishap {
+    :nothing => {}
+    :damaged => tab.store(:unsent, "book", damaged_text, is_heard: turn.is_heard)
+    :erased => tab.store(:unsent, "book", none, is_heard: turn.is_heard)
+    :replaced => save_elsewhere(tab, hill_club(), is_heard: turn.is_heard)
+  }
+
+  was_damaged = tab.stored(:unsent, "book") == damaged_text
+  had_unstored_changes = tab.is_visible("Back them up")
+  tab.set_storage_full(turn.is_full)
+  meant = try_change(tab, turn.change)
+  stored = tab.stored(:unsent, "book") else ""
+
+  report = tab.texts(css(".toast")).first() else return
+  tab.click("Dismiss")
+  if report.contains("couldn't be saved") {
+    expect turn.is_full or had_unstored_changes
+  } else {
+    expect stored.contains(meant) and tab.count(css(".notice.danger")) == 0
+  }
+
+  if was_damaged and stored != damaged_text {
+    tab.click("Save a copy")
+    expect tab.downloads().last()?.text() == damaged_text
+  }
+}
+
+test "whatever the page says that it has done is in the stored book" (turns: [Turn; 3]) {
+  set_time_limit(120s)
+  tab = open_with(small_club(), "/")
+  for turn in turns { take_turn(tab, turn) }
+}
+
+test "a change that cancels out the unstored ones is said to be done only if it's stored" {
+  set_time_limit(120s)
+  tab = open_with(small_club(), "/")
+  take_turn(tab, Turn { mishap: :nothing, is_heard: true, is_full: true, change: :new_name })
+  change = each(Change.first_backup, Change.undo)
+  take_turn(tab, Turn { mishap: each(Mishap.all), is_heard: true, is_full: false, change })
 }
