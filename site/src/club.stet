@@ -136,16 +136,29 @@ fn save<E>(summary: Str, make_change: pure fn(edit Saved) fails E) fails E {
   @store.change(saved => make_change(edit saved))
   @history.record(Version { saved: before, summary: @latest_summary })
   @latest_summary = summary
-  report(summary, :success)
+  finish_change(summary, :success)
 }
 
-// The lasting notice of a failed save is at the top of the page, which may be out of sight.
-fn report(summary: Str, kind: toasts.Kind) {
-  if @is_unsaved {
+// The slot writes nothing for a book that's the same as the last that it stored or read, whatever
+// the browser has by now. So a change is only said to be done once it has been read back.
+fn finish_change(summary: Str, kind: toasts.Kind) {
+  meant = copy @store.value
+  read_again()
+  if @is_unreadable { store_over_damage(meant) }
+
+  // The lasting notice of a failed save is at the top of the page, which may be out of sight.
+  if @is_unsaved or @is_unreadable or @store.found != meant {
     toasts.show("That couldn't be saved on this device.", kind: :error)
   } else {
     toasts.show(summary, kind)
   }
+}
+
+// Even `set` skips a value that's the same. So a harmless difference goes first, for which the slot
+// sets the damaged text aside.
+fn store_over_damage(meant: Saved) {
+  @store.change(saved => saved = Saved { ..meant, is_sample: not meant.is_sample })
+  @store.change(saved => saved = copy meant)
 }
 
 // Beside unsaved entries, Undo looks as if it's for them, but it would take back a saved change.
@@ -172,5 +185,5 @@ fn newest_version() -> Version {
 fn go_to(version: Version, notice: Str) {
   @store.change(saved => saved = copy version.saved)
   @latest_summary = version.summary
-  report(notice, :info)
+  finish_change(notice, :info)
 }
