@@ -1,5 +1,5 @@
 import test_tabs { BrowserTab, css, role }
-import ../page_helpers { days, open_with, save_elsewhere, stored_book }
+import ../page_helpers { days, open_with, outlooks, save_elsewhere, stored_book }
 import ../rules/hill_club {
   bo, club_with_programme, club_with_steps, cy, gate_road, in_2027, pine_path, plan, set_closed,
   set_seasons,
@@ -148,4 +148,41 @@ test "a member who's removed in another tab is dropped from a new day's list" {
   save_elsewhere(tab, book)
   tab.click("Save")
   expect stored_book(tab).days[0].away == [bo] and tab.texts(css(".away")) == ["Away: Bo."]
+}
+
+const away_field = "Who'll be away"
+
+fn unpicked(text: Str) -> Text {
+  "“{text}” hasn't been picked under “Who'll be away”. Pick a member from the list, or clear it."
+}
+
+test "a name that's typed but not picked is refused, and Escape asks about it" {
+  tab = open_with(club_with_programme(), "/programme")
+  tab.click("Edit April 10, 2027")
+  tab.type(away_field, "Bo")
+  if each(true, false) { tab.press("tab") }
+  tab.click("Save")
+  expect tab.texts(css("form .alert")) == [unpicked("Bo")]
+  expect stored_book(tab) == club_with_programme()
+  tab.press("escape")
+  expect tab.browser_messages() == ["Discard what you've entered?"]
+
+  tab.click(away_field)
+  tab.click(role(:option, "Bo"))
+  tab.focus("Date")
+  tab.click("Save")
+  expect tab.texts(css(".away")) == ["Away: Bo."]
+  expect outlooks(tab).has("Bo Would be left with 1 gap, 8.0 km")
+}
+
+test "a new day is refused for a stranger's name, and saved once that's cleared" {
+  tab = open_with(club_with_programme(), "/programme")
+  start_a_day(tab, "2027-06-05", pine, gate)
+  tab.type(away_field, "Zed")
+  tab.click("Save")
+  expect tab.texts(css("form .alert")) == [unpicked("Zed")] and stored_book(tab).days.size == 3
+  tab.type(away_field, "")
+  tab.focus("Date")
+  tab.click("Save")
+  expect stored_book(tab).days[3] == plan(in_2027(6, 5), pine_path, gate_road)
 }
