@@ -1,4 +1,4 @@
-import test_tabs { BrowserTab, css, role }
+import test_tabs { BrowserTab, css, in_row, role }
 import ../page_helpers { days, open_with, outlooks, save_elsewhere, stored_book }
 import ../rules/hill_club {
   bo, club_with_programme, club_with_steps, cy, gate_road, in_2027, pine_path, plan, set_closed,
@@ -185,4 +185,58 @@ test "a new day is refused for a stranger's name, and saved once that's cleared"
   tab.focus("Date")
   tab.click("Save")
   expect stored_book(tab).days[3] == plan(in_2027(6, 5), pine_path, gate_road)
+}
+
+test "no form saves a day while anything but spaces is typed beside its chips" {
+  set_time_limit(120s)
+  tab = open_with(club_with_programme(), "/programme")
+  match each("Add", "Edit", "Plan") {
+    "Add" => start_a_day(tab, "2027-06-05", pine, gate)
+    "Edit" => tab.click("Edit April 10, 2027")
+    else => {
+      for target in ["Trips", in_row("Pine → Saddle", "Plan this")] { tab.click(target) }
+      tab.type("Date", "2027-06-05")
+    }
+  }
+
+  choose_away(tab, "Cy")
+  (typed, quoted) = each(
+    ("Bo", "Bo"),
+    ("b", "b"),
+    ("Cy", "Cy"),
+    (" Ann, Bo ", "Ann, Bo"),
+    ("김", "김"),
+    (" \u{3000} ", ""),
+  )
+  tab.type(away_field, typed)
+  tab.focus("Date")
+  tab.press("enter")
+  if quoted.is_empty() {
+    expect stored_book(tab).days.any(day => day.away == [cy])
+  } else {
+    expect tab.texts(css("form .alert")) == [unpicked(quoted)]
+    expect stored_book(tab) == club_with_programme() and tab.value(away_field) == typed
+  }
+}
+
+test "text that isn't picked outlasts a chip, and doesn't stop Remove or Cancel" {
+  tab = open_with(club_with_programme(), "/programme")
+  tab.click("Edit April 10, 2027")
+  choose_away(tab, "Cy")
+  tab.type(away_field, "Bo")
+  for target in ["Remove: Cy", "Save"] { tab.click(target) }
+  expect tab.texts(css("form .alert")) == [unpicked("Bo")] and tab.value(away_field) == "Bo"
+  button = each("Remove", "Cancel")
+  tab.click(button)
+  expect tab.count(css("dialog")) == 0 and tab.browser_messages() == []
+  expect stored_book(tab).days.size == if button == "Remove" { 2 } else { 3 }
+}
+
+test "Escape doesn't ask about spaces, or about text that has been cleared" {
+  tab = open_with(club_with_programme(), "/programme")
+  tab.click("Edit April 10, 2027")
+  for text in ["Bo", each("", "  ")] { tab.type(away_field, text) }
+  tab.focus("Date")
+  tab.press("escape")
+  expect tab.count(css("dialog")) == 0 and tab.browser_messages() == []
 }

@@ -1,6 +1,6 @@
-import test_tabs { BrowserTab, css, role }
+import test_tabs { BrowserTab, css, in_row, role }
 import ../page_helpers { open_with }
-import ../rules/hill_club { hill_club }
+import ../rules/hill_club { club_with_programme, hill_club }
 
 with test_tabs
 
@@ -38,8 +38,17 @@ const forms: List<List<Text>> = [
   ["Trips", "Book", "Start a new book"],
 ]
 
+// And those that start with a date.
+const programme_forms: List<List<Text>> = [
+  ["Programme", "Add a day"],
+  ["Programme", "Edit April 10, 2027"],
+  ["Programme", "Postpone April 10, 2027"],
+  ["Programme", "Fill dates"],
+  ["Trips", in_row("Pine → Saddle", "Plan this")],
+]
+
 fn open_form(clicks: [Text]) -> BrowserTab {
-  tab = open_with(hill_club(), "/outings")
+  tab = open_with(club_with_programme(), "/outings")
   for target in clicks { tab.click(target) }
   tab
 }
@@ -58,6 +67,14 @@ const entries: List<(Text, Text?)> = [
   ("Length (km)", "2"),
   ("Climb (m)", "-1"),
   ("Closed, so don't plan trips on it", none),
+  ("Date", "2027-06-05"),
+  ("Way up", "Gate road (at Gate)"),
+  ("Way down", "Gate road (at Gate)"),
+  ("Who'll be away", "Bo"),
+  ("New date", "2027-06-05"),
+  ("First date", "2027-06-05"),
+  ("Weeks apart", "9"),
+  ("Number of dates", "2"),
 ]
 
 fn leave(tab: BrowserTab, is_by_back: Bool) {
@@ -66,7 +83,7 @@ fn leave(tab: BrowserTab, is_by_back: Bool) {
 
 test "no entry in any small form is lost to Escape or Back, unless that's agreed to" {
   set_time_limit(120s)
-  clicks = each(forms)
+  clicks = each(forms + programme_forms)
   tab = open_form(clicks)
   fields = entries.filter(
     ((label, _)) => tab.count(role(:field, label)) + tab.count(role(:checkbox, label)) > 0
@@ -76,6 +93,9 @@ test "no entry in any small form is lost to Escape or Back, unless that's agreed
   (label, text) = each(fields)
   field = role(if text is none { :checkbox } else { :field }, label)
   if text is some(typed) { tab.type(field, typed) } else { tab.click(field) }
+
+  // The first Escape only shuts a list of suggestions.
+  if tab.count(css("[role=listbox]")) > 0 { tab.press("escape") }
   (address, entered) = (tab.address(), tab.value(field))
   for is_by_back in [false, true] {
     leave(tab, is_by_back)
