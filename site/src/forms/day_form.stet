@@ -1,4 +1,5 @@
 import time
+import unicode
 import ../club
 import ../rules/member { MemberId }
 import ../rules/planned_day { PlanRefusal, PlannedDay }
@@ -15,12 +16,18 @@ pub view DayForm(on.close, before: PlannedDay? = none, trip: Trip? = none) {
   var way_up: TrailId? = before?.way_up else trip?.way_up
   var way_down: TrailId? = before?.way_down else trip?.way_down
   var away: List<MemberId> = before?.away else []
+  var unpicked = ""
   var refusal: Text? = none
 
   // Another tab may remove a member who's been chosen, and then there's no chip to take away.
   live away_members = @away.filter(id => club.book.members.has(id))
 
   fn save() {
+    if not @unpicked.is_empty() {
+      @refusal = "“{@unpicked}” hasn't been picked under “Who'll be away”. Pick a member from the list, or clear it."
+      return
+    }
+
     day = PlannedDay {
       date: @date else return,
       way_up: @way_up else return,
@@ -53,7 +60,7 @@ pub view DayForm(on.close, before: PlannedDay? = none, trip: Trip? = none) {
     title={if before is none { "New day" } else { "Edit day" }}
     refusal={@refusal}
     can_remove={before is not none}
-    has_other_entries={Set.of(@away) != Set.of(before?.away else [])}
+    has_other_entries={Set.of(@away) != Set.of(before?.away else []) or not @unpicked.is_empty()}
     on.save={save()}
     on.remove={remove()}
     on.close={on.close()}
@@ -71,6 +78,7 @@ pub view DayForm(on.close, before: PlannedDay? = none, trip: Trip? = none) {
       if_none="Nobody"
       chosen={@away_members}
       on.choose={@away = value}
+      on.type={@unpicked = unicode.trim(value)}
     />
   </FormDialog>
 }
