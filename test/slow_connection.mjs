@@ -1,0 +1,57 @@
+#!/usr/bin/env node
+// A screen stays up until the next one's code has come, which can be long after its form was saved.
+import assert from "node:assert/strict";
+import { test } from "node:test";
+import { setTimeout as sleep } from "node:timers/promises";
+import { withTab } from "./browser.mjs";
+
+const save = "Save the outing";
+const oldOuting = "May 2, 2026 Gate → Saddle 12.0 km 2 1 part of the way";
+const gateToPine = "Mar 13, 2027 Gate → Pine 4.0 km 1";
+const saddleToTemple = "Mar 13, 2027 Saddle → Temple 3.0 km 1";
+
+function slowDown(tab) {
+  const speeds = { latency: 2000, downloadThroughput: 50_000, uploadThroughput: 50_000 };
+  return tab.send("Network.emulateNetworkConditions", { offline: false, ...speeds });
+}
+
+async function log(tab) {
+  await tab.waitFor("log", async () => (await tab.texts("h1"))[0] == "Outings");
+  return tab.texts("tbody tr");
+}
+
+async function enterGateToPine(tab) {
+  await tab.click("Record an outing");
+  await tab.choose("Came onto the ridge at", "Gate (km 0.0)");
+  await tab.choose("Left the ridge at", "Pine (km 4.0)");
+  await tab.click("Cy");
+}
+
+async function saveAndPressAgain(tab) {
+  await tab.click(save);
+  await sleep(1000);
+  await tab.run(save => labeled(save)?.click(), save);
+}
+
+test("an outing is saved once, and again only if it's entered afresh", () => withTab(async tab => {
+  await slowDown(tab);
+  await tab.visit("/");
+  await enterGateToPine(tab);
+  await saveAndPressAgain(tab);
+  assert.deepEqual(await log(tab), [gateToPine, oldOuting]);
+  await enterGateToPine(tab);
+  await tab.click(save);
+  assert.deepEqual(await log(tab), [gateToPine, gateToPine, oldOuting]);
+}));
+
+test("a planned day's form doesn't complain of its own save", () => withTab(async tab => {
+  await slowDown(tab);
+  await tab.visit("/outings/planned/2027-03-13");
+  await tab.click("Cy");
+  await saveAndPressAgain(tab);
+  assert.deepEqual(await tab.texts(".alert"), []);
+  assert.deepEqual(await log(tab), [saddleToTemple, oldOuting]);
+  await tab.click("Programme");
+  await tab.waitFor("programme", () => tab.has("Add a day"));
+  assert.deepEqual(await tab.texts(".trip h2"), ["Pine → Saddle", "Pine → Gate"]);
+}));
