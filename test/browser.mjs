@@ -10,12 +10,14 @@ const mediaTypes = { ".html": "text/html", ".js": "text/javascript", ".svg": "im
 
 // Nothing is cached, so each visit downloads all of its code.
 async function serve() {
-  const server = createServer((request, response) => {
+  const server = createServer(async (request, response) => {
     const path = new URL(request.url, "http://site").pathname;
     const isFile = extname(path) && existsSync(join(process.env.SITE, path));
     const file = join(process.env.SITE, isFile ? path : "index.html");
     const headers = { "content-type": mediaTypes[extname(file)], "cache-control": "no-store" };
-    response.writeHead(200, headers).end(readFileSync(file));
+    const body = readFileSync(file);
+    if (server.held && extname(file) == ".js" && body.includes(server.held.text)) await server.held.end;
+    response.writeHead(200, headers).end(body);
   });
   await new Promise(done => server.listen(0, "127.0.0.1", done));
   return server;
@@ -78,6 +80,13 @@ class Tab {
     return this.send("Page.navigate", { url: `http://127.0.0.1:${this.server.address().port}${path}` });
   }
 
+  // Any script that has this text is kept back, until the function that's returned is called.
+  holdCode(text) {
+    const { promise, resolve } = Promise.withResolvers();
+    this.server.held = { text, end: promise };
+    return resolve;
+  }
+
   texts(selector) {
     return this.run(selector => [...document.querySelectorAll(selector)]
       .map(it => it.innerText.replace(/\s+/g, " ").trim()), selector);
@@ -100,13 +109,14 @@ class Tab {
     }
   }
 
-  async choose(label, option) {
+  // For a select, the text is an option's.
+  async enter(label, text) {
     await this.waitFor(label, () => this.has(label));
-    await this.run((label, option) => {
-      const select = labeled(label).control;
-      select.value = [...select.options].find(it => it.text == option).value;
-      for (const type of ["input", "change"]) select.dispatchEvent(new Event(type, { bubbles: true }));
-    }, label, option);
+    await this.run((label, text) => {
+      const field = labeled(label).control;
+      field.value = field.options ? [...field.options].find(it => it.text == text).value : text;
+      for (const type of ["input", "change"]) field.dispatchEvent(new Event(type, { bubbles: true }));
+    }, label, text);
   }
 
   async restore(backup) {

@@ -22,8 +22,8 @@ async function log(tab) {
 
 async function enterGateToPine(tab) {
   await tab.click("Record an outing");
-  await tab.choose("Came onto the ridge at", "Gate (km 0.0)");
-  await tab.choose("Left the ridge at", "Pine (km 4.0)");
+  await tab.enter("Came onto the ridge at", "Gate (km 0.0)");
+  await tab.enter("Left the ridge at", "Pine (km 4.0)");
   await tab.click("Cy");
 }
 
@@ -55,3 +55,44 @@ test("a planned day's form doesn't complain of its own save", () => withTab(asyn
   await tab.waitFor("programme", () => tab.has("Add a day"));
   assert.deepEqual(await tab.texts(".trip h2"), ["Pine → Saddle", "Pine → Gate"]);
 }));
+
+// Each kind of outing form, and the log once Cy is ticked on it.
+const forms = [
+  ["/outings/new?up=6&down=7", [gateToPine, oldOuting]],
+  ["/outings/planned/2027-03-13", [saddleToTemple, oldOuting]],
+  ["/outings/4", ["May 2, 2026 Gate → Saddle 12.0 km 3 1 part of the way"]],
+];
+
+const presses = {
+  "a double click": tab => tab.click(save, 2),
+  "a second press": saveAndPressAgain,
+  "three at once": tab => tab.run(save => {
+    for (const button of Array(3).fill(labeled(save))) button.click();
+  }, save),
+};
+
+for (const [address, expected] of forms) {
+  for (const [name, press] of Object.entries(presses)) {
+    test(`${address} makes one change for ${name}, after a refusal`, () => withTab(async tab => {
+      const release = tab.holdCode("Find an outing");
+      await tab.visit(address);
+      await tab.click("Cy");
+      const date = await tab.run(() => labeled("Date").control.value);
+      await tab.enter("Date", "2027-03-14");
+      await tab.click(save);
+      assert.match((await tab.texts(".alert")).join(), /hasn't come yet/);
+      await tab.enter("Date", date);
+
+      await press(tab);
+      assert.notDeepEqual(await tab.texts("h1"), ["Outings"], "the log wasn't held back");
+      assert.deepEqual(await tab.texts(".alert"), []);
+      assert.deepEqual(await tab.texts("main :is(input, select):enabled"), [], "entries would be lost");
+      assert.equal(await tab.run(() => labeled("Undo").disabled), false);
+      release();
+      assert.deepEqual(await log(tab), expected);
+      await tab.click("Undo");
+      assert.deepEqual(await log(tab), [oldOuting]);
+      assert.equal(await tab.run(() => labeled("Undo").disabled), true);
+    }));
+  }
+}
