@@ -59,8 +59,11 @@ view OutingForm(title: Str, start: OutingDraft, id: OutingId? = none, planned: P
   var draft = start
   var refusal: Refusal? = none
 
+  // This screen stays until the next one's code has come, which is slow on a poor connection.
+  var is_saved = false
+
   task protect_entries {
-    run while @draft != @before
+    run while @draft != @before and not @is_saved
 
     club.set_history_held(true)
     on_exit(() => club.set_history_held(false))
@@ -75,11 +78,13 @@ view OutingForm(title: Str, start: OutingDraft, id: OutingId? = none, planned: P
   }
 
   fn save() {
+    if @is_saved { return }
     save_outing(id, planned, @before, @draft.outing() else return) catch reason {
       @refusal = reason
       return
     }
 
+    @is_saved = true
     router.replace("/outings")
   }
 
@@ -94,6 +99,11 @@ view OutingForm(title: Str, start: OutingDraft, id: OutingId? = none, planned: P
 
   <title>"{title} · {club.book.title}"</title>
   <header><h1>{title}</h1></header>
+  if @is_saved {
+    <p role="status">"Opening " <a href="/outings">"the outings"</a> "…"</p>
+    return
+  }
+
   if planned is some(day) and club.book.day_on(day.date) != day {
     <p class="alert warning" role="status">
       "This day has changed or gone since the form was opened, so it can't be saved. Cancel, and look for it on the programme."
