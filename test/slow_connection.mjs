@@ -1,9 +1,12 @@
 #!/usr/bin/env node
 // A screen stays up until the next one's code has come, which can be long after its form was saved.
 import assert from "node:assert/strict";
-import { test } from "node:test";
+import { suite, test } from "node:test";
 import { setTimeout as sleep } from "node:timers/promises";
 import { withTab } from "./browser.mjs";
+
+// The cases mostly wait, so they run a few at a time, once all have been listed.
+const cases = new Map();
 
 const save = "Save the outing";
 const oldOuting = "May 2, 2026 Gate → Saddle 12.0 km 2 1 part of the way";
@@ -33,7 +36,7 @@ async function saveAndPressAgain(tab) {
   await tab.run(save => labeled(save)?.click(), save);
 }
 
-test("an outing is saved once, and again only if it's entered afresh", () => withTab(async tab => {
+cases.set("an outing is saved once, and again only if it's entered afresh", async tab => {
   await slowDown(tab);
   await tab.visit("/");
   await enterGateToPine(tab);
@@ -42,9 +45,9 @@ test("an outing is saved once, and again only if it's entered afresh", () => wit
   await enterGateToPine(tab);
   await tab.click(save);
   assert.deepEqual(await log(tab), [gateToPine, gateToPine, oldOuting]);
-}));
+});
 
-test("a planned day's form doesn't complain of its own save", () => withTab(async tab => {
+cases.set("a planned day's form doesn't complain of its own save", async tab => {
   await slowDown(tab);
   await tab.visit("/outings/planned/2027-03-13");
   await tab.click("Cy");
@@ -54,7 +57,7 @@ test("a planned day's form doesn't complain of its own save", () => withTab(asyn
   await tab.click("Programme");
   await tab.waitFor("programme", () => tab.has("Add a day"));
   assert.deepEqual(await tab.texts(".trip h2"), ["Pine → Saddle", "Pine → Gate"]);
-}));
+});
 
 // Each kind of outing form, and the log once Cy is ticked on it.
 const forms = [
@@ -73,7 +76,7 @@ const presses = {
 
 for (const [address, expected] of forms) {
   for (const [name, press] of Object.entries(presses)) {
-    test(`${address} makes one change for ${name}, after a refusal`, () => withTab(async tab => {
+    cases.set(`${address} makes one change for ${name}, after a refusal`, async tab => {
       const release = tab.holdCode("Find an outing");
       await tab.visit(address);
       await tab.click("Cy");
@@ -93,6 +96,10 @@ for (const [address, expected] of forms) {
       await tab.click("Undo");
       assert.deepEqual(await log(tab), [oldOuting]);
       assert.equal(await tab.run(() => labeled("Undo").disabled), true);
-    }));
+    });
   }
 }
+
+suite("saving on a slow connection", { concurrency: 3 }, () => {
+  for (const [title, steps] of cases) test(title, () => withTab(steps));
+});
