@@ -1,13 +1,17 @@
 // The page at the size of a club that has walked the whole Baekdu-daegan several times.
+import json
 import test_tabs { css }
 import time
+import ./book_menu { choose, restore }
 import ./forms/fill_form { fill_dates }
 import ./forms/postpone_form { postpone_to }
-import ./page_helpers { agree, open_with, outlooks, question }
+import ./page_helpers { agree, open_with, outlooks, question, stored_book }
 import ./rules/book { Book }
 import ./rules/member { Member, MemberId }
 import ./rules/outing { Attendance, Outing }
+import ./rules/planned_day { PlannedDay }
 import ./rules/ridge { Trail, Waypoint, WaypointId }
+import ./rules/small_club { today }
 
 // It's 700 km long, with 351 waypoints, 117 side trails, 60 members and 350 outings.
 pub fn large_club() -> Book {
@@ -98,4 +102,23 @@ test "a large club fills as many dates as it can ask for, and postpones them all
   expect postpone_to(tab, "March 1, 2027", "2027-03-08") is none
   expect tab.count(css(".trip")) == 24
   expect tab.texts(css(".date")).last() == "Monday, September 16, 2030"
+}
+
+test "a large club is restored over damage, and records a day with half away" with test_tabs {
+  set_time_limit(120s)
+  var book = large_club()
+  trails = book.ridge.trails.keys()
+  away = book.members.keys().filter(id => Int(id) > 30)
+  book.add_day(PlannedDay { date: today, way_up: trails[0], way_down: trails[1], away }, today)
+  tab = open_with(book, "/members")
+  tab.store(:unsent, "book", `{"book": {"title": "Cut off`)
+  choose(tab, "Back up or restore")
+  restore(tab, json.encode(book).bytes)
+  agree(tab)
+  expect stored_book(tab) == book
+
+  for target in ["Programme", "We walked this", "Tick all who aren't away"] { tab.click(target) }
+  expect tab.count(css(".badge", text: "Away")) == 30 and tab.is_visible("30 of 60")
+  tab.click("Save the outing")
+  expect stored_book(tab).outings.values().last()?.party.all((id, _) => not away.has(id)) == true
 }

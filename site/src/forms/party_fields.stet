@@ -72,7 +72,9 @@ view PartyRow(
         />
         {name}
       </label>
-      if is_away { <span class="badge warning" id="away-{Int(id)}">"Away"</span> }
+      if is_away {
+        <span class="badge warning" id="away-{Int(id)}">"Away"</span>
+      }
     </div>
     if @draft.party.get(id) is some(attendance) {
       <StopChoice
