@@ -60,6 +60,17 @@ test "two tabs with forms open can't both add the same name" {
   expect names(first) == ["Ann", "Bo", "Cy"]
 }
 
+test "of two renames at once, the last wins" {
+  (first, second) = (open_with(small_club(), "/"), open_tab("/"))
+  for (tab, title) in [(first, "Night Owls"), (second, "Early Birds")] {
+    for target in ["Book", "Rename the club"] { tab.click(target) }
+    tab.type("The club's name", title)
+  }
+
+  for tab in [second, first] { tab.click("Save") }
+  expect first.title() == "Night Owls" and second.title() == "Night Owls"
+}
+
 test "Undo goes back 50 changes, and no further" {
   set_time_limit(120s)
   tab = open_with(small_club(), "/")
