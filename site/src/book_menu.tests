@@ -1,16 +1,17 @@
 import json
 import test_tabs { BrowserTab, css, open_blank_tab, open_tab, wait }
 import time
-import ./forms/fill_form { club_with_fire_season, fill_dates }
+import ./forms/fill_form { fill_dates }
 import ./page_helpers { agree, days, decline, open_with, question, stored_book }
+import ./rules/book_helpers { in_2027, plan, set_closed, today, walk }
 import ./rules/hill_club {
-  ann, club_with_programme, cy, gate, gate_road, hill_club, in_2027, pine, pine_path, plan, saddle,
-  saddle_path, set_closed, temple,
+  ann, club_with_fire_season, club_with_programme, cy, gate, gate_road, hill_club, pine, pine_path,
+  saddle, saddle_path, temple,
 }
 import ./rules/member { Member }
 import ./rules/outing { Outing }
 import ./rules/planned_day { PlannedDay }
-import ./rules/small_club { club_with_gaps, today, walk }
+import ./rules/small_club { club_with_gaps }
 
 with test_tabs
 

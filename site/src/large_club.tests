@@ -7,11 +7,11 @@ import ./forms/fill_form { fill_dates }
 import ./forms/postpone_form { postpone_to }
 import ./page_helpers { agree, open_with, outlooks, question, stored_book }
 import ./rules/book { Book }
+import ./rules/book_helpers { today }
 import ./rules/member { Member, MemberId }
 import ./rules/outing { Attendance, Outing }
 import ./rules/planned_day { PlannedDay }
 import ./rules/ridge { Trail, Waypoint, WaypointId }
-import ./rules/small_club { today }
 
 // It's 700 km long, with 351 waypoints, 117 side trails, 60 members and 350 outings.
 pub fn large_club() -> Book {

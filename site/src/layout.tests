@@ -2,14 +2,13 @@ import json
 import test_tabs { BrowserTab, css, in_row, role }
 import ./page_helpers { open_with }
 import ./rules/book { Book }
+import ./rules/book_helpers { in_2027, plan, season, set_seasons, today, walk }
 import ./rules/hill_club {
-  ann, bo, cy, gate_road, hill_club, in_2027, pine_path, plan, saddle, saddle_path, set_seasons,
-  temple,
+  ann, bo, cy, gate_road, hill_club, pine_path, saddle, saddle_path, temple,
 }
 import ./rules/member { Member }
 import ./rules/planned_day { PlannedDay }
-import ./rules/season { season }
-import ./rules/small_club { club_with_gaps, today, walk }
+import ./rules/small_club { club_with_gaps }
 
 with test_tabs
 

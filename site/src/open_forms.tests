@@ -3,10 +3,11 @@ import json
 import test_tabs { BrowserTab, css }
 import ./club { Saved }
 import ./page_helpers { open_with }
+import ./rules/book_helpers { today, walk }
 import ./rules/member { Member }
 import ./rules/outing { Outing, OutingId }
 import ./rules/ridge { Trail, Waypoint }
-import ./rules/small_club { ann, bo, club_with_gaps, gate, pine, pine_path, summit, today, walk }
+import ./rules/small_club { ann, bo, club_with_gaps, gate, pine, pine_path, summit }
 
 with test_tabs
 

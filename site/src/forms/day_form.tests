@@ -1,11 +1,7 @@
 import test_tabs { BrowserTab, css, in_row, role }
 import ../page_helpers { days, open_with, outlooks, save_elsewhere, stored_book }
-import ../rules/hill_club {
-  bo, club_with_programme, club_with_steps, cy, gate_road, in_2027, pine_path, plan, set_closed,
-  set_seasons,
-}
-import ../rules/season { season }
-import ../rules/small_club { today }
+import ../rules/book_helpers { in_2027, plan, season, set_closed, set_seasons, today }
+import ../rules/hill_club { bo, club_with_programme, club_with_steps, cy, gate_road, pine_path }
 
 with test_tabs
 

@@ -1,8 +1,6 @@
 import test_tabs { BrowserTab, css, in_row }
 import ../page_helpers { days, open_with, outlooks, save_elsewhere, stored_book }
-import ../rules/book { Book }
-import ../rules/hill_club { club_with_programme, club_with_steps, saddle_path, set_seasons }
-import ../rules/season { season }
+import ../rules/hill_club { club_with_fire_season, club_with_programme, club_with_steps }
 import ../screens/programme { three_days, three_finishes }
 
 with test_tabs
@@ -20,12 +18,6 @@ pub fn fill_dates(tab: BrowserTab, first: Str, weeks: Int, count: Int) {
 }
 
 fn report(tab: BrowserTab) -> Text? { tab.texts(css("main > [role=status]")).first() }
-
-pub fn club_with_fire_season() -> Book {
-  var book = club_with_steps()
-  set_seasons(edit book, saddle_path, [season((2, 15), (4, 30))])
-  book
-}
 
 test "a fill gives each date the best trip that's left, and one Undo takes it back" {
   tab = open_with(club_with_steps(), "/programme")

@@ -1,12 +1,10 @@
 import test_tabs { BrowserTab, css, open_tab, wait }
 import ../page_helpers { days, open_with, outlooks, people, save_elsewhere, stored_book }
+import ../rules/book_helpers { in_2027, plan, season, set_closed, set_seasons, today }
 import ../rules/hill_club {
-  bo, club_with_programme, gate_road, in_2027, pine_path, plan, saddle_path, set_closed,
-  set_seasons, temple_steps,
+  bo, club_with_programme, gate_road, pine_path, saddle_path, temple_steps,
 }
 import ../rules/planned_day { PlannedDay }
-import ../rules/season { season }
-import ../rules/small_club { today }
 import ../screens/programme { mark_away, three_days }
 
 with test_tabs

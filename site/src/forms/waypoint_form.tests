@@ -1,10 +1,10 @@
 import test_tabs { BrowserTab, css }
 import ../page_helpers { agree, decline, open_with, question, save_elsewhere }
 import ../rules/book { Book }
+import ../rules/book_helpers { today, walk }
 import ../rules/hill_club { ann, bo, cy, gate, hill_club, pine, saddle, temple }
 import ../rules/member { Member }
 import ../rules/ridge { Trail }
-import ../rules/small_club { today, walk }
 
 with test_tabs
 

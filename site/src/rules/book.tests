@@ -1,7 +1,6 @@
-import ./small_club {
-  ann, bo, gate, pine, pine_path, rock, saddle, small_club, summit, today, walk,
-}
+import ./book_helpers { today, walk }
 import ./ridge { Trail }
+import ./small_club { ann, bo, gate, pine, pine_path, rock, saddle, small_club, summit }
 
 test "an outing can be recorded on its day, and no sooner" {
   var book = small_club()

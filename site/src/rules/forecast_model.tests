@@ -3,6 +3,7 @@
 // list of the dates that are shut.
 import time
 import ./book { Book }
+import ./book_helpers { walk }
 import ./filling { Dates, fill }
 import ./forecast { forecast_of }
 import ./member { Member, MemberId }
@@ -13,7 +14,6 @@ import ./planner_model { Club, Day, stretches }
 import ./progress { finished_on, progress_of }
 import ./ridge { Trail }
 import ./season { MonthDay, Season }
-import ./small_club { walk }
 import ./span { Span }
 
 // Dates go by weeks, which run over New Year.

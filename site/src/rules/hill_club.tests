@@ -6,14 +6,11 @@
 //
 // Side trails of 1 km and 100 m join at Gate, Pine and Saddle. Everyone manages 12 km and 1,000 m
 // in a day. On May 2, 2026, Ann walked from Gate to Saddle, and Bo as far as Pine. Cy stayed home.
-import time
 import ./book { Book }
+import ./book_helpers { in_2027, plan, season, set_seasons, today, walk }
 import ./member { Member, MemberId }
 import ./outing { Attendance }
-import ./planned_day { PlannedDay }
 import ./ridge { Trail, TrailId, Waypoint, WaypointId }
-import ./season { Season }
-import ./small_club { today, walk }
 
 pub const gate = WaypointId(1)
 pub const pine = WaypointId(2)
@@ -59,20 +56,10 @@ pub fn club_with_steps() -> Book {
   book
 }
 
-pub fn set_seasons(edit book: Book, id: TrailId, closed_seasons: List<Season>) {
-  book.correct_trail(id, Trail { ..book.ridge.trails[id], closed_seasons })
-}
-
-pub fn set_closed(edit book: Book, id: TrailId, is_closed: Bool) {
-  book.correct_trail(id, Trail { ..book.ridge.trails[id], is_closed })
-}
-
-pub fn in_2027(month: time.Month, day: time.Day) -> time.Date {
-  time.Date { year: 2027, month, day }
-}
-
-pub fn plan(date: time.Date, way_up: TrailId, way_down: TrailId) -> PlannedDay {
-  PlannedDay { date, way_up, way_down }
+pub fn club_with_fire_season() -> Book {
+  var book = club_with_steps()
+  set_seasons(edit book, saddle_path, [season((2, 15), (4, 30))])
+  book
 }
 
 // Ann would finish on the first of its days, Bo on the second and Cy on the third.

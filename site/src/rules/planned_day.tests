@@ -1,13 +1,12 @@
 import json
 import time
 import ./book { Book }
+import ./book_helpers { in_2027, plan, season, set_closed, set_seasons, today }
 import ./hill_club {
-  bo, club_with_programme, club_with_steps, cy, gate, gate_road, in_2027, pine_path, plan,
-  saddle_path, set_closed, set_seasons, temple_steps,
+  bo, club_with_programme, club_with_steps, cy, gate, gate_road, pine_path, saddle_path,
+  temple_steps,
 }
 import ./ridge { Trail }
-import ./season { season }
-import ./small_club { today }
 
 test "two trails that share a junction don't make a day" {
   var book = club_with_steps()

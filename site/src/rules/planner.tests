@@ -1,7 +1,6 @@
+import ./book_helpers { km, today, walk }
 import ./ridge { Trail, Waypoint, WaypointId }
-import ./small_club {
-  ann, bo, club_with_gaps, gate, km, pine, rock, saddle, small_club, temple, today, walk,
-}
+import ./small_club { ann, bo, club_with_gaps, gate, pine, rock, saddle, small_club, temple }
 
 fn outline(proposals: [Proposal]) -> List<(WaypointId, WaypointId, Int, Int)> {
   proposals.map(it => (it.trip.from, it.trip.to, it.gaps_closed, it.new_meters / 1000))

@@ -1,10 +1,10 @@
 // Checks the whole list of proposals against a plain model, on generated ridges. The model ticks
 // off stretches by number, and uses none of the program's arithmetic.
 import ./book { Book }
+import ./book_helpers { today, walk }
 import ./member { Member, MemberId }
 import ./planner { Aim, Proposal, propose }
 import ./ridge { Trail, TrailId, Waypoint, WaypointId }
-import ./small_club { today, walk }
 
 // Stretch 0 runs from stop 0 to stop 1. The ranges are small, so that trips often tie and members
 // are often right at their limits.

@@ -1,9 +1,9 @@
 import json
+import ./book_helpers { km, today, walk }
 import ./outing { Attendance, Outing }
 import ./ridge { Waypoint, WaypointId }
 import ./small_club {
-  ann, bo, gate, km, pine, pine_path, rock, saddle, saddle_path, small_club, summit, temple, today,
-  walk,
+  ann, bo, gate, pine, pine_path, rock, saddle, saddle_path, small_club, summit, temple,
 }
 
 test "a stretch walked twice counts once, in either direction, and side trails never count" {

@@ -1,9 +1,4 @@
-pub fn season(from: (Int, Int), to: (Int, Int)) -> Season {
-  Season {
-    from: MonthDay.of(from.0, from.1) else panic("no year has that day"),
-    to: MonthDay.of(to.0, to.1) else panic("no year has that day"),
-  }
-}
+import ./book_helpers { season }
 
 fn days_shut(closed: Season, year: time.Year) -> List<Text> {
   time.Date { year, month: 1, day: 1 }.through(time.Date { year, month: 12, day: 31 })

@@ -6,12 +6,10 @@
 //
 // Side trails join at Gate (a road), Pine (2 km, 300 m), Saddle (3 km, 400 m) and Temple (1 km,
 // 100 m). Ann manages 20 km and 1,500 m in a day, and Bo 12 km and 800 m.
-import time
 import ./book { Book }
+import ./book_helpers { today, walk }
 import ./member { Member, MemberId }
-import ./outing { Attendance, Outing }
 import ./ridge { Trail, TrailId, Waypoint, WaypointId }
-import ./span { Span }
 
 pub const gate = WaypointId(1)
 pub const pine = WaypointId(2)
@@ -27,8 +25,6 @@ pub const temple_steps = TrailId(10)
 
 pub const ann = MemberId(1)
 pub const bo = MemberId(2)
-
-pub const today = time.Date { year: 2027, month: 3, day: 1 }
 
 pub fn small_club() -> Book {
   var book = Book("Small Club")
@@ -48,18 +44,6 @@ pub fn small_club() -> Book {
   book.add_member(Member { name: "Bo", longest_day: 12_000, hardest_climb: 800 })
   book
 }
-
-// An outing in May 2026, on which everyone walked the whole way.
-pub fn walk(from: WaypointId, to: WaypointId, party: [MemberId], day: time.Day = 1) -> Outing {
-  Outing {
-    date: time.Date { year: 2026, month: 5, day },
-    from,
-    to,
-    party: Map.of(party, member => (member, Attendance {})),
-  }
-}
-
-pub fn km(start: Int, end: Int) -> Span { Span { start: start * 1000, end: end * 1000 } }
 
 // Ann is missing km 4 to 7 and 12 to 15. Bo is missing 0 to 4 and 7 to 20.
 pub fn club_with_gaps() -> Book {

@@ -3,12 +3,12 @@ import json
 import test_tabs { BrowserTab, css, in_row, role }
 import ../book_menu { choose, restore }
 import ../page_helpers { agree, open_with, stored_book }
+import ../rules/book_helpers { plan, today, walk }
 import ../rules/hill_club {
-  ann, club_with_programme, gate, gate_road, pine_path, plan, saddle, saddle_path,
+  ann, club_with_programme, gate, gate_road, pine_path, saddle, saddle_path,
 }
 import ../rules/member { Member }
 import ../rules/outing { Outing, OutingId }
-import ../rules/small_club { today, walk }
 
 with test_tabs
 

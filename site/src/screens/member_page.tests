@@ -1,9 +1,10 @@
 import test_tabs { css }
 import ../page_helpers { open_with, save_elsewhere }
+import ../rules/book_helpers { today, walk }
 import ../rules/hill_club { hill_club }
 import ../rules/member { Member }
 import ../rules/ridge { Trail }
-import ../rules/small_club { ann, bo, club_with_gaps, gate, pine, small_club, temple, today, walk }
+import ../rules/small_club { ann, bo, club_with_gaps, gate, pine, small_club, temple }
 
 with test_tabs
 

@@ -1,6 +1,7 @@
 import test_tabs { css }
 import ../page_helpers { open_with }
-import ../rules/small_club { ann, bo, club_with_gaps, pine, temple, today, walk }
+import ../rules/book_helpers { today, walk }
+import ../rules/small_club { ann, bo, club_with_gaps, pine, temple }
 
 with test_tabs
 

@@ -1,8 +1,9 @@
 import test_tabs { BrowserTab, css, open_blank_tab, open_tab, wait }
 import ../page_helpers { open_with }
+import ../rules/book_helpers { today, walk }
 import ../rules/member { Member }
 import ../rules/ridge { Trail }
-import ../rules/small_club { ann, bo, club_with_gaps, pine, pine_path, temple, today, walk }
+import ../rules/small_club { ann, bo, club_with_gaps, pine, pine_path, temple }
 
 with test_tabs
 

@@ -1,9 +1,8 @@
 import test_tabs { becomes_true, css }
 import ../page_helpers { open_with }
+import ../rules/book_helpers { today, walk }
 import ../rules/outing { Attendance }
-import ../rules/small_club {
-  ann, bo, gate, pine, saddle, saddle_path, small_club, summit, today, walk,
-}
+import ../rules/small_club { ann, bo, gate, pine, saddle, saddle_path, small_club, summit }
 
 with test_tabs
 

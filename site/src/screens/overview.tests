@@ -1,7 +1,8 @@
 import test_tabs { css }
 import ../page_helpers { open_with }
+import ../rules/book_helpers { today, walk }
 import ../rules/member { Member }
-import ../rules/small_club { ann, bo, club_with_gaps, gate, summit, temple, today, walk }
+import ../rules/small_club { ann, bo, club_with_gaps, gate, summit, temple }
 
 with test_tabs
 

@@ -2,13 +2,12 @@
 import test_tabs { BrowserTab, css, in_row, open_tab, wait }
 import ../page_helpers { days, open_with, outlooks, people, save_elsewhere, stored_book }
 import ../rules/book { Book }
+import ../rules/book_helpers { plan, season, set_seasons, today }
 import ../rules/hill_club {
-  ann, bo, club_with_programme, club_with_steps, cy, gate_road, pine_path, plan, set_seasons,
+  ann, bo, club_with_programme, club_with_steps, cy, gate_road, pine_path,
 }
 import ../rules/member { Member, MemberId }
 import ../rules/planned_day { PlannedDay }
-import ../rules/season { season }
-import ../rules/small_club { today }
 import ./programme { everyone_left_with, three_days, three_finishes }
 
 with test_tabs

@@ -1,13 +1,12 @@
 import test_tabs { BrowserTab, css, in_row, open_blank_tab, role, wait }
 import ../forms/day_form { choose_away }
 import ../page_helpers { days, open_with, outlooks, people, save_elsewhere }
+import ../rules/book_helpers { in_2027, plan, season, set_closed, set_seasons, today, walk }
 import ../rules/hill_club {
-  ann, bo, club_with_programme, club_with_steps, gate_road, in_2027, pine_path, plan, saddle,
-  saddle_path, set_closed, set_seasons, temple, temple_steps,
+  ann, bo, club_with_programme, club_with_steps, gate_road, pine_path, saddle, saddle_path, temple,
+  temple_steps,
 }
 import ../rules/member { Member }
-import ../rules/season { season }
-import ../rules/small_club { today, walk }
 
 with test_tabs
 

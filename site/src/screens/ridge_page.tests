@@ -1,7 +1,8 @@
 import test_tabs { BrowserTab, css, role }
 import ../page_helpers { open_with }
+import ../rules/book_helpers { today, walk }
 import ../rules/ridge { Waypoint }
-import ../rules/small_club { ann, club_with_gaps, gate, temple, today, walk }
+import ../rules/small_club { ann, club_with_gaps, gate, temple }
 
 with test_tabs
 

@@ -1,12 +1,13 @@
 import test_tabs { css, in_row, role }
 import ../page_helpers { open_with }
 import ../rules/book { Book }
+import ../rules/book_helpers { today, walk }
 import ../rules/hill_club { hill_club }
 import ../rules/member { Member }
 import ../rules/planner { propose }
 import ../rules/progress { progress_of }
 import ../rules/ridge { Waypoint, WaypointId }
-import ../rules/small_club { bo, club_with_gaps, gate, pine, small_club, today, walk }
+import ../rules/small_club { bo, club_with_gaps, gate, pine, small_club }
 
 with test_tabs
 
