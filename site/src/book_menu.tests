@@ -4,10 +4,8 @@ import time
 import ./forms/fill_form { fill_dates }
 import ./page_helpers { agree, days, decline, open_with, question, stored_book }
 import ./rules/book_helpers { in_2027, plan, set_closed, today, walk }
-import ./rules/hill_club {
-  ann, club_with_fire_season, club_with_programme, cy, gate, gate_road, hill_club, pine, pine_path,
-  saddle, saddle_path, temple,
-}
+import ./rules/club_ids { ann, cy, gate, gate_road, pine, pine_path, saddle, saddle_path, temple }
+import ./rules/hill_club { club_with_fire_season, club_with_programme, hill_club }
 import ./rules/member { Member }
 import ./rules/outing { Outing }
 import ./rules/planned_day { PlannedDay }

@@ -3,9 +3,8 @@ import test_tabs { BrowserTab, css, in_row, role }
 import ./page_helpers { open_with }
 import ./rules/book { Book }
 import ./rules/book_helpers { in_2027, plan, season, set_seasons, today, walk }
-import ./rules/hill_club {
-  ann, bo, cy, gate_road, hill_club, pine_path, saddle, saddle_path, temple,
-}
+import ./rules/club_ids { ann, bo, cy, gate_road, pine_path, saddle, saddle_path, temple }
+import ./rules/hill_club { hill_club }
 import ./rules/member { Member }
 import ./rules/planned_day { PlannedDay }
 import ./rules/small_club { club_with_gaps }

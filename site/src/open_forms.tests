@@ -4,10 +4,11 @@ import test_tabs { BrowserTab, css }
 import ./club { Saved }
 import ./page_helpers { open_with }
 import ./rules/book_helpers { today, walk }
+import ./rules/club_ids { ann, bo, gate, pine, pine_path, summit }
 import ./rules/member { Member }
 import ./rules/outing { Outing, OutingId }
 import ./rules/ridge { Trail, Waypoint }
-import ./rules/small_club { ann, bo, club_with_gaps, gate, pine, pine_path, summit }
+import ./rules/small_club { club_with_gaps }
 
 with test_tabs
 
@@ -71,7 +72,7 @@ type Change = move_trail | remove_trail | add_waypoint | rename_member | correct
 test "what's entered for an outing stays in its form, whatever changes in the book" {
   set_time_limit(120s)
   var book = club_with_gaps()
-  tab = open_with(book, each("/outings/new", "/outings/new?up=10&down=8", "/outings/6"))
+  tab = open_with(book, each("/outings/new", "/outings/new?up=9&down=7", "/outings/6"))
   tab.click("Ann")
   tab.type("Note", "Misty")
   for change in Change.all {

@@ -1,7 +1,8 @@
 import test_tabs { BrowserTab, css, in_row, role }
 import ../page_helpers { days, open_with, outlooks, save_elsewhere, stored_book }
 import ../rules/book_helpers { in_2027, plan, season, set_closed, set_seasons, today }
-import ../rules/hill_club { bo, club_with_programme, club_with_steps, cy, gate_road, pine_path }
+import ../rules/club_ids { bo, cy, gate_road, pine_path }
+import ../rules/hill_club { club_with_programme, club_with_steps }
 
 with test_tabs
 

@@ -1,9 +1,8 @@
 import test_tabs { BrowserTab, css, open_tab, wait }
 import ../page_helpers { days, open_with, outlooks, people, save_elsewhere, stored_book }
 import ../rules/book_helpers { in_2027, plan, season, set_closed, set_seasons, today }
-import ../rules/hill_club {
-  bo, club_with_programme, gate_road, pine_path, saddle_path, temple_steps,
-}
+import ../rules/club_ids { bo, gate_road, pine_path, saddle_path, temple_steps }
+import ../rules/hill_club { club_with_programme }
 import ../rules/planned_day { PlannedDay }
 import ../screens/programme { mark_away, three_days }
 

@@ -2,7 +2,8 @@ import test_tabs { BrowserTab, css, in_row }
 import ../page_helpers { open_with, save_elsewhere }
 import ../rules/book { Book }
 import ../rules/book_helpers { season, set_seasons }
-import ../rules/hill_club { club_with_steps, pine_path, saddle_path }
+import ../rules/club_ids { pine_path, saddle_path }
+import ../rules/hill_club { club_with_steps }
 
 with test_tabs
 

@@ -2,7 +2,8 @@ import test_tabs { BrowserTab, css }
 import ../page_helpers { agree, decline, open_with, question, save_elsewhere }
 import ../rules/book { Book }
 import ../rules/book_helpers { today, walk }
-import ../rules/hill_club { ann, bo, cy, gate, hill_club, pine, saddle, temple }
+import ../rules/club_ids { ann, bo, cy, gate, pine, saddle, temple }
+import ../rules/hill_club { hill_club }
 import ../rules/member { Member }
 import ../rules/ridge { Trail }
 

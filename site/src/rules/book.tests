@@ -1,6 +1,21 @@
 import ./book_helpers { today, walk }
+import ./club_ids {
+  ann, bo, gate, gate_road, pine, pine_path, rock, saddle, saddle_path, summit, temple,
+  temple_steps,
+}
+import ./hill_club { club_with_steps }
 import ./ridge { Trail }
-import ./small_club { ann, bo, gate, pine, pine_path, rock, saddle, small_club, summit }
+import ./small_club { small_club }
+
+test "the ids that tests use mean the same in both clubs" {
+  book = each(small_club(), club_with_steps())
+  expect [gate, pine, summit, saddle, temple].map(id => book.ridge.waypoints[id].name).join(", ")
+    == "Gate, Pine, Summit, Saddle, Temple"
+  trails = [gate_road, pine_path, saddle_path, temple_steps]
+  expect trails.map(id => book.ridge.trails[id].name).join(", ")
+    == "Gate road, Pine path, Saddle path, Temple steps"
+  expect book.members[ann].name == "Ann" and book.members[bo].name == "Bo"
+}
 
 test "an outing can be recorded on its day, and no sooner" {
   var book = small_club()

@@ -8,23 +8,12 @@
 // in a day. On May 2, 2026, Ann walked from Gate to Saddle, and Bo as far as Pine. Cy stayed home.
 import ./book { Book }
 import ./book_helpers { in_2027, plan, season, set_seasons, today, walk }
-import ./member { Member, MemberId }
+import ./club_ids {
+  ann, bo, gate, gate_road, pine, pine_path, saddle, saddle_path, temple, temple_steps,
+}
+import ./member { Member }
 import ./outing { Attendance }
-import ./ridge { Trail, TrailId, Waypoint, WaypointId }
-
-pub const gate = WaypointId(1)
-pub const pine = WaypointId(2)
-pub const saddle = WaypointId(4)
-pub const temple = WaypointId(5)
-
-pub const gate_road = TrailId(6)
-pub const pine_path = TrailId(7)
-pub const saddle_path = TrailId(8)
-pub const temple_steps = TrailId(9)
-
-pub const ann = MemberId(1)
-pub const bo = MemberId(2)
-pub const cy = MemberId(3)
+import ./ridge { Trail, Waypoint }
 
 pub fn hill_club() -> Book {
   var book = Book("Hill Club")

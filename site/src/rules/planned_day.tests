@@ -2,10 +2,8 @@ import json
 import time
 import ./book { Book }
 import ./book_helpers { in_2027, plan, season, set_closed, set_seasons, today }
-import ./hill_club {
-  bo, club_with_programme, club_with_steps, cy, gate, gate_road, pine_path, saddle_path,
-  temple_steps,
-}
+import ./club_ids { bo, cy, gate, gate_road, pine_path, saddle_path, temple_steps }
+import ./hill_club { club_with_programme, club_with_steps }
 import ./ridge { Trail }
 
 test "two trails that share a junction don't make a day" {

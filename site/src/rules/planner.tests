@@ -1,6 +1,7 @@
 import ./book_helpers { km, today, walk }
+import ./club_ids { ann, bo, gate, pine, rock, saddle, temple }
 import ./ridge { Trail, Waypoint, WaypointId }
-import ./small_club { ann, bo, club_with_gaps, gate, pine, rock, saddle, small_club, temple }
+import ./small_club { club_with_gaps, small_club, stops }
 
 fn outline(proposals: [Proposal]) -> List<(WaypointId, WaypointId, Int, Int)> {
   proposals.map(it => (it.trip.from, it.trip.to, it.gaps_closed, it.new_meters / 1000))
@@ -104,9 +105,7 @@ test "the first proposal closes as many gaps as the best of all the pairs of tra
 
     ids.push(id)
     for i in 0..5 {
-      if model.has_walked[i] {
-        book.add_outing(walk(WaypointId(i + 1), WaypointId(i + 2), [id]), today)
-      }
+      if model.has_walked[i] { book.add_outing(walk(stops[i], stops[i + 1], [id]), today) }
     }
   }
 

@@ -1,10 +1,9 @@
 import json
 import ./book_helpers { km, today, walk }
+import ./club_ids { ann, bo, gate, pine, pine_path, rock, saddle, saddle_path, summit, temple }
 import ./outing { Attendance, Outing }
-import ./ridge { Waypoint, WaypointId }
-import ./small_club {
-  ann, bo, gate, pine, pine_path, rock, saddle, saddle_path, small_club, summit, temple,
-}
+import ./ridge { Waypoint }
+import ./small_club { small_club, stops }
 
 test "a stretch walked twice counts once, in either direction, and side trails never count" {
   var book = small_club()
@@ -51,7 +50,7 @@ test "progress agrees with ticking off stretches, and a new waypoint leaves it a
   var book = small_club(), is_ticked = [false; 5]
   for (joined, left) in outings {
     if joined == left { continue }
-    attendance = Attendance { joined_at: WaypointId(joined + 1), left_at: WaypointId(left + 1) }
+    attendance = Attendance { joined_at: stops[joined], left_at: stops[left] }
     whole_way = if joined < left { walk(gate, temple, []) } else { walk(temple, gate, []) }
     book.add_outing(Outing { ..whole_way, party: Map.of_pairs([(ann, attendance)]) }, today)
     for stretch in min(joined, left)..max(joined, left) { is_ticked[stretch] = true }

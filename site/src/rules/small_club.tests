@@ -8,29 +8,18 @@
 // 100 m). Ann manages 20 km and 1,500 m in a day, and Bo 12 km and 800 m.
 import ./book { Book }
 import ./book_helpers { today, walk }
-import ./member { Member, MemberId }
-import ./ridge { Trail, TrailId, Waypoint, WaypointId }
+import ./club_ids { ann, bo, gate, pine, rock, saddle, summit, temple }
+import ./member { Member }
+import ./ridge { Trail, Waypoint }
 
-pub const gate = WaypointId(1)
-pub const pine = WaypointId(2)
-pub const summit = WaypointId(3)
-pub const saddle = WaypointId(4)
-pub const rock = WaypointId(5)
-pub const temple = WaypointId(6)
-
-pub const gate_road = TrailId(7)
-pub const pine_path = TrailId(8)
-pub const saddle_path = TrailId(9)
-pub const temple_steps = TrailId(10)
-
-pub const ann = MemberId(1)
-pub const bo = MemberId(2)
+// Its waypoints, in the ridge's order.
+pub const stops = [gate, pine, summit, saddle, rock, temple]
 
 pub fn small_club() -> Book {
   var book = Book("Small Club")
   for (name, km, height) in [
-    ("Gate", 0, 500), ("Pine", 4, 900), ("Summit", 7, 1400),
-    ("Saddle", 12, 800), ("Rock", 15, 1100), ("Temple", 20, 600),
+    ("Gate", 0, 500), ("Pine", 4, 900), ("Summit", 7, 1400), ("Saddle", 12, 800),
+    ("Temple", 20, 600),
   ] {
     book.add_waypoint(Waypoint { name, position: km * 1000, height })
   }
@@ -39,6 +28,9 @@ pub fn small_club() -> Book {
   book.add_trail(Trail { name: "Pine path", junction: pine, length: 2000, climb: 300 })
   book.add_trail(Trail { name: "Saddle path", junction: saddle, length: 3000, climb: 400 })
   book.add_trail(Trail { name: "Temple steps", junction: temple, length: 1000, climb: 100 })
+
+  // It goes in last, so that the others have the ids that they have in the hill club.
+  book.add_waypoint(Waypoint { name: "Rock", position: 15_000, height: 1100 })
 
   book.add_member(Member { name: "Ann", longest_day: 20_000, hardest_climb: 1500 })
   book.add_member(Member { name: "Bo", longest_day: 12_000, hardest_climb: 800 })

@@ -1,4 +1,5 @@
-import ./small_club { gate, pine, pine_path, saddle, saddle_path, small_club, temple }
+import ./club_ids { gate, pine, pine_path, saddle, saddle_path, temple }
+import ./small_club { small_club }
 
 test "a day's effort has both side trails' lengths, and the climb in the direction walked" {
   ridge = small_club().ridge

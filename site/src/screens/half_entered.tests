@@ -4,9 +4,8 @@ import test_tabs { BrowserTab, css, in_row, role }
 import ../book_menu { choose, restore }
 import ../page_helpers { agree, open_with, stored_book }
 import ../rules/book_helpers { plan, today, walk }
-import ../rules/hill_club {
-  ann, club_with_programme, gate, gate_road, pine_path, saddle, saddle_path,
-}
+import ../rules/club_ids { ann, gate, gate_road, pine_path, saddle, saddle_path }
+import ../rules/hill_club { club_with_programme }
 import ../rules/member { Member }
 import ../rules/outing { Outing, OutingId }
 

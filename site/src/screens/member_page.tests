@@ -1,10 +1,11 @@
 import test_tabs { css }
 import ../page_helpers { open_with, save_elsewhere }
 import ../rules/book_helpers { today, walk }
+import ../rules/club_ids { ann, bo, gate, pine, temple }
 import ../rules/hill_club { hill_club }
 import ../rules/member { Member }
 import ../rules/ridge { Trail }
-import ../rules/small_club { ann, bo, club_with_gaps, gate, pine, small_club, temple }
+import ../rules/small_club { club_with_gaps, small_club }
 
 with test_tabs
 

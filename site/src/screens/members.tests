@@ -1,7 +1,8 @@
 import test_tabs { css }
 import ../page_helpers { open_with }
 import ../rules/book_helpers { today, walk }
-import ../rules/small_club { ann, bo, club_with_gaps, pine, temple }
+import ../rules/club_ids { ann, bo, pine, temple }
+import ../rules/small_club { club_with_gaps }
 
 with test_tabs
 

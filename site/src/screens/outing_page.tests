@@ -1,9 +1,10 @@
 import test_tabs { BrowserTab, css, open_blank_tab, open_tab, wait }
 import ../page_helpers { open_with }
 import ../rules/book_helpers { today, walk }
+import ../rules/club_ids { ann, bo, pine, pine_path, temple }
 import ../rules/member { Member }
 import ../rules/ridge { Trail }
-import ../rules/small_club { ann, bo, club_with_gaps, pine, pine_path, temple }
+import ../rules/small_club { club_with_gaps }
 
 with test_tabs
 
@@ -52,7 +53,7 @@ test "an outing can be recorded once its day has come where the secretary is" {
   tab = open_blank_tab()
   tab.set_time_zone("Asia/Seoul")
   wait(7h)
-  tab.visit("/outings/new?up=10&down=8")
+  tab.visit("/outings/new?up=9&down=7")
   expect tab.value("Date") == "2027-03-02"
   tab.click("Ann")
   tab.type("Date", "2027-03-03")
@@ -178,7 +179,7 @@ test "correcting the outing that finished the ridge doesn't count its old route"
 test "a finisher doesn't finish again" {
   var book = club_with_gaps()
   book.add_outing(walk(temple, pine, [ann]), today)
-  tab = open_with(book, "/outings/new?up=10&down=8")
+  tab = open_with(book, "/outings/new?up=9&down=7")
   tab.click("Ann")
   expect tab.texts(css(".credit")) == ["16.0 km walked before"]
   tab.click("Save the outing")
@@ -187,7 +188,7 @@ test "a finisher doesn't finish again" {
 
 test "mending one of a trip's trails in another tab doesn't clear who came" {
   set_time_limit(120s)
-  tab = open_with(club_with_gaps(), "/outings/new?up=10&down=8")
+  tab = open_with(club_with_gaps(), "/outings/new?up=9&down=7")
   tab.click("Tick everyone")
   tab.type("Where Bo joined", "Joined at Rock")
   other = open_tab("/ridge?show=trails")

@@ -1,8 +1,9 @@
 import test_tabs { becomes_true, css }
 import ../page_helpers { open_with }
 import ../rules/book_helpers { today, walk }
+import ../rules/club_ids { ann, bo, gate, pine, saddle, saddle_path, summit }
 import ../rules/outing { Attendance }
-import ../rules/small_club { ann, bo, gate, pine, saddle, saddle_path, small_club, summit }
+import ../rules/small_club { small_club }
 
 with test_tabs
 

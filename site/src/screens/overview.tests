@@ -1,8 +1,9 @@
 import test_tabs { css }
 import ../page_helpers { open_with }
 import ../rules/book_helpers { today, walk }
+import ../rules/club_ids { ann, bo, gate, summit, temple }
 import ../rules/member { Member }
-import ../rules/small_club { ann, bo, club_with_gaps, gate, summit, temple }
+import ../rules/small_club { club_with_gaps }
 
 with test_tabs
 

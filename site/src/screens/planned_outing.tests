@@ -3,9 +3,8 @@ import test_tabs { BrowserTab, css, in_row, open_tab, wait }
 import ../page_helpers { days, open_with, outlooks, people, save_elsewhere, stored_book }
 import ../rules/book { Book }
 import ../rules/book_helpers { plan, season, set_seasons, today }
-import ../rules/hill_club {
-  ann, bo, club_with_programme, club_with_steps, cy, gate_road, pine_path,
-}
+import ../rules/club_ids { ann, bo, cy, gate_road, pine_path }
+import ../rules/hill_club { club_with_programme, club_with_steps }
 import ../rules/member { Member, MemberId }
 import ../rules/planned_day { PlannedDay }
 import ./programme { everyone_left_with, three_days, three_finishes }

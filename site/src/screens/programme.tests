@@ -2,10 +2,10 @@ import test_tabs { BrowserTab, css, in_row, open_blank_tab, role, wait }
 import ../forms/day_form { choose_away }
 import ../page_helpers { days, open_with, outlooks, people, save_elsewhere }
 import ../rules/book_helpers { in_2027, plan, season, set_closed, set_seasons, today, walk }
-import ../rules/hill_club {
-  ann, bo, club_with_programme, club_with_steps, gate_road, pine_path, saddle, saddle_path, temple,
-  temple_steps,
+import ../rules/club_ids {
+  ann, bo, gate_road, pine_path, saddle, saddle_path, temple, temple_steps,
 }
+import ../rules/hill_club { club_with_programme, club_with_steps }
 import ../rules/member { Member }
 
 with test_tabs

@@ -1,8 +1,9 @@
 import test_tabs { BrowserTab, css, role }
 import ../page_helpers { open_with }
 import ../rules/book_helpers { today, walk }
+import ../rules/club_ids { ann, gate, temple }
 import ../rules/ridge { Waypoint }
-import ../rules/small_club { ann, club_with_gaps, gate, temple }
+import ../rules/small_club { club_with_gaps }
 
 with test_tabs
 

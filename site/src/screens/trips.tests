@@ -2,12 +2,13 @@ import test_tabs { css, in_row, role }
 import ../page_helpers { open_with }
 import ../rules/book { Book }
 import ../rules/book_helpers { today, walk }
+import ../rules/club_ids { bo, gate, pine }
 import ../rules/hill_club { hill_club }
 import ../rules/member { Member }
 import ../rules/planner { propose }
 import ../rules/progress { progress_of }
-import ../rules/ridge { Waypoint, WaypointId }
-import ../rules/small_club { bo, club_with_gaps, gate, pine, small_club }
+import ../rules/ridge { Waypoint }
+import ../rules/small_club { club_with_gaps, small_club, stops }
 
 with test_tabs
 
@@ -118,9 +119,7 @@ fn club_with_every_gap() -> Book {
     longest_day = 13_000 + choice % 3 * 4000
     id = book.add_member(Member { name: "M{choice}", longest_day, hardest_climb: 1500 })
     for i in 0..5 {
-      if (choice >> i) % 2 == 1 {
-        book.add_outing(walk(WaypointId(i + 1), WaypointId(i + 2), [id]), today)
-      }
+      if (choice >> i) % 2 == 1 { book.add_outing(walk(stops[i], stops[i + 1], [id]), today) }
     }
   }
 
