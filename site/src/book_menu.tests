@@ -1,8 +1,9 @@
 import json
 import test_tabs { BrowserTab, css, open_blank_tab, open_tab, wait }
 import time
-import ./forms/fill_form { fill_dates }
-import ./page_helpers { agree, days, decline, open_with, question, stored_book }
+import ./page_helpers {
+  agree, choose, days, decline, fill_dates, open_with, question, restore, stored_book,
+}
 import ./rules/book_helpers { in_2027, plan, set_closed, today, walk }
 import ./rules/club_ids { ann, cy, gate, gate_road, pine, pine_path, saddle, saddle_path, temple }
 import ./rules/hill_club { club_with_fire_season, club_with_programme, hill_club }
@@ -12,16 +13,6 @@ import ./rules/planned_day { PlannedDay }
 import ./rules/small_club { club_with_gaps }
 
 with test_tabs
-
-pub fn choose(tab: BrowserTab, item: Str) {
-  tab.click("Book")
-  tab.click(item)
-}
-
-pub fn restore(tab: BrowserTab, contents: [u8]) {
-  tab.add_file("backup.json", "application/json", contents)
-  tab.type(css("input[type=file]"), "backup.json")
-}
 
 test "a backup takes the book to another browser, once that's been agreed to" {
   tab = open_with(club_with_gaps(), "/")

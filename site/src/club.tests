@@ -1,14 +1,8 @@
 import test_tabs { BrowserTab, css, open_tab }
-import ./page_helpers { open_with }
+import ./page_helpers { add_member, open_with }
 import ./rules/small_club { small_club }
 
 with test_tabs
-
-fn add_member(tab: BrowserTab, name: Str) {
-  tab.click("Add a member")
-  tab.type("Name", name)
-  tab.click("Save")
-}
 
 fn names(tab: BrowserTab) -> List<Text> { tab.texts(css("tbody a")) }
 

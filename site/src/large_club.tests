@@ -2,10 +2,9 @@
 import json
 import test_tabs { css }
 import time
-import ./book_menu { choose, restore }
-import ./forms/fill_form { fill_dates }
-import ./forms/postpone_form { postpone_to }
-import ./page_helpers { agree, open_with, outlooks, question, stored_book }
+import ./page_helpers {
+  agree, choose, fill_dates, open_with, outlooks, postpone_to, question, restore, stored_book,
+}
 import ./rules/book { Book }
 import ./rules/book_helpers { today }
 import ./rules/member { Member, MemberId }
@@ -14,7 +13,7 @@ import ./rules/planned_day { PlannedDay }
 import ./rules/ridge { Trail, Waypoint, WaypointId }
 
 // It's 700 km long, with 351 waypoints, 117 side trails, 60 members and 350 outings.
-pub fn large_club() -> Book {
+fn large_club() -> Book {
   var book = Book("Large Club")
   for i in 0..=350 {
     book.add_waypoint(Waypoint {

@@ -1,8 +1,7 @@
 // The browser's storage comes and goes while the secretary works.
 import json
 import test_tabs { BrowserTab, css, wait }
-import ./book_menu { choose, restore }
-import ./page_helpers { agree, open_with, save_elsewhere }
+import ./page_helpers { agree, choose, open_with, restore, save_elsewhere }
 import ./rules/hill_club { hill_club }
 import ./rules/small_club { small_club }
 

@@ -1,5 +1,7 @@
 import test_tabs { BrowserTab, css, in_row, role }
-import ../page_helpers { days, open_with, outlooks, save_elsewhere, stored_book }
+import ../page_helpers {
+  choose_away, days, open_with, outlooks, save_elsewhere, save_or_cancel, stored_book,
+}
 import ../rules/book_helpers { in_2027, plan, season, set_closed, set_seasons, today }
 import ../rules/club_ids { bo, cy, gate_road, pine_path }
 import ../rules/hill_club { club_with_programme, club_with_steps }
@@ -21,16 +23,7 @@ fn start_a_day(tab: BrowserTab, date: Str, way_up: Str, way_down: Str) {
 // Returns the refusal, if there is one.
 fn add_day(tab: BrowserTab, date: Str, way_up: Str, way_down: Str) -> Text? {
   start_a_day(tab, date, way_up, way_down)
-  tab.click("Save")
-  refusal = tab.texts(css("form .alert")).first()
-  if refusal is not none { tab.click("Cancel") }
-  refusal
-}
-
-pub fn choose_away(tab: BrowserTab, name: Str) {
-  tab.type("Who'll be away", name)
-  tab.click(role(:option, name))
-  tab.focus("Date")
+  save_or_cancel(tab)
 }
 
 test "a day is refused if it's shut, past or taken, or if it goes nowhere" {

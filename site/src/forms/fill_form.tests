@@ -1,21 +1,11 @@
 import test_tabs { BrowserTab, css, in_row }
-import ../page_helpers { days, open_with, outlooks, save_elsewhere, stored_book }
+import ../page_helpers {
+  days, fill_dates, open_with, outlooks, save_elsewhere, start_filling, stored_book, three_days,
+  three_finishes,
+}
 import ../rules/hill_club { club_with_fire_season, club_with_programme, club_with_steps }
-import ../screens/programme { three_days, three_finishes }
 
 with test_tabs
-
-fn start_filling(tab: BrowserTab, first: Str, weeks: Int, count: Int) {
-  tab.click("Fill dates")
-  tab.type("First date", first)
-  tab.type("Weeks apart", "{weeks}")
-  tab.type("Number of dates", "{count}")
-}
-
-pub fn fill_dates(tab: BrowserTab, first: Str, weeks: Int, count: Int) {
-  start_filling(tab, first, weeks, count)
-  tab.click("Save")
-}
 
 fn report(tab: BrowserTab) -> Text? { tab.texts(css("main > [role=status]")).first() }
 

@@ -1,26 +1,14 @@
 import test_tabs { BrowserTab, css, open_tab, wait }
-import ../page_helpers { days, open_with, outlooks, people, save_elsewhere, stored_book }
+import ../page_helpers {
+  days, mark_away, open_with, outlooks, people, postpone_to, save_elsewhere, start_postponing,
+  stored_book, three_days,
+}
 import ../rules/book_helpers { in_2027, plan, season, set_closed, set_seasons, today }
 import ../rules/club_ids { bo, gate_road, pine_path, saddle_path, temple_steps }
 import ../rules/hill_club { club_with_programme }
 import ../rules/planned_day { PlannedDay }
-import ../screens/programme { mark_away, three_days }
 
 with test_tabs
-
-fn start_postponing(tab: BrowserTab, day: Str, new_date: Str) {
-  tab.click("Postpone {day}")
-  tab.type("New date", new_date)
-}
-
-// Returns the refusal, if there is one.
-pub fn postpone_to(tab: BrowserTab, day: Str, new_date: Str) -> Text? {
-  start_postponing(tab, day, new_date)
-  tab.click("Save")
-  refusal = tab.texts(css("form .alert")).first()
-  if refusal is not none { tab.click("Cancel") }
-  refusal
-}
 
 // The programme's three trips, in their order and all counting.
 fn three_days_on(first: Str, second: Str, third: Str) -> List<Text> {

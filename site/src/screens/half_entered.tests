@@ -1,8 +1,7 @@
 // Undo and Redo while an outing's form is open.
 import json
 import test_tabs { BrowserTab, css, in_row, role }
-import ../book_menu { choose, restore }
-import ../page_helpers { agree, open_with, stored_book }
+import ../page_helpers { add_member, agree, choose, open_with, restore, stored_book }
 import ../rules/book_helpers { plan, today, walk }
 import ../rules/club_ids { ann, gate, gate_road, pine_path, saddle, saddle_path }
 import ../rules/hill_club { club_with_programme }
@@ -16,12 +15,6 @@ fn start_outing(tab: BrowserTab, date: Str, from: Str, to: Str) {
   tab.type("Date", date)
   tab.type("Came onto the ridge at", from)
   tab.type("Left the ridge at", to)
-}
-
-fn add_member(tab: BrowserTab, name: Str) {
-  for target in ["Members", "Add a member"] { tab.click(target) }
-  tab.type("Name", name)
-  tab.click("Save")
 }
 
 fn logged_dates(tab: BrowserTab) -> List<Text> {
@@ -49,7 +42,7 @@ test "a mistaken tick on one outing can't cost the outing before" {
 }
 
 test "Redo comes back once the form is put back as it opened" {
-  tab = open_with(club_with_programme(), "/")
+  tab = open_with(club_with_programme(), "/members")
   add_member(tab, "Di")
   for target in ["Undo", "Outings", "Record an outing"] { tab.click(target) }
   expect tab.is_enabled("Redo") and tab.is_visible("0 of 3")
@@ -74,7 +67,7 @@ fn open_with_history(clicks: [Text]) -> BrowserTab {
   book.add_day(plan(today, pine_path, saddle_path), today)
   outing = Outing { ..book.outings[first_outing], way_up: gate_road, way_down: saddle_path }
   book.correct_outing(first_outing, outing, today)
-  tab = open_with(book, "/")
+  tab = open_with(book, "/members")
   for name in ["Di", "Ed"] { add_member(tab, name) }
   tab.click("Undo")
   for target in clicks { tab.click(target) }

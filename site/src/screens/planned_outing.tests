@@ -1,13 +1,15 @@
 // What becomes of a planned day once its date has come.
 import test_tabs { BrowserTab, css, in_row, open_tab, wait }
-import ../page_helpers { days, open_with, outlooks, people, save_elsewhere, stored_book }
+import ../page_helpers {
+  days, everyone_left_with, open_with, outlooks, people, save_elsewhere, stored_book, three_days,
+  three_finishes,
+}
 import ../rules/book { Book }
 import ../rules/book_helpers { plan, season, set_seasons, today }
 import ../rules/club_ids { ann, bo, cy, gate_road, pine_path }
 import ../rules/hill_club { club_with_programme, club_with_steps }
 import ../rules/member { Member, MemberId }
 import ../rules/planned_day { PlannedDay }
-import ./programme { everyone_left_with, three_days, three_finishes }
 
 with test_tabs
 

@@ -1,6 +1,8 @@
 import test_tabs { BrowserTab, css, in_row, open_blank_tab, role, wait }
-import ../forms/day_form { choose_away }
-import ../page_helpers { days, open_with, outlooks, people, save_elsewhere }
+import ../page_helpers {
+  days, everyone_left_with, mark_away, open_with, outlooks, people, save_elsewhere, three_days,
+  three_finishes,
+}
 import ../rules/book_helpers { in_2027, plan, season, set_closed, set_seasons, today, walk }
 import ../rules/club_ids {
   ann, bo, gate_road, pine_path, saddle, saddle_path, temple, temple_steps,
@@ -9,28 +11,6 @@ import ../rules/hill_club { club_with_programme, club_with_steps }
 import ../rules/member { Member }
 
 with test_tabs
-
-pub const three_days: List<Text> = [
-  "March 13, 2027 | Saddle → Temple | Closes 1 gap",
-  "April 10, 2027 | Pine → Saddle | Closes 1 gap",
-  "May 8, 2027 | Pine → Gate | Closes 1 gap",
-]
-
-pub const three_finishes: List<Text> = [
-  "Ann Would finish on March 13, 2027",
-  "Bo Would finish on April 10, 2027",
-  "Cy Would finish on May 8, 2027",
-]
-
-pub fn everyone_left_with(gaps: Str) -> List<Text> {
-  ["Ann", "Bo", "Cy"].map(name => "{name} Would be left with {gaps}")
-}
-
-pub fn mark_away(tab: BrowserTab, date: Str, name: Str) {
-  tab.click("Edit {date}")
-  choose_away(tab, name)
-  tab.click("Save")
-}
 
 fn edit_trail(tab: BrowserTab, name: Str) {
   tab.click("Ridge")
