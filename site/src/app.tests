@@ -1,4 +1,5 @@
 import test_tabs { BrowserTab, css, open_tab }
+import ./page_helpers { add_member, save_club_name }
 
 with test_tabs
 
@@ -13,10 +14,9 @@ const addresses: List<Text> = [
   "/ridge", "/ridge?show=trails", "/programme", "/outings/planned/2027-03-01",
 ]
 
-fn start_a_book(tab: BrowserTab) {
+fn leave_the_sample(tab: BrowserTab) {
   tab.click("Start your own book")
-  tab.type("The club's name", "Night Owls")
-  tab.click("Save")
+  save_club_name(tab, "Night Owls")
 }
 
 fn add_road(tab: BrowserTab, junction: Str) {
@@ -31,7 +31,7 @@ fn add_road(tab: BrowserTab, junction: Str) {
 test "a club goes from an empty book to its first finisher" {
   set_time_limit(120s)
   tab = open_tab("/")
-  start_a_book(tab)
+  leave_the_sample(tab)
   tab.click("Add the waypoints")
   tab.click("Paste a list")
   tab.type("Name, km and height, one waypoint to a line", "West, 0, 100\nTop, 3, 600\nEast, 8, 200")
@@ -42,9 +42,7 @@ test "a club goes from an empty book to its first finisher" {
   add_road(tab, "West (km 0.0)")
   add_road(tab, "East (km 8.0)")
   tab.click("Members")
-  tab.click("Add a member")
-  tab.type("Name", "김영수")
-  tab.click("Save")
+  add_member(tab, "김영수")
   tab.click("Trips")
   expect tab.texts(css(".trip h2")) == ["East → West"]
   tab.click("We walked this")
@@ -62,7 +60,7 @@ test "a club goes from an empty book to its first finisher" {
 test "every screen has something to say about an empty book" {
   set_time_limit(120s)
   tab = open_tab("/")
-  start_a_book(tab)
+  leave_the_sample(tab)
   for address in addresses {
     tab.visit(address)
     expect tab.texts(css("main :is(h1, h2)")).size > 0

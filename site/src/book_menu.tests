@@ -2,7 +2,8 @@ import json
 import test_tabs { BrowserTab, css, open_blank_tab, open_tab, wait }
 import time
 import ./page_helpers {
-  agree, choose, days, decline, fill_dates, open_with, question, restore, stored_book,
+  add_member, agree, choose, cut_off_book, days, decline, fill_dates, open_with, question,
+  rename_club, restore, save_club_name, start_new_book, store_text, stored_book, stored_text,
 }
 import ./rules/book_helpers { in_2027, plan, set_closed, today, walk }
 import ./rules/club_ids { ann, cy, gate, gate_road, pine, pine_path, saddle, saddle_path, temple }
@@ -54,7 +55,7 @@ test "a backup in which two members share a name changes nothing" {
 
 test "a book that was stored with namesakes can be rescued, mended and restored" {
   tab = open_with(club_with_gaps(), "/")
-  tab.store(:unsent, "book", (tab.stored(:unsent, "book") else "").replace(`"Bo"`, `"ann"`))
+  store_text(tab, stored_text(tab).replace(`"Bo"`, `"ann"`))
   tab.click("Save a copy")
   choose(tab, "Back up or restore")
   restore(tab, tab.downloads()[0].text().replace(`"ann"`, `"Ann Lee"`).bytes)
@@ -66,16 +67,14 @@ test "a book that was stored with namesakes can be rescued, mended and restored"
 test "a restored book is stored, even if it's just what the tab was showing" {
   set_time_limit(120s)
   tab = open_with(club_with_programme(), "/members")
-  tab.click("Add a member")
-  tab.type("Name", "Di")
-  tab.click("Save")
+  add_member(tab, "Di")
   choose(tab, "Back up or restore")
   for target in ["Download a backup", "Close"] { tab.click(target) }
 
   is_cut_short = each(true, false)
-  sound = tab.stored(:unsent, "book") else ""
+  sound = stored_text(tab)
   damaged = if is_cut_short { copy sound.first_bytes(99) } else { sound.replace(`"Di"`, `"Ann"`) }
-  tab.store(:unsent, "book", damaged)
+  store_text(tab, damaged)
   mended = (rescued(tab) else "").replace(`[5,{"name":"Ann"`, `[5,{"name":"Di"`)
   choose(tab, "Back up or restore")
   restore(tab, (if is_cut_short { tab.downloads()[0].text() } else { mended }).bytes)
@@ -91,8 +90,7 @@ test "starting over warns first, and can be undone" {
   tab = open_with(club_with_gaps(), "/members")
   choose(tab, "Start a new book")
   expect tab.has_text(css("dialog .alert"), "This replaces “Small Club”.")
-  tab.type("The club's name", "Night Owls")
-  tab.click("Save")
+  save_club_name(tab, "Night Owls")
   expect tab.texts(css("h1")) == ["Night Owls"]
   tab.click("Undo")
   expect tab.texts(css("h1")) == ["Small Club"]
@@ -103,9 +101,7 @@ test "the sample is still called one after it's been changed, but replacing it t
   tab.click("Start your own book")
   expect tab.count(css("dialog .alert")) == 0
   tab.click("Cancel")
-  choose(tab, "Rename the club")
-  tab.type("The club's name", "Night Owls")
-  tab.click("Save")
+  rename_club(tab, "Night Owls")
   expect tab.texts(css("h1")) == ["Night Owls"] and tab.count(css(".sample")) == 1
   expect tab.is_visible("Renamed the club.")
   tab.click("Start your own book")
@@ -114,17 +110,15 @@ test "the sample is still called one after it's been changed, but replacing it t
 
 test "a damaged book is reported, and can be rescued" {
   tab = open_tab("/")
-  tab.store(:unsent, "book", `{"book": {"title": "Cut off`)
+  store_text(tab, cut_off_book)
   tab.click("Save a copy")
-  expect tab.downloads()[0].text() == `{"book": {"title": "Cut off`
+  expect tab.downloads()[0].text() == cut_off_book
 }
 
 test "a change that the browser has no room for isn't reported as done" {
   tab = open_with(club_with_gaps(), "/")
   tab.set_storage_full(true)
-  choose(tab, "Rename the club")
-  tab.type("The club's name", "The Night Owls of the Long Ridge")
-  tab.click("Save")
+  rename_club(tab, "The Night Owls of the Long Ridge")
   expect tab.has_text(css("body"), "Your changes couldn't be saved on this device.")
   expect not tab.is_visible("Renamed the club.")
 }
@@ -133,9 +127,7 @@ test "a second change that the browser has no room for is reported too" {
   tab = open_with(club_with_gaps(), "/")
   tab.set_storage_full(true)
   for title in ["The Night Owls of the Long Ridge", "The Early Birds of the Very Long Ridge"] {
-    choose(tab, "Rename the club")
-    tab.type("The club's name", title)
-    tab.click("Save")
+    rename_club(tab, title)
     expect tab.has_text(css("body"), "couldn't be saved")
     for _ in 0..tab.count("Dismiss") { tab.click("Dismiss") }
   }
@@ -143,33 +135,28 @@ test "a second change that the browser has no room for is reported too" {
 
 test "a damaged book can still be rescued after a change that was undone" {
   tab = open_tab("/")
-  tab.store(:unsent, "book", `{"book": {"title": "Cut off`)
-  choose(tab, "Start a new book")
-  tab.type("The club's name", "Night Owls")
-  tab.click("Save")
+  store_text(tab, cut_off_book)
+  start_new_book(tab, "Night Owls")
   tab.click("Undo")
   tab.click("Save a copy")
-  expect tab.downloads()[0].text() == `{"book": {"title": "Cut off`
+  expect tab.downloads()[0].text() == cut_off_book
 }
 
 test "whatever is done next, a book that couldn't be read stays on offer as it was" {
   set_time_limit(120s)
   tab = open_with(club_with_gaps(), "/members")
   other = open_tab("/members")
-  damaged = (tab.stored(:unsent, "book") else "").replace(`"to":2`, `"to":99`)
-  tab.store(:unsent, "book", damaged)
+  damaged = stored_text(tab).replace(`"to":2`, `"to":99`)
+  store_text(tab, damaged)
   if each(true, false) { tab.reload() }
   tab.set_storage_full(each(true, false))
   match each("Rename the club", "Start a new book", "Back up or restore") {
-    "Back up or restore" => {
+    "Rename the club" => rename_club(tab, "Night Owls")
+    "Start a new book" => start_new_book(tab, "Night Owls")
+    else => {
       choose(tab, "Back up or restore")
       restore(tab, json.encode(club_with_gaps()).bytes)
       tab.click("Replace")
-    }
-    item => {
-      choose(tab, item)
-      tab.type("The club's name", "Night Owls")
-      tab.click("Save")
     }
   }
 
@@ -187,10 +174,8 @@ fn rescued(tab: BrowserTab) -> Text? {
 
 test "a book that was set aside is discarded only once that's been agreed to" {
   tab = open_tab("/")
-  tab.store(:unsent, "book", `{"book": {"title": "Cut off`)
-  choose(tab, "Start a new book")
-  tab.type("The club's name", "Night Owls")
-  tab.click("Save")
+  store_text(tab, cut_off_book)
+  start_new_book(tab, "Night Owls")
   tab.click("Discard it")
   tab.click("Cancel")
   expect tab.is_visible("Save a copy")
@@ -222,8 +207,8 @@ test "a refused backup or stored book says what's wrong, and what that's about" 
     == ["That backup can't be restored. {reason} Nothing was changed."]
   tab.click("Close")
 
-  stored = (tab.stored(:unsent, "book") else "").replace(sound, damaged)
-  tab.store(:unsent, "book", stored)
+  stored = stored_text(tab).replace(sound, damaged)
+  store_text(tab, stored)
   expect tab.has_text(css(".notice"), reason) and rescued(tab) == stored
 }
 
@@ -290,7 +275,7 @@ test "whichever rule a book breaks, that's the reason given, wherever the book t
   for (sound, damaged, reason) in damages {
     backup = sound_backup().replace(sound, damaged)
     stored = `{"book":` + backup + "}"
-    tab.store(:unsent, "book", stored)
+    store_text(tab, stored)
     tab.reload()
     expect tab.has_text(css(".notice.danger"), reason)
 
@@ -315,9 +300,9 @@ test "whichever rule a book breaks, that's the reason given, wherever the book t
 test "a tab that slept while the book was damaged gives the reason once it finds out" {
   tab = open_with(hill_club(), "/members/1")
   tab.click("Edit")
-  stored = tab.stored(:unsent, "book") else ""
+  stored = stored_text(tab)
   for (sound, damaged, reason) in damages[..2] {
-    tab.store(:unsent, "book", stored.replace(sound, damaged), is_heard: false)
+    store_text(tab, stored.replace(sound, damaged), is_heard: false)
     tab.click("Remove")
     expect tab.has_text(css(".notice.danger"), reason)
   }
@@ -378,9 +363,7 @@ test "a backup keeps seasons and days, and still opens once the days have passed
   choose(tab, "Back up or restore")
   for target in ["Download a backup", "Close"] { tab.click(target) }
   backup = tab.downloads()[0].text()
-  choose(tab, "Start a new book")
-  tab.type("The club's name", "Night Owls")
-  tab.click("Save")
+  start_new_book(tab, "Night Owls")
   expect stored_book(tab).days == []
 
   choose(tab, "Back up or restore")

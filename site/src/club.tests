@@ -1,5 +1,7 @@
 import test_tabs { BrowserTab, css, open_tab }
-import ./page_helpers { add_member, open_with }
+import ./page_helpers {
+  add_member, choose, open_with, rename_club, save_elsewhere, store_text, stored_text,
+}
 import ./rules/small_club { small_club }
 
 with test_tabs
@@ -36,8 +38,8 @@ test "two tabs with forms open both get their member in, and neither can undo th
 test "a tab that slept through another's change doesn't undo over it" {
   tab = open_with(small_club(), "/members")
   add_member(tab, "Cy")
-  elsewhere = (tab.stored(:unsent, "book") else "").replace("Cy", "Cyrus")
-  tab.store(:unsent, "book", elsewhere, is_heard: false)
+  elsewhere = stored_text(tab).replace("Cy", "Cyrus")
+  store_text(tab, elsewhere, is_heard: false)
   tab.click("Undo")
   expect names(tab) == ["Ann", "Bo", "Cyrus"]
 }
@@ -57,7 +59,7 @@ test "two tabs with forms open can't both add the same name" {
 test "of two renames at once, the last wins" {
   (first, second) = (open_with(small_club(), "/"), open_tab("/"))
   for (tab, title) in [(first, "Night Owls"), (second, "Early Birds")] {
-    for target in ["Book", "Rename the club"] { tab.click(target) }
+    choose(tab, "Rename the club")
     tab.type("The club's name", title)
   }
 
@@ -68,12 +70,7 @@ test "of two renames at once, the last wins" {
 test "Undo goes back 50 changes, and no further" {
   set_time_limit(120s)
   tab = open_with(small_club(), "/")
-  for number in 1..=51 {
-    tab.click("Book")
-    tab.click("Rename the club")
-    tab.type("The club's name", "Club {number}")
-    tab.click("Save")
-  }
+  for number in 1..=51 { rename_club(tab, "Club {number}") }
 
   for _ in 0..50 { tab.click("Undo") }
   expect tab.texts(css("h1")) == ["Club 1"] and tab.is_disabled("Undo")
@@ -96,7 +93,7 @@ test "a form that was left open doesn't reopen a trail that another tab has clos
 test "a form that was left open doesn't give its name to a finisher in another book" {
   tab = open_with(small_club(), "/members/1")
   tab.click("Edit")
-  tab.store(:unsent, "book", json.encode(Saved { book: sample_book() }))
+  save_elsewhere(tab, sample_book())
   tab.click("Save")
   tab.visit("/")
   expect tab.texts(css(".finishers a")) == ["Kim Yeong-su", "Lee Sun-ja"]

@@ -3,7 +3,8 @@ import json
 import test_tabs { css }
 import time
 import ./page_helpers {
-  agree, choose, fill_dates, open_with, outlooks, postpone_to, question, restore, stored_book,
+  agree, choose, cut_off_book, fill_dates, open_with, outlooks, postpone_to, question, restore,
+  store_text, stored_book, stored_text,
 }
 import ./rules/book { Book }
 import ./rules/book_helpers { today }
@@ -85,7 +86,7 @@ test "a large club is asked about an end of its ridge, and told of damage" with 
   expect (question(tab) else "").contains("Gate – Peak 0, 0.5 km, off the ridge. Member 1")
   agree(tab)
   expect tab.is_visible("Removed Gate.")
-  tab.store(:unsent, "book", (tab.stored(:unsent, "book") else "").replace(`"to":351`, `"to":999`))
+  store_text(tab, stored_text(tab).replace(`"to":351`, `"to":999`))
   expect tab.has_text(css(".notice"), "The outing of January 1, 2026 names a waypoint that isn't")
 }
 
@@ -110,7 +111,7 @@ test "a large club is restored over damage, and records a day with half away" wi
   away = book.members.keys().filter(id => Int(id) > 30)
   book.add_day(PlannedDay { date: today, way_up: trails[0], way_down: trails[1], away }, today)
   tab = open_with(book, "/members")
-  tab.store(:unsent, "book", `{"book": {"title": "Cut off`)
+  store_text(tab, cut_off_book)
   choose(tab, "Back up or restore")
   restore(tab, json.encode(book).bytes)
   agree(tab)

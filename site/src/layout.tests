@@ -1,6 +1,6 @@
 import json
 import test_tabs { BrowserTab, css, in_row, role }
-import ./page_helpers { open_with }
+import ./page_helpers { add_member, open_with, store_text, stored_text }
 import ./rules/book { Book }
 import ./rules/book_helpers { in_2027, plan, season, set_seasons, today, walk }
 import ./rules/club_ids { ann, bo, cy, gate_road, pine_path, saddle, saddle_path, temple }
@@ -15,9 +15,7 @@ with test_tabs
 fn open_with_three_toasts(width: Int, height: Int) -> BrowserTab {
   tab = open_with(club_with_gaps(), "/members")
   tab.resize(width, height)
-  tab.click("Add a member")
-  tab.type("Name", "Cy")
-  tab.click("Save")
+  add_member(tab, "Cy")
   tab.click("Undo")
   tab.click("Redo")
   tab
@@ -93,7 +91,7 @@ test "every screen fits a phone, whichever names have a long word" {
   }
 
   expect too_wide == []
-  tab.store(:unsent, "book", (tab.stored(:unsent, "book") else "").replace(" Bo", " Ann"))
+  store_text(tab, stored_text(tab).replace(" Bo", " Ann"))
   expect tab.has_text(css(".notice"), long_word) and not tab.overflows_horizontally(css("html"))
 }
 

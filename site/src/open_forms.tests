@@ -1,8 +1,6 @@
 // Each kind of entry has its form open while another tab changes the book.
-import json
 import test_tabs { BrowserTab, css }
-import ./club { Saved }
-import ./page_helpers { open_with }
+import ./page_helpers { open_with, save_elsewhere, store_text, stored_text }
 import ./rules/book_helpers { today, walk }
 import ./rules/club_ids { ann, bo, gate, pine, pine_path, summit }
 import ./rules/member { Member }
@@ -31,11 +29,9 @@ fn start_editing(entry: Entry) -> BrowserTab {
   tab
 }
 
-fn stored(tab: BrowserTab) -> Text { tab.stored(:unsent, "book") else "" }
-
 // A tab that's asleep doesn't hear of the change.
 fn change_elsewhere(tab: BrowserTab, word: Str, is_heard: Bool) {
-  tab.store(:unsent, "book", stored(tab).replace(word, "{word} II"), is_heard)
+  store_text(tab, stored_text(tab).replace(word, "{word} II"), is_heard)
 }
 
 const save = css("form footer .primary")
@@ -47,10 +43,10 @@ test "no form saves over, or removes, an entry that has changed since it was ope
   is_heard = each(true, false)
   tab = start_editing(entry)
   change_elsewhere(tab, entry.word, is_heard)
-  theirs = stored(tab)
+  theirs = stored_text(tab)
   for button in [save, remove] {
     tab.click(button)
-    expect stored(tab) == theirs and tab.value(entry.field) == entry.typed
+    expect stored_text(tab) == theirs and tab.value(entry.field) == entry.typed
     expect tab.has_text(css("form .alert"), "has changed since this form was opened")
   }
 }
@@ -62,9 +58,9 @@ test "a change to some other entry doesn't stop a form, and both changes are kep
   change_elsewhere(tab, "Temple steps", is_heard: each(true, false))
   button = each(save, remove)
   tab.click(button)
-  expect tab.count(css("form .alert")) == 0 and stored(tab).contains("Temple steps II")
-  expect stored(tab).contains("777") == (button == save)
-  expect stored(tab).contains(entry.word) == (button == save)
+  expect tab.count(css("form .alert")) == 0 and stored_text(tab).contains("Temple steps II")
+  expect stored_text(tab).contains("777") == (button == save)
+  expect stored_text(tab).contains(entry.word) == (button == save)
 }
 
 type Change = move_trail | remove_trail | add_waypoint | rename_member | correct_outing
@@ -85,7 +81,7 @@ test "what's entered for an outing stays in its form, whatever changes in the bo
       :correct_outing => book.correct_outing(OutingId(6), walk(gate, pine, [bo]), today)
     }
 
-    tab.store(:unsent, "book", json.encode(Saved { book }))
+    save_elsewhere(tab, book)
     expect tab.is_checked("Ann") and tab.value("Note") == "Misty"
   }
 }

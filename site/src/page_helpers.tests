@@ -6,15 +6,27 @@ import ./rules/book { Book }
 
 pub fn open_with(book: Book, address: Str) -> BrowserTab {
   tab = open_tab("/")
-  tab.store(:unsent, "book", json.encode(Saved { book }))
+  save_elsewhere(tab, book)
   tab.visit(address)
   tab
 }
 
-// Saves a book as another tab would. A tab that's asleep doesn't hear of it.
-pub fn save_elsewhere(tab: BrowserTab, book: Book, is_heard: Bool = true) {
-  tab.store(:unsent, "book", json.encode(Saved { book }), is_heard)
+// Writes where the book is stored, as another tab would. A tab that's asleep doesn't hear of it.
+pub fn store_text(tab: BrowserTab, text: Text?, is_heard: Bool = true) {
+  tab.store(:unsent, "book", text, is_heard)
 }
+
+pub fn save_elsewhere(tab: BrowserTab, book: Book, is_heard: Bool = true) {
+  store_text(tab, json.encode(Saved { book }), is_heard)
+}
+
+pub fn stored_text(tab: BrowserTab) -> Text { tab.stored(:unsent, "book") else "" }
+
+pub fn stored_book(tab: BrowserTab) -> Book {
+  json.try_decode<Saved>(stored_text(tab))?.book else panic("no book is stored")
+}
+
+pub const cut_off_book = `{"book": {"title": "Cut off`
 
 // The title and the details of what the page is asking, if it's asking anything.
 pub fn question(tab: BrowserTab) -> Text? {
@@ -44,14 +56,26 @@ pub fn restore(tab: BrowserTab, contents: [u8]) {
   tab.type(css("input[type=file]"), "backup.json")
 }
 
+// Fills in the form that asks for it, which is open already.
+pub fn save_club_name(tab: BrowserTab, title: Str) {
+  tab.type("The club's name", title)
+  tab.click("Save")
+}
+
+pub fn rename_club(tab: BrowserTab, title: Str) {
+  choose(tab, "Rename the club")
+  save_club_name(tab, title)
+}
+
+pub fn start_new_book(tab: BrowserTab, title: Str) {
+  choose(tab, "Start a new book")
+  save_club_name(tab, title)
+}
+
 pub fn add_member(tab: BrowserTab, name: Str) {
   tab.click("Add a member")
   tab.type("Name", name)
   tab.click("Save")
-}
-
-pub fn stored_book(tab: BrowserTab) -> Book {
-  json.try_decode<Saved>(tab.stored(:unsent, "book") else "")?.book else panic("no book is stored")
 }
 
 pub fn choose_away(tab: BrowserTab, name: Str) {

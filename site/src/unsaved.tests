@@ -1,7 +1,10 @@
 // The browser's storage comes and goes while the secretary works.
 import json
 import test_tabs { BrowserTab, css, wait }
-import ./page_helpers { agree, choose, open_with, restore, save_elsewhere }
+import ./page_helpers {
+  agree, choose, cut_off_book, open_with, rename_club, restore, save_elsewhere, store_text,
+  stored_text,
+}
 import ./rules/hill_club { hill_club }
 import ./rules/small_club { small_club }
 
@@ -10,20 +13,14 @@ with test_tabs
 type Step = rename | undo | redo | fill_storage | free_storage | dismiss_notices
 
 // Each title is longer than the last, so it takes more room.
-fn rename(tab: BrowserTab) {
-  title = tab.title()
-  tab.click("Book")
-  tab.click("Rename the club")
-  tab.type("The club's name", "{title}!")
-  tab.click("Save")
-}
+fn lengthen_title(tab: BrowserTab) { rename_club(tab, "{tab.title()}!") }
 
 test "the page warns for as long as it shows a book that isn't stored" (steps: [Step; 8]) {
   set_time_limit(120s)
   tab = open_with(small_club(), "/")
   for step in steps {
     match step {
-      :rename => rename(tab)
+      :rename => lengthen_title(tab)
       :undo => if tab.is_enabled("Undo") { tab.click("Undo") }
       :redo => if tab.is_enabled("Redo") { tab.click("Redo") }
       :fill_storage => tab.set_storage_full(true)
@@ -34,7 +31,7 @@ test "the page warns for as long as it shows a book that isn't stored" (steps: [
       }
     }
 
-    is_stored = (tab.stored(:unsent, "book") else "").contains("\"{tab.title()}\"")
+    is_stored = stored_text(tab).contains("\"{tab.title()}\"")
     expect is_stored or tab.has_text(css("body"), "couldn't be saved")
   }
 }
@@ -42,12 +39,12 @@ test "the page warns for as long as it shows a book that isn't stored" (steps: [
 test "changes that weren't stored can be backed up, and are stored with the next that fits" {
   tab = open_with(small_club(), "/")
   tab.set_storage_full(true)
-  rename(tab)
+  lengthen_title(tab)
   expect tab.is_visible("That couldn't be saved on this device.")
   tab.click("Back them up")
   expect tab.downloads()[0].text().contains(`"Small Club!"`)
   tab.set_storage_full(false)
-  rename(tab)
+  lengthen_title(tab)
   expect not tab.is_visible("Back them up")
   tab.reload()
   expect tab.title() == "Small Club!!"
@@ -60,8 +57,6 @@ type Change = new_name | same_name | first_backup | fresh_backup | undo | redo
 
 data Turn { mishap: Mishap, is_heard: Bool, is_full: Bool, change: Change }
 
-const damaged_text = `{"book": {"title": "Cut off`
-
 fn shown_book(tab: BrowserTab) -> Text {
   choose(tab, "Back up or restore")
   for target in ["Download a backup", "Close"] { tab.click(target) }
@@ -73,9 +68,7 @@ fn try_change(tab: BrowserTab, change: Change) -> Text {
   match change {
     :new_name | :same_name => {
       title = if change == :new_name { "{tab.title()}!" } else { tab.title() }
-      choose(tab, "Rename the club")
-      tab.type("The club's name", title)
-      tab.click("Save")
+      rename_club(tab, title)
       "\"{title}\""
     }
     :first_backup | :fresh_backup => {
@@ -97,16 +90,16 @@ fn take_turn(tab: BrowserTab, turn: Turn) {
   tab.set_storage_full(false)
   match turn.mishap {
     :nothing => {}
-    :damaged => tab.store(:unsent, "book", damaged_text, is_heard: turn.is_heard)
-    :erased => tab.store(:unsent, "book", none, is_heard: turn.is_heard)
+    :damaged => store_text(tab, cut_off_book, is_heard: turn.is_heard)
+    :erased => store_text(tab, none, is_heard: turn.is_heard)
     :replaced => save_elsewhere(tab, hill_club(), is_heard: turn.is_heard)
   }
 
-  was_damaged = tab.stored(:unsent, "book") == damaged_text
+  was_damaged = stored_text(tab) == cut_off_book
   had_unstored_changes = tab.is_visible("Back them up")
   tab.set_storage_full(turn.is_full)
   meant = try_change(tab, turn.change)
-  stored = tab.stored(:unsent, "book") else ""
+  stored = stored_text(tab)
 
   report = tab.texts(css(".toast")).first() else return
   tab.click("Dismiss")
@@ -116,9 +109,9 @@ fn take_turn(tab: BrowserTab, turn: Turn) {
     expect stored.contains(meant) and tab.count(css(".notice.danger")) == 0
   }
 
-  if was_damaged and stored != damaged_text {
+  if was_damaged and stored != cut_off_book {
     tab.click("Save a copy")
-    expect tab.downloads().last()?.text() == damaged_text
+    expect tab.downloads().last()?.text() == cut_off_book
   }
 }
 

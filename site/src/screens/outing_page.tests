@@ -1,5 +1,5 @@
 import test_tabs { BrowserTab, css, open_blank_tab, open_tab, wait }
-import ../page_helpers { open_with }
+import ../page_helpers { add_member, open_with }
 import ../rules/book_helpers { today, walk }
 import ../rules/club_ids { ann, bo, pine, pine_path, temple }
 import ../rules/member { Member }
@@ -121,9 +121,7 @@ test "a guest can be added in another tab while the form waits, and removed agai
   tab = start_temple_to_pine()
   tab.click("Ann")
   other = open_tab("/members")
-  other.click("Add a member")
-  other.type("Name", "Cy")
-  other.click("Save")
+  add_member(other, "Cy")
   tab.click("Cy")
   expect tab.texts(css(".credit")) == ["16.0 km finishes the ridge", "16.0 km 16.0 km new"]
   other.click("Undo")
