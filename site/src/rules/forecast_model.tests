@@ -39,19 +39,17 @@ fn date_of(week: Int) -> time.Date {
   time.Date { year: 2027, month: 12, day: 4 }.plus_days(week * 7) else panic("it's near 2027")
 }
 
-fn Year.is_shut(self, trail: Int, week: Int) -> Bool {
-  @club.trails[trail].is_closed or @seasons.any(season => {
-    var shut: List<Int> = [season.from]
-    while shut.last() != Int(season.to) { shut.push((shut[shut.size - 1] + 1) % weeks) }
-    season.trail == trail and shut.has(week)
-  })
+// A postponement can go past the last week. Only a season that ends before it starts, and so goes
+// round the year, covers such a date.
+fn ModelSeason.covers(self, week: Int) -> Bool {
+  if week >= weeks { return @to < @from }
+  var shut: List<Int> = [@from]
+  while shut.last() != Int(@to) { shut.push((shut[shut.size - 1] + 1) % weeks) }
+  shut.has(week)
 }
 
-// A season that ends before it starts goes round the year, and so covers what follows the last
-// week.
-fn Year.is_shut_in(self, trail: Int, week: Int) -> Bool {
-  if week < weeks { return @is_shut(trail, week) }
-  @club.trails[trail].is_closed or @seasons.any(it => it.trail == trail and it.to < it.from)
+fn Year.is_shut(self, trail: Int, week: Int) -> Bool {
+  @club.trails[trail].is_closed or @seasons.any(it => it.trail == trail and it.covers(week))
 }
 
 // The days that the book takes, in the order that they're written down.
@@ -237,7 +235,7 @@ test "a postponement moves the days that a plain model does, or says why not" (
 
     first_shut = planned
       .filter(day => day.week >= rained_off.week)
-      .filter(day => [day.up, day.down].any(trail => year.is_shut_in(trail, day.week + delay)))
+      .filter(day => [day.up, day.down].any(trail => year.is_shut(trail, day.week + delay)))
       .min_by(day => day.week)
     if delay <= 0 {
       expect refusal == PlanRefusal.not_later(date_of(rained_off.week))
