@@ -9,6 +9,28 @@ test "an unknown address leads back to the club" {
   expect tab.is_visible("Saturday Ridge Walkers")
 }
 
+test "on a first visit, the best trip is recorded with someone going down early" {
+  set_time_limit(120s)
+  tab = open_tab("/")
+  tab.click("Park Jeong-ho")
+  expect tab.texts(css(".stats dd"))[1] == "97%"
+  expect tab.texts(css(".gaps h3")) == ["Gwangdaechi – Jungjae 3.2 km"]
+
+  tab.click("Trips")
+  expect tab.texts(css(".trip:first-child :is(h2, .score strong, .effort div)"))[..4]
+    == ["Yeongchwisan → Gwangdaechi", "Closes 5 gaps", "Whole day 14.1 km", "Climb 523 m"]
+  tab.click(css(".trip:first-child a", text: "We walked this"))
+  for name in ["Jung Byeong-cheol", "Park Jeong-ho"] { tab.click(name) }
+  tab.type("Where Park Jeong-ho went down", "Went down at Jungjae")
+  tab.click("Save the outing")
+  expect tab.texts(css(".toast")).filter(toast => toast.contains("finished"))
+    == ["Jung Byeong-cheol has finished the ridge! ×"]
+
+  for target in ["Club", "Park Jeong-ho"] { tab.click(target) }
+  expect tab.texts(css(".stats dd"))[1] == "97%"
+  expect tab.texts(css(".gaps h3")) == ["Gwangdaechi – Jungjae 3.2 km"]
+}
+
 const addresses: List<Text> = [
   "/", "/trips", "/members", "/members/2", "/members/6", "/outings", "/outings/new", "/outings/17",
   "/ridge", "/ridge?show=trails", "/programme", "/outings/planned/2027-03-01",

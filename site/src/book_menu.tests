@@ -172,6 +172,16 @@ fn rescued(tab: BrowserTab) -> Text? {
   tab.downloads().last()?.text()
 }
 
+test "a tab that slept saves a copy of the damaged text as it is now" {
+  tab = open_tab("/")
+  store_text(tab, cut_off_book)
+  is_set_aside = each(true, false)
+  if is_set_aside { start_new_book(tab, "Night Owls") }
+  newer = "{cut_off_book} later"
+  tab.store(:unsent, if is_set_aside { "book.unread" } else { "book" }, newer, is_heard: false)
+  expect rescued(tab) == newer
+}
+
 test "a book that was set aside is discarded only once that's been agreed to" {
   tab = open_tab("/")
   store_text(tab, cut_off_book)

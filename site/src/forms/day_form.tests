@@ -4,7 +4,7 @@ import ../page_helpers {
 }
 import ../rules/book_helpers { in_2027, plan, season, set_closed, set_seasons, today }
 import ../rules/club_ids { bo, cy, gate_road, pine_path }
-import ../rules/hill_club { club_with_programme, club_with_steps }
+import ../rules/hill_club { club_with_march_seasons, club_with_programme, club_with_steps }
 
 with test_tabs
 
@@ -56,6 +56,35 @@ test "a day is refused if it's shut, past or taken, or if it goes nowhere" {
     "July 2, 2027 | Pine → Gate | Adds no new ridge",
     "November 14, 2027 | Pine → Gate | Adds no new ridge",
   ]
+}
+
+test "a day with both its trails shut names them, the way up first" {
+  tab = open_with(club_with_march_seasons(), "/programme")
+  expect add_day(tab, "2027-03-20", temple, saddle)
+    == "Temple steps and Saddle path are shut on March 20, 2027."
+}
+
+test "a day with several faults is refused for one at a time" {
+  tab = open_with(club_with_programme(), "/programme")
+  start_a_day(tab, "2027-04-10", gate, gate)
+  tab.type(away_field, "Zed")
+  for (refusal, field, mended) in [
+    (unpicked("Zed"), away_field, ""),
+    ("Another day is already planned for that date.", "Date", "2027-04-17"),
+    (
+      "The way up and the way down have to join the ridge at different waypoints.",
+      "Way down",
+      pine,
+    ),
+  ] {
+    tab.click("Save")
+    expect tab.texts(css("form .alert")) == [refusal]
+    tab.type(field, mended)
+    tab.focus("Date")
+  }
+
+  tab.click("Save")
+  expect tab.is_visible("Planned April 17, 2027.")
 }
 
 test "a day can be moved and removed, and each can be undone" {

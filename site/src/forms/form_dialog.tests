@@ -153,3 +153,11 @@ test "pressing Escape or Back again and again loses nothing" {
   tab.back()
   expect tab.address() == "/outings"
 }
+
+test "a name of just spaces is refused, and the form stays open" {
+  opener = each("Edit Summit", "Edit Pine path", "Rename the club")
+  tab = open_form(forms.first_where(clicks => clicks.has(opener)) else panic("it's in the list"))
+  tab.type(css("dialog form > label:first-child > *"), "  ")
+  tab.click("Save")
+  expect tab.texts(css("dialog form .alert")) == ["The name can't be blank."]
+}

@@ -5,7 +5,7 @@ import ../page_helpers {
 }
 import ../rules/book_helpers { in_2027, plan, season, set_closed, set_seasons, today }
 import ../rules/club_ids { bo, gate_road, pine_path, saddle_path, temple_steps }
-import ../rules/hill_club { club_with_programme }
+import ../rules/hill_club { club_with_march_seasons, club_with_programme }
 import ../rules/planned_day { PlannedDay }
 
 with test_tabs
@@ -119,6 +119,22 @@ test "no day is moved onto a shut trail, though a shut day can be moved out of i
   expect stored_book(tab) == book and tab.is_disabled("Undo")
   expect postpone_to(tab, "March 13, 2027", "2027-03-27") is none
   expect days(tab) == three_days_on("March 27, 2027", "April 24, 2027", "May 22, 2027")
+}
+
+test "a day that would land on two shut trails names them both" {
+  tab = open_with(club_with_march_seasons(), "/programme")
+  expect postpone_to(tab, "March 13, 2027", "2027-03-20")
+    == "The day of March 13, 2027 would move to March 20, 2027, when Saddle path and Temple steps are shut."
+}
+
+test "a postponement can be redone, until another change is made" {
+  tab = open_with(club_with_programme(), "/programme")
+  expect postpone_to(tab, "April 10, 2027", "2027-04-17") is none
+  for target in ["Undo", "Redo"] { tab.click(target) }
+  expect tab.is_visible("Redone: Postponed April 10, 2027 to April 17, 2027.")
+  expect days(tab) == three_days_on("March 13, 2027", "April 17, 2027", "May 15, 2027")
+  for target in ["Undo", "Edit May 8, 2027", "Remove"] { tab.click(target) }
+  expect tab.is_disabled("Redo") and days(tab) == three_days[..2]
 }
 
 test "Escape and Back ask about a new date, and only then" {

@@ -59,3 +59,13 @@ pub fn club_with_programme() -> Book {
   book.add_day(plan(in_2027(5, 8), pine_path, gate_road), today)
   book
 }
+
+// Both trails of its first day are shut a week later.
+pub fn club_with_march_seasons() -> Book {
+  var book = club_with_programme()
+  for trail in [saddle_path, temple_steps] {
+    set_seasons(edit book, trail, [season((3, 20), (3, 26))])
+  }
+
+  book
+}

@@ -48,6 +48,25 @@ test "a day can be recorded from its date on, and its outing takes its place as 
   expect stored_book(tab) == club_with_programme() and tab.is_disabled("Undo")
 }
 
+test "a day that was walked on another date and route is recorded as it happened" {
+  tab = come_back_after(open_with(club_with_programme(), "/programme"), 24h * 13)
+  tab.click("We walked this")
+  tab.type("Date", "2027-03-14")
+  tab.type("Came onto the ridge at", "Gate (km 0.0)")
+  tab.type("Left the ridge at", "Pine (km 4.0)")
+  for target in ["Cy", "Save the outing"] { tab.click(target) }
+  expect tab.texts(css("tbody tr"))[0] == "Mar 14, 2027 Gate → Pine 4.0 km 1"
+  tab.click("Club")
+  expect tab.texts(css(".walkers :is(.name, .share)"))
+    == ["Ann", "80% 1 gap", "Bo", "26% 1 gap", "Cy", "26% 1 gap"]
+  tab.click("Programme")
+  expect days(tab) == [
+    "April 10, 2027 | Pine → Saddle | Shortens 2 gaps",
+    "May 8, 2027 | Pine → Gate | Adds no new ridge",
+  ]
+  expect outlooks(tab) == everyone_left_with("1 gap, 3.0 km")
+}
+
 fn club_walking_today() -> Book {
   var book = club_with_steps()
   book.add_day(plan(today, pine_path, gate_road), today)

@@ -1,7 +1,7 @@
-import test_tabs { BrowserTab, css, in_row, open_blank_tab, role, wait }
+import test_tabs { BrowserTab, css, in_row, open_blank_tab, open_tab, role, wait }
 import ../page_helpers {
-  days, everyone_left_with, mark_away, open_with, outlooks, people, save_elsewhere, three_days,
-  three_finishes,
+  days, everyone_left_with, mark_away, open_with, outlooks, people, rename_club, save_elsewhere,
+  three_days, three_finishes,
 }
 import ../rules/book_helpers { in_2027, plan, season, set_closed, set_seasons, today, walk }
 import ../rules/club_ids {
@@ -103,6 +103,25 @@ test "a day whose trail is closed doesn't count until it's opened, and still hol
   expect days(tab) == three_days and outlooks(tab) == three_finishes
 }
 
+test "a trail is held by a planned day first, and then by an outing" {
+  set_time_limit(120s)
+  tab = open_with(club_with_programme(), "/outings")
+  tab.click("May 2, 2026")
+  tab.type("Way up", "Gate road (1.0 km)")
+  tab.click("Save the outing")
+  edit_trail(tab, "Gate road")
+  tab.click("Remove")
+  expect tab.texts(css("form .alert"))
+    == ["The day planned for May 8, 2027 uses this trail. Change the programme first."]
+
+  for target in ["Cancel", "Programme", "Edit May 8, 2027", "Remove"] { tab.click(target) }
+  edit_trail(tab, "Gate road")
+  tab.type("Joins the ridge at", "Summit (km 7.0)")
+  tab.click(each("Remove", "Save"))
+  expect tab.texts(css("form .alert"))
+    == ["An outing in the book depends on that. Change the outing first."]
+}
+
 test "there's no outlook until a day counts, and none for a finisher or someone who's resting" {
   var book = club_with_steps()
   book.add_outing(walk(saddle, temple, [ann]), today)
@@ -136,6 +155,20 @@ test "a day stops counting at the secretary's midnight, even on a page that was 
   expect days(tab) == ["March 1, 2027 | Pine → Gate | Shortens 1 gap"]
   wait(3m)
   expect days(tab) == ["March 1, 2027 | Pine → Gate | Not recorded"] and outlooks(tab) == []
+}
+
+test "saving and copying go by the clock, before the page has noticed midnight" {
+  var book = club_with_steps()
+  book.add_day(plan(today, pine_path, gate_road), today)
+  open_with(book, "/").close()
+
+  // It's opened at 23:59:30, and looks at the clock again a minute later.
+  wait(15h - 30s)
+  tab = open_tab("/programme")
+  wait(40s)
+  expect days(tab) == ["March 1, 2027 | Pine → Gate | Shortens 1 gap"]
+  if each(true, false) { rename_club(tab, "Night Owls") } else { tab.click("Copy the programme") }
+  expect days(tab) == ["March 1, 2027 | Pine → Gate | Not recorded"] and tab.copied() is none
 }
 
 test "a trip is planned from its card, and its form outlasts the card" {
