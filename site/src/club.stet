@@ -3,9 +3,10 @@ import json { Json }
 import locale
 import storage
 import time
-import extra/undo
 import widgets/toasts
+import ./calendar
 import ./damage
+import ./history
 import ./rules/book { Book }
 import ./rules/forecast { forecast_of }
 import ./rules/member { Member, MemberId }
@@ -29,23 +30,13 @@ live store = storage.slot(
   Saved { book: sample_book(), is_sample: true },
   area: :unsent,
   shows_notice: false,
-  on.outside_change: @history.clear(),
+  on.outside_change: history.clear(),
 )
 
 live stored_text = storage.slot(storage_key, "", from_text: as_it_is, area: :unsent)
 live set_aside = storage.slot(set_aside_key, "", from_text: as_it_is, area: :unsent)
 
 fn as_it_is(text: Str) -> Text? { text }
-
-// Each version remembers the change that made it, so that Undo can say what it took back.
-data Version { saved: Saved, summary: Text }
-
-var history = undo.History<Version>.new(max_steps: 50)
-var latest_summary = ""
-var is_history_held = false
-
-pub live can_undo = @history.can_undo() and not @is_history_held
-pub live can_redo = @history.can_redo() and not @is_history_held
 
 pub live book = @store.value.book
 pub live is_sample = @store.value.is_sample
@@ -67,19 +58,8 @@ pub live standings = standings_in(@book)
 
 pub live active_members = @standings.filter(it => not it.member.is_resting).map(it => it.id)
 
-// Today's date, for what's drawn. A change goes by `today()`, which can't be behind.
-pub var current_date = today()
-
-pub live forecast = forecast_of(@book, @current_date)
+pub live forecast = forecast_of(@book, calendar.current_date)
 pub live has_counting_day = not @book.days.is_empty() and not @forecast.counting_days().is_empty()
-
-// A timer that was set for midnight would be late if the device slept meanwhile.
-task follow_the_calendar {
-  loop {
-    await sleep(1m)
-    @current_date = today()
-  }
-}
 
 fn standings_in(club: Book) -> List<Standing> {
   var all = club.members.map((id, member) => Standing {
@@ -120,11 +100,9 @@ pub fn unreadable_text() -> Text {
 
 pub fn discard_set_aside() { _ = Storage.set(:unsent, set_aside_key, none) }
 
-pub fn today() -> time.Date { locale.local_date(Clock.now()) else time.date(Clock.now()) }
-
 // Takes in whatever happened while this tab was asleep.
 pub fn read_again() {
-  @current_date = today()
+  calendar.update_date()
   @store.read_again()
   @stored_text.read_again()
 }
@@ -134,8 +112,7 @@ fn save<E>(summary: Str, make_change: pure fn(edit Saved) fails E) fails E {
   read_again()
   before = copy @store.value
   @store.change(saved => make_change(edit saved))
-  @history.record(Version { saved: before, summary: @latest_summary })
-  @latest_summary = summary
+  history.record(before, summary)
   finish_change(summary, :success)
 }
 
@@ -161,29 +138,21 @@ fn store_over_damage(meant: Saved) {
   @store.change(saved => saved = copy meant)
 }
 
-// Beside unsaved entries, Undo looks as if it's for them, but it would take back a saved change.
-pub fn set_history_held(is_held: Bool) { @is_history_held = is_held }
-
+// A tab that was asleep may have missed another's work, and reading that clears the history.
 pub fn undo_change() {
-  var version = newest_version()
-  undone = copy version.summary
-  if @history.undo(edit version) { go_to(version, "Undone: {undone}") }
+  read_again()
+  if history.step_back(@store.value) is some(step) { go_to(step.saved, "Undone: {step.summary}") }
 }
 
 pub fn redo_change() {
-  var version = newest_version()
-  if @history.redo(edit version) { go_to(version, "Redone: {version.summary}") }
-}
-
-// A tab that was asleep may have missed another's work, and reading that clears the history.
-fn newest_version() -> Version {
   read_again()
-  Version { saved: @store.value, summary: @latest_summary }
+  if history.step_forward(@store.value) is some(step) {
+    go_to(step.saved, "Redone: {step.summary}")
+  }
 }
 
 // Unlike `set`, `change` won't write over a save that this tab hasn't taken in.
-fn go_to(version: Version, notice: Str) {
-  @store.change(saved => saved = copy version.saved)
-  @latest_summary = version.summary
+fn go_to(version: Saved, notice: Str) {
+  @store.change(saved => saved = copy version)
   finish_change(notice, :info)
 }

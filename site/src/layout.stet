@@ -6,6 +6,7 @@ import widgets/toasts
 import widgets/tooltips
 import ./book_menu { BookMenu, BookNotices }
 import ./club
+import ./history
 
 pub view Layout(children: view()) {
   <div class="shell">
@@ -29,7 +30,7 @@ pub view Layout(children: view()) {
         <button
           class="ghost"
           aria-label="Undo"
-          disabled={not club.can_undo}
+          disabled={not history.can_undo}
           on.click={club.undo_change()}
         >
           <Icon name={icons.undo_2}/><span class="wide-only">"Undo"</span>
@@ -38,7 +39,7 @@ pub view Layout(children: view()) {
           class="ghost icon"
           aria-label="Redo"
           data-tip="Redo"
-          disabled={not club.can_redo}
+          disabled={not history.can_redo}
           on.click={club.redo_change()}
         >
           <Icon name={icons.redo_2}/>

@@ -5,6 +5,7 @@ import locale
 import router
 import uploads
 import widgets/dialog
+import ../calendar
 import ../club { Saved }
 import ../damage
 import ../rules/book { Book }
@@ -70,7 +71,7 @@ fn why_refused(text: Str) -> Text {
 }
 
 pub fn download_backup() {
-  Files.download(File([json.encode(club.book)], "section-book-{club.today()}.json"))
+  Files.download(File([json.encode(club.book)], "section-book-{calendar.today()}.json"))
 }
 
 fn contents(book: Book) -> Text {
@@ -80,7 +81,7 @@ fn contents(book: Book) -> Text {
 
 // They aren't refused, since a wrong clock mustn't lock the club out of its book.
 fn warning_of_dates(book: Book) -> Text {
-  today = club.today()
+  today = calendar.today()
   dates = book.outings.map((_, outing) => outing.date).filter(date => today < date)
   latest = locale.date(dates.max() else return "", :long)
   if dates.size == 1 {

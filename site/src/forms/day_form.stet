@@ -1,5 +1,6 @@
 import time
 import unicode
+import ../calendar
 import ../club
 import ../rules/member { MemberId }
 import ../rules/planned_day { PlanRefusal, PlannedDay }
@@ -93,7 +94,7 @@ view TrailOptions() {
 }
 
 fn save_day(before: PlannedDay?, day: PlannedDay) {
-  today = club.today()
+  today = calendar.today()
   match before {
     some(was) => club.change("Saved the day of {words.date(day.date)}.", book => {
       club.check_unchanged(was, book.day_on(was.date))

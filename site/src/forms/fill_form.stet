@@ -1,4 +1,5 @@
 import time
+import ../calendar
 import ../club
 import ../rules/filling { DateCount, Dates, WeeksApart, fill }
 import ../rules/planned_day { PlanRefusal }
@@ -54,7 +55,7 @@ type NothingAdded {}
 
 // A fill that adds no day is called off, so that it doesn't leave Undo an empty step.
 fn save_fill(dates: Dates) -> Filled {
-  today = club.today()
+  today = calendar.today()
   var has_added = true
   club.change("Filled the dates from {words.date(dates.first)}.", book => {
     had = book.days.size

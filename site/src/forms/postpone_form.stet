@@ -1,4 +1,5 @@
 import time
+import ../calendar
 import ../club
 import ../rules/planned_day { PlanRefusal, PlannedDay }
 import ../rules/refusal { Refusal }
@@ -36,7 +37,7 @@ pub view PostponeForm(day: PlannedDay, on.close) {
 }
 
 fn postpone(day: PlannedDay, new_date: time.Date) {
-  today = club.today()
+  today = calendar.today()
   club.change("Postponed {words.date(day.date)} to {words.date(new_date)}.", book => {
     club.check_unchanged(day, book.day_on(day.date))
     book.postpone_day(day.date, new_date, today)

@@ -1,6 +1,7 @@
 // One planned day, and what it would do for each member.
 import icons { Icon }
 import locale
+import ../calendar
 import ../club
 import ../rules/forecast { ForecastDay }
 import ../words
@@ -34,7 +35,7 @@ pub view DayCard(planned: ForecastDay, on.edit, on.postpone) {
     <button aria-label="Postpone {words.date(day.date)}" on.click={on.postpone()}>
       <Icon name={icons.calendar_clock}/>"Postpone"
     </button>
-    if not club.current_date < day.date {
+    if not calendar.current_date < day.date {
       <a class="button" href="/outings/planned/{day.date}">
         <Icon name={icons.footprints}/>"We walked this"
       </a>

@@ -3,10 +3,12 @@ import locale
 import router
 import time
 import widgets/toasts
+import ../calendar
 import ../club
 import ../forms/outing_draft { OutingDraft }
 import ../forms/party_fields { PartyFields }
 import ../forms/route_fields { RouteFields }
+import ../history
 import ../layout { Layout, Missing }
 import ../rules/outing { Outing, OutingId }
 import ../rules/planned_day { PlannedDay }
@@ -17,7 +19,7 @@ import ./first_steps { FirstSteps }
 
 // A proposed trip fills in the route by its two trails. Who really came is left to be ticked.
 view NewOuting(up: Int? = none, down: Int? = none) at "/outings/new" in Layout {
-  var date = club.today()
+  var date = calendar.today()
   live start =
     OutingDraft.between(up.map(id => TrailId(id)), down.map(id => TrailId(id)), @date, club.ridge)
 
@@ -65,8 +67,8 @@ view OutingForm(title: Str, start: OutingDraft, id: OutingId? = none, planned: P
   task protect_entries {
     run while @draft != @before and not @is_saved
 
-    club.set_history_held(true)
-    on_exit(() => club.set_history_held(false))
+    history.set_held(true)
+    on_exit(() => history.set_held(false))
     await router.ask_before_leaving("Leave without saving this outing?")
   }
 
@@ -139,7 +141,7 @@ view OutingForm(title: Str, start: OutingDraft, id: OutingId? = none, planned: P
 
 fn save_outing(id: OutingId?, planned: PlannedDay?, before: OutingDraft, outing: Outing) {
   unfinished = club.standings.filter(it => not it.progress.is_finished()).map(it => it.id)
-  (day, summary) = (club.today(), "Saved the outing of {locale.date(outing.date)}.")
+  (day, summary) = (calendar.today(), "Saved the outing of {locale.date(outing.date)}.")
   match id {
     some(known) => club.change(summary, book => {
       club.check_unchanged(before, book.outings.get(known).map(OutingDraft.of))
