@@ -7,7 +7,9 @@ import widgets/menus
 import ./club
 import ./forms/backup_dialog { BackupDialog, download_backup }
 import ./forms/title_form { TitleForm }
+import ./rescue
 import ./rules/book { Book }
+import ./store
 
 type Sheet = backup | rename | start
 
@@ -25,7 +27,7 @@ pub view BookMenu() {
 }
 
 pub view BookNotices() {
-  if club.is_unsaved {
+  if store.is_unsaved {
     <div class="alert danger notice screen-only" role="alert">
       <span>
         "Your changes couldn't be saved on this device. They'll be lost when this page is closed, unless you back them up."
@@ -33,19 +35,19 @@ pub view BookNotices() {
       <button on.click={download_backup()}>"Back them up"</button>
     </div>
   }
-  if club.is_unreadable {
+  if store.is_unreadable {
     <div class="alert danger notice" role="alert">
       <span>
         "The book in this browser can't be read, and isn't the one shown here. A copy of it can be mended and restored."
-        if club.why_unreadable is some(reason) { " {reason}" }
+        if rescue.why_unreadable is some(reason) { " {reason}" }
       </span>
       <button on.click={download_unreadable()}>"Save a copy"</button>
     </div>
-  } else if club.has_set_aside {
+  } else if rescue.has_set_aside {
     <div class="alert warning notice screen-only">
       <span>
         "A book that couldn't be read has been set aside."
-        if club.why_unreadable is some(reason) { " {reason}" }
+        if rescue.why_unreadable is some(reason) { " {reason}" }
       </span>
       <div class="row">
         <button on.click={download_unreadable()}>"Save a copy"</button>
@@ -53,7 +55,7 @@ pub view BookNotices() {
       </div>
     </div>
   }
-  if club.is_sample and not club.is_unreadable {
+  if club.is_sample and not store.is_unreadable {
     <div class="notice sample screen-only">
       <span>"This is a sample club, with rough figures. Try anything you like."</span>
       <button class="link" on.click={@open_sheet = :start}>"Start your own book"</button>
@@ -73,7 +75,7 @@ pub view BookNotices() {
       on.save={start_book(value)}
       on.close={@open_sheet = none}
     >
-      if club.has_entries {
+      if store.has_book {
         <p class="alert warning">
           "This replaces “{club.book.title}”. Back that up first if you want to keep it."
         </p>
@@ -84,7 +86,7 @@ pub view BookNotices() {
 }
 
 fn download_unreadable() {
-  Files.download(File([club.unreadable_text()], "unreadable-book.json"))
+  Files.download(File([rescue.newest_damaged_text()], "unreadable-book.json"))
 }
 
 action discard_set_aside() {
@@ -96,7 +98,7 @@ action discard_set_aside() {
     accept: "Discard",
     is_destructive: true,
   ) {
-    club.discard_set_aside()
+    rescue.discard_set_aside()
   }
 }
 

@@ -1,53 +1,21 @@
 // The book that's open, which is saved in the browser, and what the screens derive from it.
-import json { Json }
 import locale
-import storage
 import time
 import widgets/toasts
 import ./calendar
-import ./damage
 import ./history
+import ./rescue
 import ./rules/book { Book }
 import ./rules/forecast { forecast_of }
 import ./rules/member { Member, MemberId }
 import ./rules/progress { Progress, finished_on, progress_of }
 import ./rules/refusal { Refusal }
-import ./sample { sample_book }
-
-pub data Saved { book: Book, is_sample: Bool = false }
-pub Saved is Json
+import ./store { Saved }
 
 pub data Standing { key id: MemberId, member: Member, progress: Progress, finished_on: time.Date? }
 
-const storage_key = "book"
-
-// If the stored book can't be read, its slot moves it here at the next save.
-const set_aside_key = "book.unread"
-
-// The book holds years of work, so it's kept in the area that outlasts a browser's crash.
-live store = storage.slot(
-  storage_key,
-  Saved { book: sample_book(), is_sample: true },
-  area: :unsent,
-  shows_notice: false,
-  on.outside_change: history.clear(),
-)
-
-live stored_text = storage.slot(storage_key, "", from_text: as_it_is, area: :unsent)
-live set_aside = storage.slot(set_aside_key, "", from_text: as_it_is, area: :unsent)
-
-fn as_it_is(text: Str) -> Text? { text }
-
-pub live book = @store.value.book
-pub live is_sample = @store.value.is_sample
-pub live has_entries = @store.found is not none
-pub live is_unreadable = @store.is_unreadable
-pub live has_set_aside = @set_aside.found is not none
-
-pub live why_unreadable =
-  damage.reason_for(if @is_unreadable { @stored_text.value } else { @set_aside.value })
-
-pub live is_unsaved = @store.has_failed
+pub live book = store.saved.book
+pub live is_sample = store.saved.is_sample
 pub live ridge = @book.ridge
 pub live extent = @ridge.extent()
 
@@ -93,66 +61,44 @@ pub fn replace_book(summary: Str, replacement: Book) {
   save(summary, saved => saved = Saved { book: replacement })
 }
 
-// The book that couldn't be read, just as the browser had it.
-pub fn unreadable_text() -> Text {
-  Storage.get(:unsent, if @is_unreadable { storage_key } else { set_aside_key }) else ""
-}
-
-pub fn discard_set_aside() { _ = Storage.set(:unsent, set_aside_key, none) }
-
-// Takes in whatever happened while this tab was asleep.
-pub fn read_again() {
+// Takes in whatever happened while this tab was asleep. Another tab's work clears the history.
+pub fn catch_up() {
   calendar.update_date()
-  @store.read_again()
-  @stored_text.read_again()
+  store.read_again()
+  rescue.read_again()
 }
 
 // The change is made to the newest saved book, so it can't erase what another tab has just written.
 fn save<E>(summary: Str, make_change: pure fn(edit Saved) fails E) fails E {
-  read_again()
-  before = copy @store.value
-  @store.change(saved => make_change(edit saved))
+  catch_up()
+  before = copy store.saved
+  store.write(saved => make_change(edit saved))
   history.record(before, summary)
-  finish_change(summary, :success)
+  is_stored = store.ensure_written()
+  announce(summary, :success, is_stored)
 }
 
-// The slot writes nothing for a book that's the same as the last that it stored or read, whatever
-// the browser has by now. So a change is only said to be done once it has been read back.
-fn finish_change(summary: Str, kind: toasts.Kind) {
-  meant = copy @store.value
-  read_again()
-  if @is_unreadable { store_over_damage(meant) }
-
-  // The lasting notice of a failed save is at the top of the page, which may be out of sight.
-  if @is_unsaved or @is_unreadable or @store.found != meant {
-    toasts.show("That couldn't be saved on this device.", kind: :error)
-  } else {
-    toasts.show(summary, kind)
-  }
-}
-
-// Even `set` skips a value that's the same. So a harmless difference goes first, for which the slot
-// sets the damaged text aside.
-fn store_over_damage(meant: Saved) {
-  @store.change(saved => saved = Saved { ..meant, is_sample: not meant.is_sample })
-  @store.change(saved => saved = copy meant)
-}
-
-// A tab that was asleep may have missed another's work, and reading that clears the history.
 pub fn undo_change() {
-  read_again()
-  if history.step_back(@store.value) is some(step) { go_to(step.saved, "Undone: {step.summary}") }
+  catch_up()
+  if history.step_back(store.saved) is some(step) { go_to(step.saved, "Undone: {step.summary}") }
 }
 
 pub fn redo_change() {
-  read_again()
-  if history.step_forward(@store.value) is some(step) {
-    go_to(step.saved, "Redone: {step.summary}")
-  }
+  catch_up()
+  if history.step_forward(store.saved) is some(step) { go_to(step.saved, "Redone: {step.summary}") }
 }
 
-// Unlike `set`, `change` won't write over a save that this tab hasn't taken in.
-fn go_to(version: Saved, notice: Str) {
-  @store.change(saved => saved = copy version)
-  finish_change(notice, :info)
+fn go_to(version: Saved, summary: Str) {
+  store.write(saved => saved = copy version)
+  is_stored = store.ensure_written()
+  announce(summary, :info, is_stored)
+}
+
+// The lasting notice of a failed save is at the top of the page, which may be out of sight.
+fn announce(summary: Str, kind: toasts.Kind, is_stored: Bool) {
+  if is_stored {
+    toasts.show(summary, kind)
+  } else {
+    toasts.show("That couldn't be saved on this device.", kind: :error)
+  }
 }

@@ -3,6 +3,7 @@ import ./page_helpers {
   add_member, choose, open_with, rename_club, save_elsewhere, store_text, stored_text,
 }
 import ./rules/small_club { small_club }
+import ./sample { sample_book }
 
 with test_tabs
 

@@ -1,6 +1,6 @@
 // The versions of the book that Undo and Redo go between.
 import extra/undo
-import ./club { Saved }
+import ./store { Saved }
 
 // Each version remembers the change that made it, so that Undo can say what it took back.
 data Version { saved: Saved, summary: Text }

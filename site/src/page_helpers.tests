@@ -1,8 +1,8 @@
 // Helpers for tests of the page. Whatever two test files both need goes here.
 import json
 import test_tabs { BrowserTab, css, in_row, open_tab, role }
-import ./club { Saved }
 import ./rules/book { Book }
+import ./store { Saved }
 
 pub fn open_with(book: Book, address: Str) -> BrowserTab {
   tab = open_tab("/")

@@ -6,9 +6,10 @@ import router
 import uploads
 import widgets/dialog
 import ../calendar
-import ../club { Saved }
+import ../club
 import ../damage
 import ../rules/book { Book }
+import ../store { Saved }
 
 pub view BackupDialog(on.close) {
   var refusal: Text? = none

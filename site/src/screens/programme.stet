@@ -82,7 +82,7 @@ action copy_programme() {
   skip if running
 
   // Another tab may have closed a trail that this one would announce.
-  club.read_again()
+  club.catch_up()
   if not club.has_counting_day {
     toasts.show("No day counts any more, so nothing was copied.", kind: :error)
     return
