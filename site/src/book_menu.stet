@@ -4,6 +4,7 @@ import icons { Icon }
 import router
 import widgets/dialog
 import widgets/menus
+import ./changes
 import ./club
 import ./forms/backup_dialog { BackupDialog, download_backup }
 import ./forms/title_form { TitleForm }
@@ -102,9 +103,11 @@ action discard_set_aside() {
   }
 }
 
-fn rename(title: Str) { club.change("Renamed the club.", book => book.rename(title)) }
+fn rename(title: Str) {
+  changes.make("Renamed the club.", book => book.rename(title))
+}
 
 fn start_book(title: Str) {
-  club.replace_book("Started a new book.", Book(title))
+  changes.replace_book("Started a new book.", Book(title))
   router.push("/")
 }

@@ -5,7 +5,7 @@ import widgets/dialog
 import widgets/toasts
 import widgets/tooltips
 import ./book_menu { BookMenu, BookNotices }
-import ./club
+import ./changes
 import ./history
 
 pub view Layout(children: view()) {
@@ -31,7 +31,7 @@ pub view Layout(children: view()) {
           class="ghost"
           aria-label="Undo"
           disabled={not history.can_undo}
-          on.click={club.undo_change()}
+          on.click={changes.undo()}
         >
           <Icon name={icons.undo_2}/><span class="wide-only">"Undo"</span>
         </button>
@@ -40,7 +40,7 @@ pub view Layout(children: view()) {
           aria-label="Redo"
           data-tip="Redo"
           disabled={not history.can_redo}
-          on.click={club.redo_change()}
+          on.click={changes.redo()}
         >
           <Icon name={icons.redo_2}/>
         </button>

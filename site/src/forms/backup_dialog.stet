@@ -6,6 +6,7 @@ import router
 import uploads
 import widgets/dialog
 import ../calendar
+import ../changes
 import ../club
 import ../damage
 import ../rules/book { Book }
@@ -27,7 +28,7 @@ pub view BackupDialog(on.close) {
       accept: "Replace",
       is_destructive: true,
     ) {
-      club.replace_book("Restored the backup.", book)
+      changes.replace_book("Restored the backup.", book)
       router.push("/")
       await on.close()
     }

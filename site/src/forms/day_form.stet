@@ -1,6 +1,7 @@
 import time
 import unicode
 import ../calendar
+import ../changes
 import ../club
 import ../rules/member { MemberId }
 import ../rules/planned_day { PlanRefusal, PlannedDay }
@@ -96,17 +97,17 @@ view TrailOptions() {
 fn save_day(before: PlannedDay?, day: PlannedDay) {
   today = calendar.today()
   match before {
-    some(was) => club.change("Saved the day of {words.date(day.date)}.", book => {
-      club.check_unchanged(was, book.day_on(was.date))
+    some(was) => changes.make("Saved the day of {words.date(day.date)}.", book => {
+      changes.check_unchanged(was, book.day_on(was.date))
       book.correct_day(was.date, day, today)
     })
-    none => club.change("Planned {words.date(day.date)}.", book => book.add_day(day, today))
+    none => changes.make("Planned {words.date(day.date)}.", book => book.add_day(day, today))
   }
 }
 
 fn remove_day(before: PlannedDay) {
-  club.change("Removed the day of {words.date(before.date)}.", book => {
-    club.check_unchanged(before, book.day_on(before.date))
+  changes.make("Removed the day of {words.date(before.date)}.", book => {
+    changes.check_unchanged(before, book.day_on(before.date))
     book.remove_day(before.date)
   })
 }

@@ -1,5 +1,6 @@
 import time
 import ../calendar
+import ../changes
 import ../club
 import ../rules/filling { DateCount, Dates, WeeksApart, fill }
 import ../rules/planned_day { PlanRefusal }
@@ -57,7 +58,7 @@ type NothingAdded {}
 fn save_fill(dates: Dates) -> Filled {
   today = calendar.today()
   var has_added = true
-  club.change("Filled the dates from {words.date(dates.first)}.", book => {
+  changes.make("Filled the dates from {words.date(dates.first)}.", book => {
     had = book.days.size
     fill(edit book, dates, today)
     if book.days.size == had { fail NothingAdded {} }

@@ -1,4 +1,5 @@
 import unicode
+import ../changes
 import ../club
 import ../rules/member { Member, MemberId }
 import ../rules/refusal { Refusal }
@@ -73,17 +74,17 @@ pub view MemberForm(on.close, on.removed, id: MemberId? = none) {
 fn save_member(id: MemberId?, before: Member, member: Member) {
   if member.name.is_empty() { fail Refusal.no_name }
   match id {
-    some(known) => club.change("Saved {member.name}.", book => {
-      club.check_unchanged(before, book.members.get(known))
+    some(known) => changes.make("Saved {member.name}.", book => {
+      changes.check_unchanged(before, book.members.get(known))
       book.correct_member(known, member)
     })
-    none => club.change("Added {member.name}.", book => book.add_member(member))
+    none => changes.make("Added {member.name}.", book => book.add_member(member))
   }
 }
 
 fn remove_member(id: MemberId, before: Member) {
-  club.change("Removed {before.name}.", book => {
-    club.check_unchanged(before, book.members.get(id))
+  changes.make("Removed {before.name}.", book => {
+    changes.check_unchanged(before, book.members.get(id))
     book.remove_member(id)
   })
 }

@@ -1,5 +1,5 @@
 import unicode
-import ../club
+import ../changes
 import ./form_dialog { FormDialog }
 import ./pasted_waypoints { Line, filled_lines, read_waypoints }
 
@@ -17,7 +17,7 @@ pub view PasteForm(on.close) {
 
     if not waypoints.is_empty() {
       summary = "Added {waypoints.size.with_noun("waypoint", "waypoints")}."
-      club.change(summary, book => {
+      changes.make(summary, book => {
         for i, waypoint in waypoints {
           book.add_waypoint(waypoint) catch _ { fail lines[i] }
         }

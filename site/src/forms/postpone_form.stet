@@ -1,6 +1,6 @@
 import time
 import ../calendar
-import ../club
+import ../changes
 import ../rules/planned_day { PlanRefusal, PlannedDay }
 import ../rules/refusal { Refusal }
 import ../words
@@ -38,8 +38,8 @@ pub view PostponeForm(day: PlannedDay, on.close) {
 
 fn postpone(day: PlannedDay, new_date: time.Date) {
   today = calendar.today()
-  club.change("Postponed {words.date(day.date)} to {words.date(new_date)}.", book => {
-    club.check_unchanged(day, book.day_on(day.date))
+  changes.make("Postponed {words.date(day.date)} to {words.date(new_date)}.", book => {
+    changes.check_unchanged(day, book.day_on(day.date))
     book.postpone_day(day.date, new_date, today)
   })
 }

@@ -1,4 +1,5 @@
 import unicode
+import ../changes
 import ../club
 import ../rules/planned_day { PlanRefusal }
 import ../rules/refusal { Refusal }
@@ -105,17 +106,17 @@ pub view TrailForm(on.close, id: TrailId? = none) {
 fn save_trail(id: TrailId?, before: Trail?, trail: Trail) {
   if trail.name.is_empty() { fail Refusal.no_name }
   match id {
-    some(known) => club.change("Saved {trail.name}.", book => {
-      club.check_unchanged(before, book.ridge.trails.get(known))
+    some(known) => changes.make("Saved {trail.name}.", book => {
+      changes.check_unchanged(before, book.ridge.trails.get(known))
       book.correct_trail(known, trail)
     })
-    none => club.change("Added {trail.name}.", book => book.add_trail(trail))
+    none => changes.make("Added {trail.name}.", book => book.add_trail(trail))
   }
 }
 
 fn remove_trail(id: TrailId, before: Trail) {
-  club.change("Removed {before.name}.", book => {
-    club.check_unchanged(before, book.ridge.trails.get(id))
+  changes.make("Removed {before.name}.", book => {
+    changes.check_unchanged(before, book.ridge.trails.get(id))
     book.remove_trail(id)
   })
 }

@@ -1,6 +1,7 @@
 import locale
 import unicode
 import widgets/dialog
+import ../changes
 import ../club
 import ../rules/refusal { Refusal }
 import ../rules/ridge { Ridge, Waypoint, WaypointId }
@@ -83,11 +84,11 @@ fn effect_of_adding(position: Int, ridge: Ridge) -> Text {
 fn save_waypoint(id: WaypointId?, before: Waypoint?, waypoint: Waypoint) {
   if waypoint.name.is_empty() { fail Refusal.no_name }
   match id {
-    some(known) => club.change("Saved {waypoint.name}.", book => {
-      club.check_unchanged(before, book.ridge.waypoints.get(known))
+    some(known) => changes.make("Saved {waypoint.name}.", book => {
+      changes.check_unchanged(before, book.ridge.waypoints.get(known))
       book.correct_waypoint(known, waypoint)
     })
-    none => club.change("Added {waypoint.name}.", book => book.add_waypoint(waypoint))
+    none => changes.make("Added {waypoint.name}.", book => book.add_waypoint(waypoint))
   }
 }
 
@@ -96,8 +97,8 @@ fn save_waypoint(id: WaypointId?, before: Waypoint?, waypoint: Waypoint) {
 fn remove_waypoint(id: WaypointId, before: Waypoint) -> Bool {
   var agreed: Shortening? = none
   loop {
-    club.change("Removed {before.name}.", book => {
-      club.check_unchanged(before, book.ridge.waypoints.get(id))
+    changes.make("Removed {before.name}.", book => {
+      changes.check_unchanged(before, book.ridge.waypoints.get(id))
       remove_as_agreed(edit book, id, agreed)
     }) catch Shortening(shortening) {
       if not await ask_to_remove(before, shortening) { return false }

@@ -4,6 +4,7 @@ import router
 import time
 import widgets/toasts
 import ../calendar
+import ../changes
 import ../club
 import ../forms/outing_draft { OutingDraft }
 import ../forms/party_fields { PartyFields }
@@ -143,13 +144,13 @@ fn save_outing(id: OutingId?, planned: PlannedDay?, before: OutingDraft, outing:
   unfinished = club.standings.filter(it => not it.progress.is_finished()).map(it => it.id)
   (day, summary) = (calendar.today(), "Saved the outing of {locale.date(outing.date)}.")
   match id {
-    some(known) => club.change(summary, book => {
-      club.check_unchanged(before, book.outings.get(known).map(OutingDraft.of))
+    some(known) => changes.make(summary, book => {
+      changes.check_unchanged(before, book.outings.get(known).map(OutingDraft.of))
       book.correct_outing(known, outing, day)
     })
     none if planned is some(walked) =>
-      club.change(summary, book => record_day(edit book, walked, outing, day))
-    none => club.change(summary, book => book.add_outing(outing, day))
+      changes.make(summary, book => record_day(edit book, walked, outing, day))
+    none => changes.make(summary, book => book.add_outing(outing, day))
   }
 
   finishers = club.standings.filter(it => it.progress.is_finished() and unfinished.has(it.id))
@@ -161,8 +162,8 @@ fn save_outing(id: OutingId?, planned: PlannedDay?, before: OutingDraft, outing:
 }
 
 fn remove_outing(id: OutingId, before: OutingDraft) {
-  club.change("Removed the outing.", book => {
-    club.check_unchanged(before, book.outings.get(id).map(OutingDraft.of))
+  changes.make("Removed the outing.", book => {
+    changes.check_unchanged(before, book.outings.get(id).map(OutingDraft.of))
     book.remove_outing(id)
   })
 }

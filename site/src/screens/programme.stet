@@ -2,6 +2,7 @@
 import icons { Icon }
 import locale
 import widgets/toasts
+import ../changes
 import ../club
 import ../forms/day_form { DayForm }
 import ../forms/fill_form { FillForm, Filled }
@@ -82,7 +83,7 @@ action copy_programme() {
   skip if running
 
   // Another tab may have closed a trail that this one would announce.
-  club.catch_up()
+  changes.catch_up()
   if not club.has_counting_day {
     toasts.show("No day counts any more, so nothing was copied.", kind: :error)
     return
