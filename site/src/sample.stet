@@ -5,6 +5,7 @@ import ./rules/book { Book }
 import ./rules/member { Member, MemberId }
 import ./rules/outing { Attendance, Outing }
 import ./rules/ridge { Trail, TrailId, Waypoint, WaypointId }
+import ./words
 
 const waypoints = [
   Waypoint { name: "Cheonwangbong", position: 0, height: 1915 },
@@ -192,7 +193,7 @@ const days = [
 
 pub fn sample_book() -> Book {
   var book = Book("Saturday Ridge Walkers")
-  fill(edit book) catch refusal { panic("the sample breaks a rule: {refusal.message}") }
+  fill(edit book) catch refusal { panic("the sample breaks a rule: {words.refusal(refusal)}") }
   book
 }
 

@@ -1,8 +1,8 @@
-// How distances and places are written, so that every screen writes them alike.
+// How distances, dates, places and refusals are written, so that every screen writes them alike.
 import locale
 import time
-import ./rules/planned_day { PlanRefusal }
 import ./rules/planner { Proposal }
+import ./rules/refusal { Refusal }
 import ./rules/ridge { Ridge, WaypointId }
 import ./rules/season { MonthDay, Season }
 import ./rules/span { Span }
@@ -47,8 +47,23 @@ pub fn are_shut(trails: [Text]) -> Text {
   "{locale.list(trails)} {if trails.size == 1 { "is" } else { "are" }} shut"
 }
 
-pub fn plan_refusal(reason: PlanRefusal) -> Text {
+pub fn refusal(reason: Refusal) -> Text {
   match reason {
+    :gone => "That's no longer in the book. It may have been removed in another tab."
+    :changed => "That has changed since this form was opened, perhaps in another tab. Cancel, and open it again."
+    :no_name => "The name can't be blank."
+    :position_taken => "There's already a waypoint at that distance."
+    :passes_a_neighbor => "A waypoint has to stay between its neighbors. To put it elsewhere, remove it and add it again."
+    :has_trails => "A side trail joins the ridge there. Move or remove the trail first."
+    :named_by_outing => "An outing in the book depends on that. Change the outing first."
+    :goes_nowhere => "An outing has to start and finish at different waypoints."
+    :wrong_trail => "That side trail doesn't join the ridge at that waypoint."
+    :nobody_came => "Tick at least one member who came."
+    :off_the_route => "Each member has to join and go down on the day's route, and in that order."
+    :not_yet_walked => "That day hasn't come yet. Record an outing once it has been walked."
+    :name_taken => "Another member has that name. Add something that tells them apart."
+    :has_outings =>
+      "They've been on outings, so they stay in the book. Mark them as resting instead."
     :date_passed => "That date has passed. Choose today or a later date."
     :date_taken => "Another day is already planned for that date."
     :not_later(present) => "The new date has to be after {date(present)}."
@@ -59,6 +74,15 @@ pub fn plan_refusal(reason: PlanRefusal) -> Text {
       "The day of {date(from)} would move to {date(to)}, when {are_shut(trails)}."
     :trail_in_use(earliest) =>
       "The day planned for {date(earliest)} uses this trail. Change the programme first."
+    :not_picked(typed) => "“{typed}” hasn't been picked under “Who'll be away”. Pick a member from the list, or clear it."
+    :impossible_season(number) => "Season {number} has a day that its month never has."
+    :unreadable_line(number, line) =>
+      "Line {number} isn't a name, a distance and a height: “{line}”"
+    :line_taken(number, line) =>
+      "Line {number} is at a distance where there's already a waypoint: “{line}”"
+    :damaged_backup(fault) => "That backup can't be restored. {fault} Nothing was changed."
+    :not_a_backup =>
+      "That file isn't a backup of a section book, or it's damaged. Nothing was changed."
   }
 }
 

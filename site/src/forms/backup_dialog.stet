@@ -10,10 +10,12 @@ import ../changes
 import ../club
 import ../damage
 import ../rules/book { Book }
+import ../rules/refusal { Refusal }
 import ../store { Saved }
+import ./refusal_alert { RefusalAlert }
 
 pub view BackupDialog(on.close) {
-  var refusal: Text? = none
+  var refusal: Refusal? = none
 
   action restore(file: File) {
     skip if running
@@ -52,9 +54,7 @@ pub view BackupDialog(on.close) {
           <Icon name={icons.upload}/>"Restore one"
         </uploads.FileButton>
       </div>
-      if @refusal is some(reason) {
-        <p class="alert danger" role="alert">"{reason} Nothing was changed."</p>
-      }
+      <RefusalAlert refusal={@refusal}/>
     </div>
     <footer><button on.click={on.close()}>"Close"</button></footer>
   </dialog.Dialog>
@@ -65,10 +65,10 @@ fn read_backup(text: Str) -> Book? {
   json.try_decode<Book>(text) else json.try_decode<Saved>(text)?.book
 }
 
-fn why_refused(text: Str) -> Text {
+fn why_refused(text: Str) -> Refusal {
   match damage.reason_for(text) {
-    some(reason) => "That backup can't be restored. {reason}"
-    none => "That file isn't a backup of a section book, or it's damaged."
+    some(fault) => :damaged_backup(fault)
+    none => :not_a_backup
   }
 }
 

@@ -4,7 +4,7 @@ import ../calendar
 import ../changes
 import ../club
 import ../rules/member { MemberId }
-import ../rules/planned_day { PlanRefusal, PlannedDay }
+import ../rules/planned_day { PlannedDay }
 import ../rules/refusal { Refusal }
 import ../rules/ridge { TrailId }
 import ../rules/trip { Trip }
@@ -19,14 +19,14 @@ pub view DayForm(on.close, before: PlannedDay? = none, trip: Trip? = none) {
   var way_down: TrailId? = before?.way_down else trip?.way_down
   var away: List<MemberId> = before?.away else []
   var unpicked = ""
-  var refusal: Text? = none
+  var refusal: Refusal? = none
 
   // Another tab may remove a member who's been chosen, and then there's no chip to take away.
   live away_members = @away.filter(id => club.book.members.has(id))
 
   fn save() {
     if not @unpicked.is_empty() {
-      @refusal = "“{@unpicked}” hasn't been picked under “Who'll be away”. Pick a member from the list, or clear it."
+      @refusal = :not_picked(@unpicked)
       return
     }
 
@@ -38,11 +38,7 @@ pub view DayForm(on.close, before: PlannedDay? = none, trip: Trip? = none) {
     }
 
     save_day(before, day) catch reason {
-      @refusal = match reason {
-        Refusal(it) => it.message
-        PlanRefusal(it) => words.plan_refusal(it)
-      }
-
+      @refusal = reason
       return
     }
 
@@ -51,7 +47,7 @@ pub view DayForm(on.close, before: PlannedDay? = none, trip: Trip? = none) {
 
   fn remove() {
     remove_day(before else return) catch reason {
-      @refusal = reason.message
+      @refusal = reason
       return
     }
 

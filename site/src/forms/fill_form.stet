@@ -3,7 +3,6 @@ import ../calendar
 import ../changes
 import ../club
 import ../rules/filling { DateCount, Dates, WeeksApart, fill }
-import ../rules/planned_day { PlanRefusal }
 import ../rules/refusal { Refusal }
 import ../words
 import ./form_dialog { FormDialog }
@@ -14,7 +13,7 @@ pub view FillForm(on.filled: Filled, on.close) {
   var first: time.Date? = none
   var weeks_apart: WeeksApart? = 4
   var count: DateCount? = 6
-  var refusal: Text? = none
+  var refusal: Refusal? = none
 
   fn save() {
     dates = Dates {
@@ -24,11 +23,7 @@ pub view FillForm(on.filled: Filled, on.close) {
     }
 
     filled = save_fill(dates) catch reason {
-      @refusal = match reason {
-        Refusal(it) => it.message
-        PlanRefusal(it) => words.plan_refusal(it)
-      }
-
+      @refusal = reason
       return
     }
 

@@ -2,6 +2,8 @@ import browser
 import form_state
 import router
 import widgets/dialog
+import ../rules/refusal { Refusal }
+import ./refusal_alert { RefusalAlert }
 
 const form_id = "small-form"
 const discard_question = "Discard what you've entered?"
@@ -11,7 +13,7 @@ const discard_question = "Discard what you've entered?"
 // list of rows, by `has_other_entries`.
 pub view FormDialog(
   title: Str,
-  refusal: Text?,
+  refusal: Refusal?,
   children: view(),
   on.save,
   on.close,
@@ -44,7 +46,7 @@ pub view FormDialog(
     <h2>{title}</h2>
     <form id={form_id} autocomplete="off" on.submit={on.save()}>
       children()
-      if refusal is some(reason) { <p class="alert danger" role="alert">{reason}</p> }
+      <RefusalAlert refusal={refusal}/>
       <footer>
         if can_remove {
           <button type="button" class="ghost danger" on.click={on.remove()}>"Remove"</button>

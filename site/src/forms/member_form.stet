@@ -46,7 +46,7 @@ pub view MemberForm(on.close, on.removed, id: MemberId? = none) {
 
   <FormDialog
     title={if id is none { "New member" } else { "Edit member" }}
-    refusal={@refusal?.message}
+    refusal={@refusal}
     can_remove={id is not none}
     on.save={save()}
     on.remove={remove()}

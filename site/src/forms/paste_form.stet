@@ -1,36 +1,24 @@
 import unicode
 import ../changes
+import ../rules/refusal { Refusal }
 import ./form_dialog { FormDialog }
-import ./pasted_waypoints { Line, filled_lines, read_waypoints }
+import ./pasted_waypoints { filled_lines, read_waypoints }
 
 // Adds many waypoints at once. If any one is refused, none is added.
 pub view PasteForm(on.close) {
   var text = ""
-  var complaint: Text? = none
+  var refusal: Refusal? = none
 
   fn save() {
-    lines = filled_lines(@text)
-    waypoints = read_waypoints(@text) catch line {
-      @complaint = complain(line, "isn't a name, a distance and a height")
+    add_waypoints(@text) catch reason {
+      @refusal = reason
       return
-    }
-
-    if not waypoints.is_empty() {
-      summary = "Added {waypoints.size.with_noun("waypoint", "waypoints")}."
-      changes.make(summary, book => {
-        for i, waypoint in waypoints {
-          book.add_waypoint(waypoint) catch _ { fail lines[i] }
-        }
-      }) catch line {
-        @complaint = complain(line, "is at a distance where there's already a waypoint")
-        return
-      }
     }
 
     on.close()
   }
 
-  <FormDialog title="Paste waypoints" refusal={none} on.save={save()} on.close={on.close()}>
+  <FormDialog title="Paste waypoints" refusal={@refusal} on.save={save()} on.close={on.close()}>
     <label>
       "Name, km and height, one waypoint to a line"
       <textarea
@@ -42,10 +30,21 @@ pub view PasteForm(on.close) {
       ></textarea>
     </label>
     <small>"Three columns copied from a spreadsheet work too."</small>
-    if @complaint is some(complaint) { <p class="alert danger" role="alert">{complaint}</p> }
   </FormDialog>
 }
 
-fn complain(line: Line, fault: Str) -> Text {
-  "Line {line.number} {fault}: “{unicode.trim(line.text)}”"
+fn add_waypoints(text: Str) {
+  lines = filled_lines(text)
+  waypoints = read_waypoints(text) catch line {
+    fail Refusal.unreadable_line(line.number, unicode.trim(line.text))
+  }
+
+  if waypoints.is_empty() { return }
+  changes.make("Added {waypoints.size.with_noun("waypoint", "waypoints")}.", book => {
+    for i, waypoint in waypoints {
+      book.add_waypoint(waypoint) catch _ {
+        fail Refusal.line_taken(lines[i].number, unicode.trim(lines[i].text))
+      }
+    }
+  })
 }

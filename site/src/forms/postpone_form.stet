@@ -1,22 +1,18 @@
 import time
 import ../calendar
 import ../changes
-import ../rules/planned_day { PlanRefusal, PlannedDay }
+import ../rules/planned_day { PlannedDay }
 import ../rules/refusal { Refusal }
 import ../words
 import ./form_dialog { FormDialog }
 
 pub view PostponeForm(day: PlannedDay, on.close) {
   var new_date: time.Date? = day.date
-  var refusal: Text? = none
+  var refusal: Refusal? = none
 
   fn save() {
     postpone(day, @new_date else return) catch reason {
-      @refusal = match reason {
-        Refusal(it) => it.message
-        PlanRefusal(it) => words.plan_refusal(it)
-      }
-
+      @refusal = reason
       return
     }
 

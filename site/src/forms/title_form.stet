@@ -18,7 +18,7 @@ pub view TitleForm(heading: Str, title: Str, children: view(), on.save: Text, on
     on.close()
   }
 
-  <FormDialog title={heading} refusal={@refusal?.message} on.save={save()} on.close={on.close()}>
+  <FormDialog title={heading} refusal={@refusal} on.save={save()} on.close={on.close()}>
     <label>
       "The club's name" <input required autocomplete="off" name="name" value={edit @typed}/>
     </label>

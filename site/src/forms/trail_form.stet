@@ -1,10 +1,8 @@
 import unicode
 import ../changes
 import ../club
-import ../rules/planned_day { PlanRefusal }
 import ../rules/refusal { Refusal }
 import ../rules/ridge { Trail, TrailId, WaypointId }
-import ../words
 import ./entries { Climb, Km, in_km, in_meters }
 import ./form_dialog { FormDialog }
 import ./season_fields { SeasonDraft, SeasonFields }
@@ -21,11 +19,11 @@ pub view TrailForm(on.close, id: TrailId? = none) {
   var is_closed = @before?.is_closed else false
   live saved_seasons = @before.map(it => it.closed_seasons.map(SeasonDraft.of)) else []
   var seasons = @saved_seasons
-  var refusal: Text? = none
+  var refusal: Refusal? = none
 
   fn save() {
     if @seasons.find_where(draft => draft.season() is none) is some(index) {
-      @refusal = "Season {index + 1} has a day that its month never has."
+      @refusal = :impossible_season(index + 1)
       return
     }
 
@@ -39,11 +37,7 @@ pub view TrailForm(on.close, id: TrailId? = none) {
     }
 
     save_trail(id, @before, trail) catch reason {
-      @refusal = match reason {
-        Refusal(it) => it.message
-        PlanRefusal(it) => words.plan_refusal(it)
-      }
-
+      @refusal = reason
       return
     }
 
@@ -52,11 +46,7 @@ pub view TrailForm(on.close, id: TrailId? = none) {
 
   fn remove() {
     remove_trail(id else return, @before else return) catch reason {
-      @refusal = match reason {
-        Refusal(it) => it.message
-        PlanRefusal(it) => words.plan_refusal(it)
-      }
-
+      @refusal = reason
       return
     }
 

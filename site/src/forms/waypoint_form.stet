@@ -47,7 +47,7 @@ pub view WaypointForm(on.close, id: WaypointId? = none) {
 
   <FormDialog
     title={if id is none { "New waypoint" } else { "Edit waypoint" }}
-    refusal={@refusal?.message}
+    refusal={@refusal}
     can_remove={id is not none}
     on.save={save()}
     on.remove={remove()}
@@ -77,7 +77,7 @@ fn effect_of_adding(position: Int, ridge: Ridge) -> Text {
   (from, to) = ridge.stretches_in(whole)
       .first_where(((start, end)) => start.position <= position <= end.position)
     else return "This makes the ridge longer, so everyone will have more to walk."
-  if position == from.position or position == to.position { return Refusal.position_taken.message }
+  if position == from.position or position == to.position { return words.refusal(:position_taken) }
   "This splits {from.name} – {to.name}. Nobody's progress changes."
 }
 

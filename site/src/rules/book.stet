@@ -4,7 +4,7 @@ import time
 import unicode
 import ./member { Member, MemberId }
 import ./outing { Outing, OutingId }
-import ./planned_day { PlanRefusal, PlannedDay, are_open }
+import ./planned_day { PlannedDay, are_open }
 import ./refusal { Refusal }
 import ./ridge { Ridge, Trail, TrailId, Waypoint, WaypointId }
 import ./span { Span }
@@ -201,7 +201,7 @@ spec fn Book.names_trail(self, trail: TrailId) -> Bool {
 
 fn Book.check_unplanned(self, trail: TrailId) {
   if @days.filter(day => day.uses(trail)).min_by(day => day.date) is some(earliest) {
-    fail PlanRefusal.trail_in_use(earliest.date)
+    fail Refusal.trail_in_use(earliest.date)
   }
 }
 
@@ -441,8 +441,8 @@ pub fn Book.postpone_day(edit self, date: time.Date, new_date: time.Date, today:
   claim every at, day in @days { day == (old @days)[at] or @can_plan(day, today) }
 
   if @day_on(date) is none { fail Refusal.gone }
-  if new_date <= date { fail PlanRefusal.not_later(date) }
-  if new_date < today { fail PlanRefusal.date_passed }
+  if new_date <= date { fail Refusal.not_later(date) }
+  if new_date < today { fail Refusal.date_passed }
 
   delay = time.days_between(date, new_date)
   moving = @days.filter(day => day.date >= date).sorted_by(day => day.date)
@@ -452,7 +452,7 @@ pub fn Book.postpone_day(edit self, date: time.Date, new_date: time.Date, today:
     moved = day.later_by(delay)
     shut = moved.shut_trails(@ridge)
     if not shut.is_empty() {
-      fail PlanRefusal.would_be_shut(trails: shut, from: day.date, to: moved.date)
+      fail Refusal.would_be_shut(trails: shut, from: day.date, to: moved.date)
     }
   }
 
@@ -468,11 +468,11 @@ pub fn Book.remove_day(edit self, date: time.Date) {
 }
 
 fn Book.check_day(self, day: PlannedDay, today: time.Date, replacing: time.Date? = none) {
-  if day.date < today { fail PlanRefusal.date_passed }
-  if day.date != replacing and @day_on(day.date) is not none { fail PlanRefusal.date_taken }
+  if day.date < today { fail Refusal.date_passed }
+  if day.date != replacing and @day_on(day.date) is not none { fail Refusal.date_taken }
   if not @ridge.trails.has(day.way_up) or not @ridge.trails.has(day.way_down) { fail Refusal.gone }
   if not day.away.all(member => @members.has(member)) { fail Refusal.gone }
-  if not day.fits(@ridge) { fail PlanRefusal.same_junction }
+  if not day.fits(@ridge) { fail Refusal.same_junction }
   shut = day.shut_trails(@ridge)
-  if not shut.is_empty() { fail PlanRefusal.shut(trails: shut, date: day.date) }
+  if not shut.is_empty() { fail Refusal.shut(trails: shut, date: day.date) }
 }

@@ -2,9 +2,10 @@
 import time
 import ./book { Book, has_same_ridge, has_same_walks }
 import ./forecast { forecast_of }
-import ./planned_day { PlanRefusal, PlannedDay, are_open }
+import ./planned_day { PlannedDay, are_open }
 import ./planner { rank }
 import ./planner_spec { helps_someone, ranks_as_high }
+import ./refusal { Refusal }
 import ./trip { Trip, is_day_trip, trips_on }
 
 pub type WeeksApart = Int where 1 <= it <= 8, "Give a spacing of 1 to 8 weeks."
@@ -15,7 +16,7 @@ pub data Dates { first: time.Date, weeks_apart: WeeksApart, count: DateCount }
 pub fn Dates.list(self) -> List<time.Date> {
   List.filled_by(
     @count,
-    i => @first.plus_days(i * @weeks_apart * 7) else fail PlanRefusal.too_far_ahead,
+    i => @first.plus_days(i * @weeks_apart * 7) else fail Refusal.too_far_ahead,
   )
 }
 
@@ -29,7 +30,7 @@ pub fn fill(edit book: Book, dates: Dates, today: time.Date) {
   claim book.days.size >= had and book.days[..had] == (old book).days
   claim every day in book.days[had..] { (old book).can_plan(day, today) }
 
-  if dates.first < today { fail PlanRefusal.date_passed }
+  if dates.first < today { fail Refusal.date_passed }
   for date in dates.list() {
     if book.day_on(date) is not none { continue }
     trip = best_trip_on(date, book, today) else continue

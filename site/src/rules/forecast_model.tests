@@ -8,10 +8,11 @@ import ./filling { Dates, fill }
 import ./forecast { forecast_of }
 import ./member { Member, MemberId }
 import ./outing { Outing }
-import ./planned_day { PlanRefusal, PlannedDay }
+import ./planned_day { PlannedDay }
 import ./planner { Aim }
 import ./planner_model { Club, Day, stretches }
 import ./progress { finished_on, progress_of }
+import ./refusal { Refusal }
 import ./ridge { Trail }
 import ./season { MonthDay, Season }
 import ./span { Span }
@@ -224,12 +225,12 @@ test "a postponement moves the days that a plain model does, or says why not" (
     var book = year.book()
     before = copy book
     new_week = rained_off.week + delay
-    var refusal: PlanRefusal? = none
+    var refusal: Refusal? = none
     book.postpone_day(
       date_of(rained_off.week),
       date_of(new_week),
       date_of(year.this_week),
-    ) catch PlanRefusal(reason) {
+    ) catch reason {
       refusal = reason
     }
 
@@ -238,9 +239,9 @@ test "a postponement moves the days that a plain model does, or says why not" (
       .filter(day => [day.up, day.down].any(trail => year.is_shut(trail, day.week + delay)))
       .min_by(day => day.week)
     if delay <= 0 {
-      expect refusal == PlanRefusal.not_later(date_of(rained_off.week))
+      expect refusal == Refusal.not_later(date_of(rained_off.week))
     } else if new_week < year.this_week {
-      expect refusal == PlanRefusal.date_passed
+      expect refusal == Refusal.date_passed
     } else if first_shut is some(day) {
       expect refusal is some(:would_be_shut(_, from, to))
         and (from, to) == (date_of(day.week), date_of(day.week + delay))

@@ -1,6 +1,7 @@
 // A day that the club means to walk. It earns nobody anything until an outing is recorded.
 import time
 import ./member { MemberId }
+import ./refusal { Refusal }
 import ./ridge { Ridge, TrailId }
 
 // No two days in a book share a date, so a day is known by its date.
@@ -11,21 +12,10 @@ pub data PlannedDay {
   away: List<MemberId> = [],
 }
 
-// Why the programme turned a change down. `shut` has the names of the trails.
-pub type PlanRefusal =
-  | date_passed
-  | date_taken
-  | not_later(present: time.Date)
-  | too_far_ahead
-  | same_junction
-  | shut(trails: List<Text>, date: time.Date)
-  | would_be_shut(trails: List<Text>, from: time.Date, to: time.Date)
-  | trail_in_use(earliest: time.Date)
-
 pub fn PlannedDay.uses(self, trail: TrailId) -> Bool { @way_up == trail or @way_down == trail }
 
 pub fn PlannedDay.later_by(self, days: Int) -> PlannedDay {
-  PlannedDay { ..self, date: @date.plus_days(days) else fail PlanRefusal.too_far_ahead }
+  PlannedDay { ..self, date: @date.plus_days(days) else fail Refusal.too_far_ahead }
 }
 
 // Both its trails are there, with some ridge between them.

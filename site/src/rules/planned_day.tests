@@ -59,13 +59,13 @@ test "a trail that days use stays where it is, and the refusal has the earliest 
   set_closed(edit book, saddle_path, true)
   set_seasons(edit book, saddle_path, [season((1, 1), (12, 31))])
   moved = Trail { ..book.ridge.trails[saddle_path], junction: gate }
-  expect book.remove_trail(saddle_path) fails PlanRefusal.trail_in_use(time.Date {
+  expect book.remove_trail(saddle_path) fails Refusal.trail_in_use(time.Date {
     month: 3,
     day: 6,
     ..,
   })
 
-  expect book.correct_trail(saddle_path, moved) fails PlanRefusal.trail_in_use(time.Date {
+  expect book.correct_trail(saddle_path, moved) fails Refusal.trail_in_use(time.Date {
     month: 3,
     day: 6,
     ..,

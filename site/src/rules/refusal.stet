@@ -1,17 +1,38 @@
-// Why the book turned a change down, in the words that the secretary sees.
-pub table Refusal   | message: Str {
-  gone              | "That's no longer in the book. It may have been removed in another tab."
-  changed           | "That has changed since this form was opened, perhaps in another tab. Cancel, and open it again."
-  no_name           | "The name can't be blank."
-  position_taken    | "There's already a waypoint at that distance."
-  passes_a_neighbor | "A waypoint has to stay between its neighbors. To put it elsewhere, remove it and add it again."
-  has_trails        | "A side trail joins the ridge there. Move or remove the trail first."
-  goes_nowhere      | "An outing has to start and finish at different waypoints."
-  wrong_trail       | "That side trail doesn't join the ridge at that waypoint."
-  nobody_came       | "Tick at least one member who came."
-  off_the_route     | "Each member has to join and go down on the day's route, and in that order."
-  not_yet_walked    | "That day hasn't come yet. Record an outing once it has been walked."
-  named_by_outing   | "An outing in the book depends on that. Change the outing first."
-  name_taken        | "Another member has that name. Add something that tells them apart."
-  has_outings       | "They've been on outings, so they stay in the book. Mark them as resting instead."
-}
+// Why a change was turned down. words.refusal says it to the secretary.
+import time
+
+pub type Refusal =
+  // Any entry.
+  | gone
+  | changed
+  | no_name
+  // The ridge.
+  | position_taken
+  | passes_a_neighbor
+  | has_trails
+  | named_by_outing
+  // An outing.
+  | goes_nowhere
+  | wrong_trail
+  | nobody_came
+  | off_the_route
+  | not_yet_walked
+  // A member.
+  | name_taken
+  | has_outings
+  // The programme. `trails` has the names of those that are shut.
+  | date_passed
+  | date_taken
+  | not_later(present: time.Date)
+  | too_far_ahead
+  | same_junction
+  | shut(trails: List<Text>, date: time.Date)
+  | would_be_shut(trails: List<Text>, from: time.Date, to: time.Date)
+  | trail_in_use(earliest: time.Date)
+  // Text or a file that a form was given.
+  | not_picked(typed: Text)
+  | impossible_season(number: Int)
+  | unreadable_line(number: Int, line: Text)
+  | line_taken(number: Int, line: Text)
+  | damaged_backup(fault: Text)
+  | not_a_backup

@@ -8,6 +8,7 @@ import ../changes
 import ../club
 import ../forms/outing_draft { OutingDraft }
 import ../forms/party_fields { PartyFields }
+import ../forms/refusal_alert { RefusalAlert }
 import ../forms/route_fields { RouteFields }
 import ../history
 import ../layout { Layout, Missing }
@@ -125,7 +126,7 @@ view OutingForm(title: Str, start: OutingDraft, id: OutingId? = none, planned: P
     <div class="card stack">
       <PartyFields draft={edit @draft} outing={id} away={planned?.away else []}/>
     </div>
-    if @refusal is some(reason) { <p class="alert danger" role="alert">{reason.message}</p> }
+    <RefusalAlert refusal={@refusal}/>
     <footer>
       if id is some(known) {
         <button type="button" class="ghost danger" on.click={remove(known)}>
