@@ -7,8 +7,8 @@ import ../rules/ridge { WaypointId }
 import ../words
 import ./outing_draft { OutingDraft }
 
-// `outing` is none for one that hasn't been saved yet. `away` is from the day that it's recording.
-pub view PartyFields(edit draft: OutingDraft, outing: OutingId?, away: [MemberId]) {
+// `outing_id` is none until the outing has been saved. `away` is from the day that it's recording.
+pub view PartyFields(edit draft: OutingDraft, outing_id: OutingId?, away: [MemberId]) {
   live stops = @draft.stops(club.ridge)
   live has_resting = club.active_members.size < club.standings.size
 
@@ -36,10 +36,10 @@ pub view PartyFields(edit draft: OutingDraft, outing: OutingId?, away: [MemberId
     for standing in club.standings {
       <PartyRow
         draft={edit @draft}
-        id={standing.id}
+        member={standing.id}
         name={standing.member.name}
         is_away={away.has(standing.id)}
-        outing={outing}
+        outing_id={outing_id}
         stops={@stops}
       />
     }
@@ -55,35 +55,35 @@ table tick_all_label(has_resting: Bool, has_away: Bool) -> Str {
 
 view PartyRow(
   edit draft: OutingDraft,
-  id: MemberId,
+  member: MemberId,
   name: Str,
   is_away: Bool,
-  outing: OutingId?,
+  outing_id: OutingId?,
   stops: [WaypointId],
 ) {
-  <li class.came={@draft.party.has(id)}>
+  <li class.came={@draft.party.has(member)}>
     <div class="member">
       <label>
         <input
           type="checkbox"
-          aria-describedby={if is_away { "away-{Int(id)}" }}
-          checked={@draft.party.has(id)}
-          on.change={@draft.set_came(id, checked)}
+          aria-describedby={if is_away { "away-{Int(member)}" }}
+          checked={@draft.party.has(member)}
+          on.change={@draft.set_came(member, checked)}
         />
         {name}
       </label>
       if is_away {
-        <span class="badge warning" id="away-{Int(id)}">"Away"</span>
+        <span class="badge warning" id="away-{Int(member)}">"Away"</span>
       }
     </div>
-    if @draft.party.get(id) is some(attendance) {
+    if @draft.party.get(member) is some(attendance) {
       <StopChoice
         label="Where {name} joined"
         usual="From the start"
         verb="Joined at"
         stops={stops}
         chosen={attendance.joined_at}
-        on.choose={@draft.party[id].joined_at = value}
+        on.choose={@draft.party[member].joined_at = value}
       />
       <StopChoice
         label="Where {name} went down"
@@ -91,9 +91,11 @@ view PartyRow(
         verb="Went down at"
         stops={stops}
         chosen={attendance.left_at}
-        on.choose={@draft.party[id].left_at = value}
+        on.choose={@draft.party[member].left_at = value}
       />
-      if @draft.outing() is some(drafted) { <Credit outing={drafted} id={outing} member={id}/> }
+      if @draft.outing() is some(outing) {
+        <Credit member={member} outing={outing} outing_id={outing_id}/>
+      }
     }
   </li>
 }
@@ -126,8 +128,8 @@ view StopChoice(
   </select>
 }
 
-view Credit(outing: Outing, id: OutingId?, member: MemberId) {
-  if preview_of(club.book, member, outing, id) is some(preview) {
+view Credit(member: MemberId, outing: Outing, outing_id: OutingId?) {
+  if preview_of(club.book, member, outing, outing_id) is some(preview) {
     <span class="credit">
       "{words.km(preview.credit.length())} "
       if preview.is_finishing {

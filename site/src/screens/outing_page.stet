@@ -12,12 +12,36 @@ import ../forms/refusal_alert { RefusalAlert }
 import ../forms/route_fields { RouteFields }
 import ../history
 import ../layout { Layout, Missing }
+import ../rules/member { MemberId }
 import ../rules/outing { Outing, OutingId }
 import ../rules/planned_day { PlannedDay }
 import ../rules/recording { record_day }
 import ../rules/refusal { Refusal }
 import ../rules/ridge { TrailId }
 import ./first_steps { FirstSteps }
+
+// A planned day is as it was when the form opened, since that's the one that may be removed.
+type FormKind = new | planned(day: PlannedDay) | saved(id: OutingId)
+
+fn FormKind.title(self) -> Literal {
+  match self {
+    :new => "Record an outing"
+    :planned(_) => "Record a planned day"
+    :saved(_) => "Correct an outing"
+  }
+}
+
+fn FormKind.cancel_address(self) -> Href {
+  if self is :planned(_) { "/programme" } else { "/outings" }
+}
+
+fn FormKind.outing_id(self) -> OutingId? {
+  if self is :saved(id) { id } else { none }
+}
+
+fn FormKind.away(self) -> List<MemberId> {
+  if self is :planned(day) { day.away } else { [] }
+}
 
 // A proposed trip fills in the route by its two trails. Who really came is left to be ticked.
 view NewOuting(up: Int? = none, down: Int? = none) at "/outings/new" in Layout {
@@ -26,21 +50,19 @@ view NewOuting(up: Int? = none, down: Int? = none) at "/outings/new" in Layout {
     OutingDraft.between(up.map(id => TrailId(id)), down.map(id => TrailId(id)), @date, club.ridge)
 
   if club.can_record {
-    <OutingForm title="Record an outing" start={@start}/>
+    <OutingForm kind={:new} start={@start}/>
   } else {
     <FirstSteps/>
   }
 }
 
-// The day is kept as it was when the form opened, since that's the one that may be removed.
 view PlannedOuting(date: time.Date) at "/outings/planned/{date}" in Layout {
   var planned = club.book.day_on(date)
 
   match @planned {
     some(day) if club.can_record => <OutingForm
-      title="Record a planned day"
+      kind={:planned(day)}
       start={OutingDraft.between(day.way_up, day.way_down, day.date, club.ridge)}
-      planned={day}
     />
     some(_) => <FirstSteps/>
     none => <Missing/>
@@ -49,16 +71,12 @@ view PlannedOuting(date: time.Date) at "/outings/planned/{date}" in Layout {
 
 view SavedOuting(id: Int) at "/outings/{id}" in Layout {
   match club.book.outings.get(OutingId(id)) {
-    some(outing) => <OutingForm
-      title="Correct an outing"
-      id={OutingId(id)}
-      start={OutingDraft.of(outing)}
-    />
+    some(outing) => <OutingForm kind={:saved(OutingId(id))} start={OutingDraft.of(outing)}/>
     none => <Missing/>
   }
 }
 
-view OutingForm(title: Str, start: OutingDraft, id: OutingId? = none, planned: PlannedDay? = none) {
+view OutingForm(kind: FormKind, start: OutingDraft) {
   var before = start
   var draft = start
   var refusal: Refusal? = none
@@ -83,7 +101,7 @@ view OutingForm(title: Str, start: OutingDraft, id: OutingId? = none, planned: P
 
   fn save() {
     if @is_saved { return }
-    save_outing(id, planned, @before, @draft.outing() else return) catch reason {
+    save_outing(kind, @before, @draft.outing() else return) catch reason {
       @refusal = reason
       return
     }
@@ -92,8 +110,8 @@ view OutingForm(title: Str, start: OutingDraft, id: OutingId? = none, planned: P
     router.replace("/outings")
   }
 
-  fn remove(known: OutingId) {
-    remove_outing(known, @before) catch reason {
+  fn remove(id: OutingId) {
+    remove_outing(id, @before) catch reason {
       @refusal = reason
       return
     }
@@ -101,14 +119,14 @@ view OutingForm(title: Str, start: OutingDraft, id: OutingId? = none, planned: P
     router.replace("/outings")
   }
 
-  <title>"{title} · {club.book.title}"</title>
-  <header><h1>{title}</h1></header>
+  <title>"{kind.title()} · {club.book.title}"</title>
+  <header><h1>{kind.title()}</h1></header>
   if @is_saved {
     <p role="status">"Opening " <a href="/outings">"the outings"</a> "…"</p>
     return
   }
 
-  if planned is some(day) and club.book.day_on(day.date) != day {
+  if kind is :planned(day) and club.book.day_on(day.date) != day {
     <p class="alert warning" role="status">
       "This day has changed or gone since the form was opened, so it can't be saved. Cancel, and look for it on the programme."
     </p>
@@ -124,34 +142,31 @@ view OutingForm(title: Str, start: OutingDraft, id: OutingId? = none, planned: P
       <RouteFields draft={edit @draft}/>
     </div>
     <div class="card stack">
-      <PartyFields draft={edit @draft} outing={id} away={planned?.away else []}/>
+      <PartyFields draft={edit @draft} outing_id={kind.outing_id()} away={kind.away()}/>
     </div>
     <RefusalAlert refusal={@refusal}/>
     <footer>
-      if id is some(known) {
-        <button type="button" class="ghost danger" on.click={remove(known)}>
+      if kind is :saved(id) {
+        <button type="button" class="ghost danger" on.click={remove(id)}>
           "Remove this outing"
         </button>
       }
-      <a class="button" href={if planned is none { "/outings" } else { "/programme" }}>
-        "Cancel"
-      </a>
+      <a class="button" href={kind.cancel_address()}>"Cancel"</a>
       <button class="primary">"Save the outing"</button>
     </footer>
   </form>
 }
 
-fn save_outing(id: OutingId?, planned: PlannedDay?, before: OutingDraft, outing: Outing) {
+fn save_outing(kind: FormKind, before: OutingDraft, outing: Outing) {
   unfinished = club.standings.filter(it => not it.progress.is_finished()).map(it => it.id)
-  (day, summary) = (calendar.today(), "Saved the outing of {locale.date(outing.date)}.")
-  match id {
-    some(known) => changes.make(summary, book => {
-      changes.check_unchanged(before, book.outings.get(known).map(OutingDraft.of))
-      book.correct_outing(known, outing, day)
+  (today, summary) = (calendar.today(), "Saved the outing of {locale.date(outing.date)}.")
+  match kind {
+    :new => changes.make(summary, book => book.add_outing(outing, today))
+    :planned(day) => changes.make(summary, book => record_day(edit book, day, outing, today))
+    :saved(id) => changes.make(summary, book => {
+      changes.check_unchanged(before, book.outings.get(id).map(OutingDraft.of))
+      book.correct_outing(id, outing, today)
     })
-    none if planned is some(walked) =>
-      changes.make(summary, book => record_day(edit book, walked, outing, day))
-    none => changes.make(summary, book => book.add_outing(outing, day))
   }
 
   finishers = club.standings.filter(it => it.progress.is_finished() and unfinished.has(it.id))

@@ -2,6 +2,7 @@ import test_tabs { BrowserTab, css, open_blank_tab, open_tab, wait }
 import ../page_helpers { add_member, open_with }
 import ../rules/book_helpers { today, walk }
 import ../rules/club_ids { ann, bo, pine, pine_path, temple }
+import ../rules/hill_club { club_with_programme }
 import ../rules/member { Member }
 import ../rules/ridge { Trail }
 import ../rules/small_club { club_with_gaps }
@@ -15,6 +16,19 @@ fn start_temple_to_pine() -> BrowserTab {
   tab.type("Came onto the ridge at", "Temple (km 20.0)")
   tab.type("Left the ridge at", "Pine (km 4.0)")
   tab
+}
+
+test "each kind of form has its own title and Cancel, and only a saved outing can be removed" {
+  (address, title, way_back, remove_buttons) = each(
+    ("/outings/new", "Record an outing", "/outings", 0),
+    ("/outings/planned/2027-03-13", "Record a planned day", "/programme", 0),
+    ("/outings/4", "Correct an outing", "/outings", 1),
+  )
+  tab = open_with(club_with_programme(), address)
+  expect tab.texts(css("h1")) == [title] and tab.title() == "{title} · Hill Club"
+  expect tab.count("Remove this outing") == remove_buttons
+  tab.click("Cancel")
+  expect tab.address() == way_back
 }
 
 test "each member is credited from where they joined to where they went down" {
