@@ -1,7 +1,6 @@
 // Says what's wrong with a book that was refused, so that it can be mended. It has no say in which
 // books are refused. The claims on Book and Ridge decide that.
 import json { Json }
-import locale
 import time
 import unicode
 import ./rules/member { MemberId }
@@ -101,7 +100,7 @@ fn fault_in_outings(text: Str) -> Text? {
       none => "names someone who isn't a member"
     }
 
-    return "The outing of {locale.date(outing.date, :long)} {fault}."
+    return "The outing of {words.date(outing.date)} {fault}."
   }
 
   none

@@ -4,7 +4,8 @@ import router
 import widgets/dialog
 import widgets/toasts
 import widgets/tooltips
-import ./book_menu { BookMenu, BookNotices }
+import ./book_menu { BookDialogs, BookMenu }
+import ./book_notices { BookNotices }
 import ./changes
 import ./history
 
@@ -49,6 +50,7 @@ pub view Layout(children: view()) {
     </header>
     <main class="flow">
       <BookNotices/>
+      <BookDialogs/>
       children()
     </main>
     <dialog.ConfirmDialog/>

@@ -1,5 +1,5 @@
 import json
-import test_tabs { BrowserTab, css, in_row, role }
+import test_tabs { BrowserTab, css }
 import ./page_helpers { add_member, open_with, store_text, stored_text }
 import ./rules/book { Book }
 import ./rules/book_helpers { in_2027, plan, season, set_seasons, today, walk }

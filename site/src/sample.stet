@@ -89,7 +89,7 @@ const members = [
 
 // Everyone walked the whole way, apart from those who are named. A member who joined late or went
 // down early is paired with the waypoint where they did.
-data Day {
+data SampleOuting {
   date: Text,
   from: Text,
   to: Text,
@@ -99,8 +99,8 @@ data Day {
   note: Text = "",
 }
 
-const days = [
-  Day {
+const outings = [
+  SampleOuting {
     date: "2024-04-13",
     from: "Cheonwangbong",
     to: "Seseok",
@@ -108,36 +108,41 @@ const days = [
     early: [("Kang", "Jangteomok")],
     note: "The first day. Snow still lay under the summit.",
   },
-  Day {
+  SampleOuting {
     date: "2024-05-11",
     from: "Seseok",
     to: "Byeoksoryeong",
     absent: ["Han", "Oh", "Kang"],
     note: "Royal azaleas all over Seseok.",
   },
-  Day { date: "2024-06-08", from: "Byeoksoryeong", to: "Hwagaejae", absent: ["Han", "Oh", "Cho"] },
-  Day {
+  SampleOuting {
+    date: "2024-06-08",
+    from: "Byeoksoryeong",
+    to: "Hwagaejae",
+    absent: ["Han", "Oh", "Cho"],
+  },
+  SampleOuting {
     date: "2024-09-14",
     from: "Seongsamjae",
     to: "Hwagaejae",
     absent: ["Oh"],
     note: "Walked the other way, to start from the car park.",
   },
-  Day {
+  SampleOuting {
     date: "2024-10-12",
     from: "Seongsamjae",
     to: "Gogi-ri",
     absent: ["Oh"],
     early: [("Han", "Jeongnyeongchi")],
   },
-  Day {
+  SampleOuting {
     date: "2024-11-09",
     from: "Gogi-ri",
     to: "Yeowonjae",
     absent: ["Oh", "Yoon"],
     note: "Makgeolli under the pines at Nochi.",
   },
-  Day {
+  SampleOuting {
     date: "2025-03-08",
     from: "Yeowonjae",
     to: "Bokseongijae",
@@ -145,28 +150,28 @@ const days = [
     late: [("Oh", "Maeyo")],
     early: [("Choi", "Maeyo"), ("Kang", "Maeyo")],
   },
-  Day {
+  SampleOuting {
     date: "2025-05-10",
     from: "Bokseongijae",
     to: "Jungjae",
     early: [("Park", "Gwangdaechi"), ("Choi", "Gwangdaechi"), ("Han", "Gwangdaechi")],
     note: "Rain from noon.",
   },
-  Day {
+  SampleOuting {
     date: "2025-06-14",
     from: "Jungjae",
     to: "Yeongchwisan",
     absent: ["Jung", "Yoon", "Choi", "Cho"],
   },
-  Day { date: "2025-09-13", from: "Yeongchwisan", to: "Yuksimnyeong" },
-  Day {
+  SampleOuting { date: "2025-09-13", from: "Yeongchwisan", to: "Yuksimnyeong" },
+  SampleOuting {
     date: "2025-10-11",
     from: "Yuksimnyeong",
     to: "Namdeogyusan",
     absent: ["Han", "Kang", "Lee"],
     note: "Ropes and ladders on Halmibong.",
   },
-  Day {
+  SampleOuting {
     date: "2026-04-11",
     from: "Namdeogyusan",
     to: "Dongyeomnyeong",
@@ -174,7 +179,7 @@ const days = [
     late: [("Choi", "Satgatjae")],
     early: [("Kang", "Satgatjae")],
   },
-  Day {
+  SampleOuting {
     date: "2026-06-13",
     from: "Dongyeomnyeong",
     to: "Ppaejae",
@@ -182,7 +187,7 @@ const days = [
     early: [("Yoon", "Hoenggyeongjae"), ("Kang", "Hoenggyeongjae")],
     note: "Yeong-su finished, and bought everyone dinner.",
   },
-  Day {
+  SampleOuting {
     date: "2026-10-10",
     from: "Namdeogyusan",
     to: "Yuksimnyeong",
@@ -193,11 +198,14 @@ const days = [
 
 pub fn sample_book() -> Book {
   var book = Book("Saturday Ridge Walkers")
-  fill(edit book) catch refusal { panic("the sample breaks a rule: {words.refusal(refusal)}") }
+  add_entries(edit book) catch refusal {
+    panic("the sample breaks a rule: {words.refusal(refusal)}")
+  }
+
   book
 }
 
-fn fill(edit book: Book) {
+fn add_entries(edit book: Book) {
   for waypoint in waypoints { book.add_waypoint(waypoint) }
   for (name, junction, length, climb) in trails {
     trail = Trail { name, junction: waypoint_named(book, junction), length, climb }
@@ -205,27 +213,27 @@ fn fill(edit book: Book) {
   }
 
   for member in members { book.add_member(member) }
-  for day in days {
-    outing = outing_on(day, book)
+  for sample in outings {
+    outing = outing_from(sample, book)
     book.add_outing(outing, outing.date)
   }
 }
 
-fn outing_on(day: Day, book: Book) -> Outing {
+fn outing_from(sample: SampleOuting, book: Book) -> Outing {
   var party = Map<MemberId, Attendance>()
   for id, member in book.members {
     (family_name, _) = member.name.cut(' ')
-    if day.absent.has(family_name) { continue }
+    if sample.absent.has(family_name) { continue }
     party[id] = Attendance {
-      joined_at: place_of(family_name, day.late, book),
-      left_at: place_of(family_name, day.early, book),
+      joined_at: place_of(family_name, sample.late, book),
+      left_at: place_of(family_name, sample.early, book),
     }
   }
 
-  date = time.Date.parse(day.date) else panic("the sample has a bad date")
-  (from, to) = (waypoint_named(book, day.from), waypoint_named(book, day.to))
+  date = time.Date.parse(sample.date) else panic("the sample has a bad date")
+  (from, to) = (waypoint_named(book, sample.from), waypoint_named(book, sample.to))
   (way_up, way_down) = (trail_at(book, from), trail_at(book, to))
-  Outing { date, from, to, way_up, way_down, party, note: day.note }
+  Outing { date, from, to, way_up, way_down, party, note: sample.note }
 }
 
 fn place_of(name: Str, pairs: [(Text, Text)], book: Book) -> WaypointId? {
@@ -240,4 +248,4 @@ fn waypoint_named(book: Book, name: Str) -> WaypointId {
 
 fn trail_at(book: Book, junction: WaypointId) -> TrailId? { book.ridge.trails_at(junction).first() }
 
-test "the sample keeps the book's rules" { expect sample_book().outings.size == days.size }
+test "the sample keeps the book's rules" { expect sample_book().outings.size == outings.size }

@@ -1,12 +1,12 @@
 // How distances, dates, places and refusals are written, so that every screen writes them alike.
 import locale
 import time
-import ./rules/planner { Proposal }
+import ./rules/planner { Gain, Proposal }
 import ./rules/refusal { Refusal }
-import ./rules/ridge { Ridge, WaypointId }
+import ./rules/ridge { Ridge, TrailId, WaypointId }
 import ./rules/season { MonthDay, Season }
-import ./rules/span { Span }
-import ./rules/trip { Effort }
+import ./rules/span { Span, total_length }
+import ./rules/trip { Effort, Trip }
 
 // It's never rounded, so a short gap can't show as 0.0 km.
 pub fn km_number(meters: Int) -> Text {
@@ -31,6 +31,15 @@ pub fn waypoint_name(ridge: Ridge, id: WaypointId) -> Text { ridge.waypoints.get
 // Names a walk in the direction that it goes.
 pub fn route_name(ridge: Ridge, from: WaypointId, to: WaypointId) -> Text {
   "{waypoint_name(ridge, from)} → {waypoint_name(ridge, to)}"
+}
+
+pub fn access(ridge: Ridge, trip: Trip) -> Text {
+  "Start at {trail_name(ridge, trip.way_up)}, finish at {trail_name(ridge, trip.way_down)}"
+}
+
+fn trail_name(ridge: Ridge, id: TrailId) -> Text {
+  trail = ridge.trails.get(id) else return ""
+  if trail.length == 0 { trail.name } else { "{trail.name} ({km(trail.length)} side trail)" }
 }
 
 pub fn effort(day: Effort) -> Text { "{km(day.distance)}, {height(day.climb)} of climb" }
@@ -102,3 +111,18 @@ pub fn payoff(proposal: Proposal) -> Text {
 }
 
 pub fn new_ridge(proposal: Proposal) -> Text { "{km(proposal.new_meters)} of new ridge in all" }
+
+// What a trip does for one member.
+pub fn outcome(gain: Gain) -> Text {
+  effect = if gain.is_finishing {
+    "finishes the ridge"
+  } else if gain.gaps_closed > 0 {
+    "closes {gaps(gain.gaps_closed)}"
+  } else if gain.gaps_split > 0 {
+    "splits {gaps(gain.gaps_split)}"
+  } else {
+    "shortens {gaps(gain.new_ridge.size)}"
+  }
+
+  "{effect}, {km(total_length(gain.new_ridge))}"
+}

@@ -1,7 +1,6 @@
 import browser
 import icons { Icon }
 import json
-import locale
 import router
 import uploads
 import widgets/dialog
@@ -12,6 +11,7 @@ import ../damage
 import ../rules/book { Book }
 import ../rules/refusal { Refusal }
 import ../store { Saved }
+import ../words
 import ./refusal_alert { RefusalAlert }
 
 pub view BackupDialog(on.close) {
@@ -85,7 +85,7 @@ fn contents(book: Book) -> Text {
 fn warning_of_dates(book: Book) -> Text {
   today = calendar.today()
   dates = book.outings.map((_, outing) => outing.date).filter(date => today < date)
-  latest = locale.date(dates.max() else return "", :long)
+  latest = words.date(dates.max() else return "")
   if dates.size == 1 {
     return " In the backup, 1 outing is dated after today: {latest}."
   }

@@ -1,4 +1,4 @@
-import test_tabs { BrowserTab, css, open_tab, wait }
+import test_tabs { css, open_tab, wait }
 import ../page_helpers {
   days, mark_away, open_with, outlooks, people, postpone_to, save_elsewhere, start_postponing,
   stored_book, three_days,

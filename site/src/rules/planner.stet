@@ -5,9 +5,10 @@ import ./coverage {
 }
 import ./member { Member, MemberId }
 import ./planner_spec {
-  gaps_around, gaps_closed_by, gaps_inside, gives_as_much, has_none_outdone, have_own_ids, helps,
-  helps_someone, is_as_in_book, is_best_first, is_gain_of, is_offered, is_true_account,
-  is_true_of_book, is_within_limits, needs_some_of, new_meters_on, ranks_as_high, serves_as_well,
+  gaps_around, gaps_closed_by, gaps_inside, gives_as_much, has_none_outdone, helps, helps_someone,
+  is_as_in_book, is_best_first, is_gain_of, is_offered, is_true_account, is_true_of_book,
+  is_within_limits, needs_some_of, new_meters_on, ranks_as_high, same_id_means_same_member,
+  serves_as_well,
 }
 import ./progress { progress_of }
 import ./span { Span, total_length }
@@ -192,7 +193,7 @@ pub proof fn promised_gaps_are_real(
 }
 
 pub fn rank(trips: [Trip], walkers: [Walker], aim: Aim) -> List<Proposal> {
-  proved require have_own_ids(walkers)
+  proved require same_id_means_same_member(walkers)
   claim every proposal in result {
     trips.has(proposal.trip)
       and helps_someone(proposal.trip, walkers)

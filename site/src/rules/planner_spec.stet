@@ -146,7 +146,7 @@ pub spec fn is_offered(trip: Trip, proposals: [Proposal], walkers: [Walker], aim
 }
 
 // Someone who's listed twice has the same limits both times.
-pub spec fn have_own_ids(walkers: [Walker]) -> Bool {
+pub spec fn same_id_means_same_member(walkers: [Walker]) -> Bool {
   every a in walkers {
     every b in walkers { a.id != b.id or a.member == b.member }
   }

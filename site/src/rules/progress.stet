@@ -89,56 +89,56 @@ pub fn Progress.percent(self) -> Int {
   if @walked <= 0 { 0 } else { @walked * 100 / (@walked + @missing) }
 }
 
-// One line of a member's history. `new_meters` leaves out what they had walked before.
-pub data Day { outing: OutingId, date: time.Date, credit: Span, new_meters: Int }
+// One outing in a member's history. `new_meters` leaves out what they had walked before.
+pub data HistoryLine { outing: OutingId, date: time.Date, credit: Span, new_meters: Int }
 
-// The days are the member's outings, oldest first, each with the meters that no earlier one had.
-spec fn is_history(days: [Day], book: Book, member: MemberId) -> Bool {
-  (every day in days {
-    book.outings.get(day.outing) is some(outing)
-      and day.date == outing.date
-      and day.credit == outing.credit(member, book.ridge)
+// The lines are the member's outings, oldest first, each with the meters that no earlier one had.
+spec fn is_history(lines: [HistoryLine], book: Book, member: MemberId) -> Bool {
+  (every line in lines {
+    book.outings.get(line.outing) is some(outing)
+      and line.date == outing.date
+      and line.credit == outing.credit(member, book.ridge)
   })
     and (every id, outing in book.outings {
       if outing.party.has(member) {
-        any day in days { day.outing == id }
+        any line in lines { line.outing == id }
       }
     })
-    and (every later in 0..days.size {
+    and (every later in 0..lines.size {
       every earlier in 0..later {
-        days[earlier].outing != days[later].outing and not days[later].date < days[earlier].date
+        lines[earlier].outing != lines[later].outing and not lines[later].date < lines[earlier].date
       }
     })
-    and every at, day in days {
-      day.new_meters == meters_beyond(days[..at].map(it => it.credit), day.credit)
+    and every at, line in lines {
+      line.new_meters == meters_beyond(lines[..at].map(it => it.credit), line.credit)
     }
 }
 
-pub fn history_of(book: Book, member: MemberId) -> List<Day> {
+pub fn history_of(book: Book, member: MemberId) -> List<HistoryLine> {
   claim is_history(result, book, member)
 
-  var days = List<Day>(), earlier = List<Span>()
+  var lines = List<HistoryLine>(), earlier = List<Span>()
   in_order = book.outings.keys().sorted_by(id => (book.outings[id].date, Int(id)))
   for at, id in in_order {
-    invariant earlier == days.map(it => it.credit)
-    invariant every day in days {
-      any done in 0..at { day.outing == in_order[done] }
+    invariant earlier == lines.map(it => it.credit)
+    invariant every line in lines {
+      any done in 0..at { line.outing == in_order[done] }
     }
 
     invariant every done in 0..at {
       if book.outings[in_order[done]].party.has(member) {
-        any day in days { day.outing == in_order[done] }
+        any line in lines { line.outing == in_order[done] }
       }
     }
 
     outing = book.outings[id]
     credit = outing.credit(member, book.ridge) else continue
     new_meters = length_beyond(earlier, credit)
-    days.push(Day { outing: id, date: outing.date, credit, new_meters })
+    lines.push(HistoryLine { outing: id, date: outing.date, credit, new_meters })
     earlier.push(credit)
   }
 
-  days
+  lines
 }
 
 // Whether the member had walked this meter on an outing before the one with this date and id.
@@ -278,12 +278,12 @@ pub fn finished_on(book: Book, member: MemberId) -> time.Date? {
   }
 
   // They had walked it all by the end of that day, and of no earlier one.
-  claim if result is some(day) {
-    every date: time.Date { had_finished_by(book, member, date) == not date < day }
+  claim if result is some(finish) {
+    every date: time.Date { had_finished_by(book, member, date) == not date < finish }
   }
 
   if not progress_of(book, member).is_finished() { return none }
-  days = history_of(book, member)
-  proof last_new_day_is_the_finish(days, book, member)
-  days.last_where(day => day.new_meters > 0)?.date
+  lines = history_of(book, member)
+  proof last_new_line_is_the_finish(lines, book, member)
+  lines.last_where(line => line.new_meters > 0)?.date
 }

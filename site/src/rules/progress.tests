@@ -12,7 +12,7 @@ test "a stretch walked twice counts once, in either direction, and side trails n
   book.add_outing(walk(rock, summit, [ann], day: 2), today)
   expect progress_of(book, ann)
     == Progress { gaps: [km(0, 4), km(15, 20)], walked: 11_000, missing: 9000 }
-  expect history_of(book, ann).map(day => day.new_meters) == [8000, 3000]
+  expect history_of(book, ann).map(line => line.new_meters) == [8000, 3000]
   expect progress_of(book, bo) == Progress { gaps: [km(0, 20)], walked: 0, missing: 20_000 }
 }
 
@@ -63,7 +63,7 @@ test "progress agrees with ticking off stretches, and a new waypoint leaves it a
 
   before = progress_of(book, ann)
   expect before.walked == ticked_km * 1000
-  expect history_of(book, ann).sum(day => day.new_meters) == ticked_km * 1000
+  expect history_of(book, ann).sum(line => line.new_meters) == ticked_km * 1000
   expect (finished_on(book, ann) is not none) == is_ticked.all(it => it)
 
   if stop_km.any(stop => stop * 1000 == new_position) { return }

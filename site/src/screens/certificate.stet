@@ -1,10 +1,9 @@
 // What a finisher gets to frame.
-import locale
 import time
 import ../club
 import ../words
 
-pub view Certificate(name: Str, day: time.Date) {
+pub view Certificate(name: Str, finished_on: time.Date) {
   whole = club.extent else return
 
   <div class="certificate">
@@ -12,7 +11,7 @@ pub view Certificate(name: Str, day: time.Date) {
     <strong>{name}</strong>
     <p>"has walked every stretch of the ridge"</p>
     <p class="ridge">"{words.span_name(club.ridge, whole)}, {words.km(whole.length())}"</p>
-    <p>"and closed the last gap on {locale.date(day, :long)}."</p>
+    <p>"and closed the last gap on {words.date(finished_on)}."</p>
     <footer>{club.book.title}<Seal/></footer>
   </div>
 }

@@ -5,7 +5,7 @@ import ../calendar
 import ../club
 import ../rules/forecast { ForecastDay }
 import ../words
-import ./trip_card { Card }
+import ./route_card { RouteCard }
 
 pub view DayCard(planned: ForecastDay, on.edit, on.postpone) {
   day = planned.day
@@ -17,7 +17,7 @@ pub view DayCard(planned: ForecastDay, on.edit, on.postpone) {
     :counts(proposal) => (words.payoff(proposal), words.new_ridge(proposal))
   }
 
-  <Card
+  <RouteCard
     trip={planned.trip}
     proposal={if planned.prospect is :counts(proposal) { proposal } else { none }}
     heading={heading}
@@ -40,5 +40,5 @@ pub view DayCard(planned: ForecastDay, on.edit, on.postpone) {
         <Icon name={icons.footprints}/>"We walked this"
       </a>
     }
-  </Card>
+  </RouteCard>
 }

@@ -5,19 +5,19 @@ import time
 import extra/data_table { column }
 import ../club
 import ../rules/member { MemberId }
-import ../rules/progress { Day, history_of }
+import ../rules/progress { HistoryLine, history_of }
 import ../words
 
 data Row { outing: Int, date: time.Date, walked: Text, ridge: Int, new_ridge: Int }
 Row is fields.Fields
 
-fn row_for(day: Day) -> Row {
+fn row_for(line: HistoryLine) -> Row {
   Row {
-    outing: Int(day.outing),
-    date: day.date,
-    walked: words.span_name(club.ridge, day.credit),
-    ridge: day.credit.length(),
-    new_ridge: day.new_meters,
+    outing: Int(line.outing),
+    date: line.date,
+    walked: words.span_name(club.ridge, line.credit),
+    ridge: line.credit.length(),
+    new_ridge: line.new_meters,
   }
 }
 

@@ -42,7 +42,9 @@ view Details(standing: Standing) {
       <button on.click={@is_editing = true}><Icon name={icons.pencil}/>"Edit"</button>
     </div>
   </header>
-  if standing.finished_on is some(day) { <Certificate name={member.name} day={day}/> }
+  if standing.finished_on is some(date) {
+    <Certificate name={member.name} finished_on={date}/>
+  }
   if club.extent is some(whole) { <Summary standing={standing} whole={whole}/> }
   if outlook_of(standing) is some(outlook) {
     <p class="outlook alert">

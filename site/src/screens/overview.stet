@@ -1,6 +1,5 @@
 // The first screen, which shows the whole club against the whole ridge.
 import icons { Icon }
-import locale
 import ../charts/club_chart { ClubChart }
 import ../club
 import ../layout { Layout }
@@ -66,18 +65,18 @@ view Pick(proposal: Proposal, is_chosen: Bool, on.choose) {
 
 view Finishers() {
   live finishers =
-    club.standings.filter_map(it => (try it.finished_on, it)).sorted_by(((day, _)) => day)
+    club.standings.filter_map(it => (try it.finished_on, it)).sorted_by(((date, _)) => date)
 
   if @finishers.is_empty() { return }
   <section>
     <h2>"Finishers"</h2>
     <ol class="finishers">
-      for (day, standing) in @finishers key standing.id {
+      for (date, standing) in @finishers key standing.id {
         <li class="card">
           <Seal/>
           <div>
             <a href="/members/{Int(standing.id)}">{standing.member.name}</a>
-            <small>{locale.date(day, :long)}</small>
+            <small>{words.date(date)}</small>
           </div>
         </li>
       }

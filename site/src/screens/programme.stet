@@ -10,9 +10,9 @@ import ../forms/postpone_form { PostponeForm }
 import ../layout { Layout }
 import ../rules/planned_day { PlannedDay }
 import ../words
+import ./chat_notice { copy_with_climb_caveat, route_lines }
 import ./day_card { DayCard }
 import ./outlook { Outlooks }
-import ./trip_card { copy_for_chat, notice_lines }
 
 view Programme() at "/programme" in Layout {
   var is_adding = false
@@ -92,9 +92,9 @@ action copy_programme() {
   var lines = List<Text>()
   for planned in club.forecast.counting_days() {
     lines.push(locale.date(planned.day.date, :full))
-    lines.append(notice_lines(planned.trip))
+    lines.append(route_lines(planned.trip))
     lines.push("")
   }
 
-  await copy_for_chat(lines)
+  await copy_with_climb_caveat(lines)
 }

@@ -2,7 +2,7 @@ part of planner
 
 // The planner compares two proposals by their gains, and the spec does it by the members' gaps.
 proof fn outdoes_means_gives_as_much(better: Proposal, worse: Proposal, walkers: [Walker]) {
-  require have_own_ids(walkers)
+  require same_id_means_same_member(walkers)
   require is_true_account(better, walkers) and is_true_account(worse, walkers)
   claim outdoes(better, worse) == gives_as_much(better.trip, worse.trip, walkers)
 
@@ -42,7 +42,7 @@ proof fn gain_is_kept(
   worse: Trip,
   walkers: [Walker],
 ) {
-  require have_own_ids(walkers) and is_true_account(better, walkers)
+  require same_id_means_same_member(walkers) and is_true_account(better, walkers)
   require any it in walkers { identical(it, walker) }
   require helps(worse, walker) and is_gain_of(gain, walker, worse.route)
   claim (gain.new_ridge.all(span => better.trip.route.contains(span))
