@@ -9,6 +9,7 @@ test "an unknown address leads back to the club" {
   expect tab.is_visible("Saturday Ridge Walkers")
 }
 
+// This is the example in README.md.
 test "on a first visit, the best trip is recorded with someone going down early" {
   set_time_limit(120s)
   tab = open_tab("/")
@@ -29,6 +30,8 @@ test "on a first visit, the best trip is recorded with someone going down early"
   for target in ["Club", "Park Jeong-ho"] { tab.click(target) }
   expect tab.texts(css(".stats dd"))[1] == "97%"
   expect tab.texts(css(".gaps h3")) == ["Gwangdaechi – Jungjae 3.2 km"]
+  tab.click("Undo")
+  expect tab.is_visible("Undone: Saved the outing of Mar 1, 2027.")
 }
 
 const addresses: List<Text> = [
